@@ -1,12 +1,18 @@
 // The routes that set up builds and show them.
 import error
 import json { Json }
-import server/http { Created, Reply, Request, Response }
+import server/http { Created, Reply, Request, Response, SignedIn }
 import server/verbs { Verbs }
 import ./access { Maintainer }
+import ./pages { Listing, Wanted }
 import ./state { Budget, Build, BuildName, TurnLimit, database }
 
-pub fn add_routes(edit router: http.Router<Text>) { router.write("POST /builds", create) }
+pub fn add_routes(edit router: http.Router<Text>) {
+  router.write("POST /builds", create)
+  router.read("GET /builds", list)
+  router.read("GET /builds/:build", show)
+  router.write("PATCH /builds/:build", change)
+}
 
 data NewBuild is Json {
   name: BuildName,
@@ -43,5 +49,45 @@ fn create(caller: Maintainer, request: Request, new: NewBuild) -> Response {
     build = Build { turn_within, max_budget, rest_after }
     state.builds.insert(name, build)
     Created(view_of(name, build)).respond()
+  })
+}
+
+fn list(_: SignedIn<Text>, request: Request, wanted: Wanted) -> Listing<BuildView> {
+  database.read(request, state => {
+    pages.listing(
+      state.builds.all().page(wanted.from, wanted.limit, (name, build) => view_of(name, build))
+    )
+  })
+}
+
+fn show(_: SignedIn<Text>, build: Str) -> BuildView {
+  view_of(build, database.state().build(build))
+}
+
+data BuildChanges is Json {
+  turn_within: TurnLimit?,
+  max_budget: Budget?,
+  rest_after: Budget?,
+  is_open: Bool?,
+}
+
+fn change(caller: Maintainer, request: Request, build: Str, changes: BuildChanges) -> Response {
+  database.write(request, caller, (state, _) => {
+    was = state.build(build)
+    changed = Build {
+      ..was,
+      turn_within: changes.turn_within else was.turn_within,
+      max_budget: changes.max_budget else was.max_budget,
+      rest_after: changes.rest_after else was.rest_after,
+      is_open: changes.is_open else was.is_open,
+    }
+
+    // Seeds have already been given turns as far ahead as the old number allowed.
+    if changed.turn_within < was.turn_within {
+      fail error.conflict("turn_within can only be raised", code: "turn_within_lowered")
+    }
+
+    state.builds.put(build, changed)
+    http.json_of(200, view_of(build, changed))
   })
 }

@@ -1,4 +1,5 @@
 // The stored data. Each change is synced to disk before its response is sent.
+import error
 import server/saved_state { Tx }
 import server/store
 
@@ -32,3 +33,5 @@ pub const database = saved_state.Database<State>.new()
 pub State is saved_state.Stored {
   fn rules(_before: State, _after: State, edit _tx: Tx) {}
 }
+
+pub fn State.build(self, name: Str) -> Build { error.found(@builds.get(name)) }
