@@ -1,12 +1,22 @@
-// Who is calling. Maintainers' tokens come from a setting.
+// Who is calling. Maintainers' tokens come from a setting, and they issue the workers' keys.
+import codec
 import server/auth
 import server/config
 import server/http
+import ./state { database }
 
+const worker_role = 0
 pub const maintainer_role = 1
 
 pub type Maintainer = http.Staff<Text>
 
 pub fn sign_in(maintainers: config.Tokens, request: http.SignInRequest) -> auth.SignIn<Text> {
-  auth.by_proof(auth.verify_token(request.bearer(), maintainers), maintainer_role)
+  if auth.verify_token(request.bearer(), maintainers) is some(proof) {
+    return auth.by_proof(proof, maintainer_role)
+  }
+
+  auth.by_hash(request.bearer(), hash => {
+    id = database.state().worker_with_key(codec.hex(hash)) else return :unknown
+    :found(id, worker_role)
+  })
 }

@@ -9,9 +9,11 @@ import server/saved_state
 import ./access
 import ./builds
 import ./state { database }
+import ./workers
 
 fn add_routes(edit router: http.Router<Text>) {
   builds.add_routes(edit router)
+  workers.add_routes(edit router)
   router.health("/healthz", () => true)
 }
 

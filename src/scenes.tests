@@ -1,4 +1,5 @@
 // Helpers for the tests that run the real server on a simulated network, disk and clock.
+import json
 import server/scenarios { TestClient, as_user }
 import ./main
 
@@ -10,4 +11,10 @@ pub fn with_server(scene: fn()) {
 
 pub fn maintainer() -> TestClient {
   as_user("mia").with_header("authorization", "Bearer {maintainer_token}")
+}
+
+// Returns a new worker.
+pub fn new_worker(name: Str) -> TestClient {
+  reply = maintainer().post("/workers", json.object().put("name", name).finish())
+  as_user(name).with_login(reply, token_at: "key")
 }

@@ -25,13 +25,43 @@ pub data Build {
   is_open: Bool = true,
 }
 
-pub type State { pub builds: store.Table<Text, Build> = store.Table() }
+pub type WorkerName = Text where 1 <= it.size <= 200
+
+// A volunteer's machine. It has no key once that's been revoked.
+pub data Worker { name: WorkerName, key_hash: Text? }
+
+pub data WorkerIndexes { key_hash: store.Index<Text> }
+
+WorkerIndexes is store.Indexes<Text, Worker> {
+  fn add_keys(edit self, _id: Text, worker: Worker) {
+    if worker.key_hash is some(hash) { @key_hash.add_unique(hash) }
+  }
+}
+
+pub type State {
+  pub builds: store.Table<Text, Build> = store.Table(),                                   // by name
+  pub workers: store.Table<Text, Worker, store.InMemory, WorkerIndexes> = store.Table(),  // by id
+}
+
 pub State is store.Tables
 
 pub const database = saved_state.Database<State>.new()
 
 pub State is saved_state.Stored {
   fn rules(_before: State, _after: State, edit _tx: Tx) {}
+
+  // A key may be revoked while its request is running.
+  fn check_caller(self, user: saved_state.AppUser, _now: Moment) {
+    if user.key_hash is some(hash) and @worker_with_key(hash) is none {
+      fail error.new(401, code: "key_revoked")
+    }
+  }
 }
 
 pub fn State.build(self, name: Str) -> Build { error.found(@builds.get(name)) }
+
+// Returns the worker's id.
+pub fn State.worker_with_key(self, hash: Str) -> Text? {
+  (id, _) = try @workers.find(it => it.key_hash, hash)
+  id
+}

@@ -1,0 +1,52 @@
+// The routes by which maintainers enroll volunteers' machines and revoke their keys.
+import codec
+import error
+import json { Json }
+import server/auth
+import server/http { Request, Response }
+import server/verbs { Verbs }
+import ./access { Maintainer }
+import ./pages { Listing, Wanted }
+import ./state { Worker, WorkerName, database }
+
+pub fn add_routes(edit router: http.Router<Text>) {
+  router.write("POST /workers", enroll)
+  router.read("GET /workers", list)
+  router.write("DELETE /workers/:id", revoke)
+}
+
+data WorkerView is Json { id: Text, name: Text, is_revoked: Bool }
+
+fn view_of(id: Str, worker: Worker) -> WorkerView {
+  WorkerView { id, name: worker.name, is_revoked: worker.key_hash is none }
+}
+
+data NewWorker is Json { name: WorkerName }
+
+// The response has the worker's key, which is never shown again.
+fn enroll(caller: Maintainer, request: Request, new: NewWorker) -> Response {
+  key = auth.new_token()
+  database.write(request, caller, (state, tx) => {
+    id = tx.new_id()
+    worker = Worker { name: new.name, key_hash: codec.hex(key.hash) }
+    state.workers.insert(id, worker)
+    http.json_of(201, view_of(id, worker)).with_token("key", key)
+  })
+}
+
+fn list(_: Maintainer, request: Request, wanted: Wanted) -> Listing<WorkerView> {
+  database.read(request, state => {
+    pages.listing(
+      state.workers.all().page(wanted.from, wanted.limit, (id, worker) => view_of(id, worker))
+    )
+  })
+}
+
+// The row stays, since seeds and failures name the worker.
+fn revoke(caller: Maintainer, request: Request, id: Str) -> Response {
+  database.write(request, caller, (state, _) => {
+    worker = error.found(state.workers.get(id))
+    state.workers.put(id, Worker { ..worker, key_hash: none })
+    http.empty(204)
+  })
+}
