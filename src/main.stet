@@ -8,12 +8,14 @@ import server/http
 import server/saved_state
 import ./access
 import ./builds
+import ./candidates
 import ./state { database }
 import ./workers
 
 fn add_routes(edit router: http.Router<Text>) {
   builds.add_routes(edit router)
   workers.add_routes(edit router)
+  candidates.add_routes(edit router)
   router.health("/healthz", () => true)
 }
 

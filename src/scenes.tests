@@ -18,3 +18,16 @@ pub fn new_worker(name: Str) -> TestClient {
   reply = maintainer().post("/workers", json.object().put("name", name).finish())
   as_user(name).with_login(reply, token_at: "key")
 }
+
+pub fn add_build(name: Str, turn_within: Int = 1_000, rest_after: Int = 1_000) {
+  body =
+    json.object().put("name", name).put("turn_within", turn_within).put("rest_after", rest_after)
+  expect maintainer().post("/builds", body.finish()).status() == 201
+}
+
+// Returns the candidate's id.
+pub fn add_starter(build: Str, operations: List<Text>) -> Text {
+  batch: List<List<Text>> = [operations]
+  body = json.object().put("sequences", batch).finish()
+  maintainer().post("/builds/{build}/candidates", body).text_at("ids.0")
+}

@@ -2,6 +2,7 @@
 import error
 import server/saved_state { Tx }
 import server/store
+import ./sequences { BranchId, Sequence }
 
 const name_characters =
   ascii_set_where(c => c is 'a'..='z' | 'A'..='Z' | '0'..='9' | '.' | '_' | '-')
@@ -38,9 +39,23 @@ WorkerIndexes is store.Indexes<Text, Worker> {
   }
 }
 
+// What one worker says that a sequence reached, in ascending order.
+pub data Run { worker: Text, branches: List<BranchId> }
+
+// A sequence that may become a seed, once two workers have run it.
+pub data Candidate {
+  operations: Sequence,
+  first_run: Run? = none,  // A maintainer's sequence starts without one.
+  ready_at: Moment,        // when it may next be given to a worker
+}
+
+// A build's name, and an id within that build.
+pub type Key = (Text, Text)
+
 pub type State {
   pub builds: store.Table<Text, Build> = store.Table(),                                   // by name
   pub workers: store.Table<Text, Worker, store.InMemory, WorkerIndexes> = store.Table(),  // by id
+  pub candidates: store.Table<Key, Candidate> = store.Table(),
 }
 
 pub State is store.Tables
@@ -59,6 +74,16 @@ pub State is saved_state.Stored {
 }
 
 pub fn State.build(self, name: Str) -> Build { error.found(@builds.get(name)) }
+
+// A closed build can be read, but takes no more work.
+pub fn State.open_build(self, name: Str) -> Build {
+  build = @build(name)
+  if not build.is_open {
+    fail error.conflict("the build is closed", code: "build_closed")
+  }
+
+  build
+}
 
 // Returns the worker's id.
 pub fn State.worker_with_key(self, hash: Str) -> Text? {

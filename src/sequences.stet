@@ -1,0 +1,18 @@
+// What workers run, and what a run reaches.
+
+// Such as "mkdir /a". Only workers look inside one.
+pub type Operation = Text where 1 <= it.size <= 8_192
+
+// A sequence's length is its number of operations.
+pub type Sequence = List<Operation>
+  where 1 <= it.size <= 256 and it.sum(operation => operation.size) <= 65_536,
+    "must be 1 to 256 operations, of at most 65,536 bytes in all"
+
+// The number that a build's instrumentation gives a branch.
+pub type BranchId = u32
+
+// As a worker sends them: in any order, and perhaps with repeats.
+pub type Reached = List<BranchId> where it.size <= 20_000
+
+// The largest request that may carry sequences and branches, in bytes.
+pub const max_upload = 4 << 20
