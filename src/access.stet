@@ -1,9 +1,11 @@
 // Who is calling. Maintainers' tokens come from a setting, and they issue the workers' keys.
 import codec
+import error
 import server/auth
 import server/config
 import server/http
-import ./state { database }
+import server/saved_state { Tx }
+import ./state { State, database }
 
 const worker_role = 0
 pub const maintainer_role = 1
@@ -19,4 +21,11 @@ pub fn sign_in(maintainers: config.Tokens, request: http.SignInRequest) -> auth.
     id = database.state().worker_with_key(codec.hex(hash)) else return :unknown
     :found(id, worker_role)
   })
+}
+
+// Returns the id of the worker that is making this change. A maintainer's token doesn't count as
+// a worker.
+pub fn worker_for(state: State, tx: Tx) -> Text {
+  if not state.workers.has(tx.user_id) { fail error.forbidden(code: "not_a_worker") }
+  tx.user_id
 }

@@ -9,6 +9,7 @@ import server/saved_state
 import ./access
 import ./builds
 import ./candidates
+import ./checks
 import ./state { database }
 import ./workers
 
@@ -16,6 +17,7 @@ fn add_routes(edit router: http.Router<Text>) {
   builds.add_routes(edit router)
   workers.add_routes(edit router)
   candidates.add_routes(edit router)
+  checks.add_routes(edit router)
   router.health("/healthz", () => true)
 }
 

@@ -1,6 +1,6 @@
 // Helpers for the tests that run the real server on a simulated network, disk and clock.
 import json
-import server/scenarios { TestClient, as_user }
+import server/scenarios { Reply, TestClient, as_user }
 import ./main
 
 const maintainer_token = "a-token-for-the-tests-only"
@@ -30,4 +30,12 @@ pub fn add_starter(build: Str, operations: List<Text>) -> Text {
   batch: List<List<Text>> = [operations]
   body = json.object().put("sequences", batch).finish()
   maintainer().post("/builds/{build}/candidates", body).text_at("ids.0")
+}
+
+pub fn start_check(worker: TestClient, build: Str) -> Reply {
+  worker.post("/builds/{build}/checks", "")
+}
+
+pub fn finish_check(worker: TestClient, build: Str, id: Str, branches: List<Int>) -> Reply {
+  worker.post("/builds/{build}/checks/{id}", json.object().put("branches", branches).finish())
 }

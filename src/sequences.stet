@@ -16,3 +16,12 @@ pub type Reached = List<BranchId> where it.size <= 20_000
 
 // The largest request that may carry sequences and branches, in bytes.
 pub const max_upload = 4 << 20
+
+// Returns each branch once, in ascending order.
+pub fn distinct(reached: [BranchId]) -> List<BranchId> {
+  var branches = reached.sorted()
+  branches.dedup()
+  branches
+}
+
+expect distinct([7, 2, 7, 0, 2]) == [0, 2, 7]

@@ -46,16 +46,29 @@ pub data Run { worker: Text, branches: List<BranchId> }
 pub data Candidate {
   operations: Sequence,
   first_run: Run? = none,  // A maintainer's sequence starts without one.
+  checker: Text? = none,   // the worker that it was last given to
   ready_at: Moment,        // when it may next be given to a worker
+}
+
+pub fn Candidate.was_run_by(self, worker: Str) -> Bool {
+  @first_run is some(run) and run.worker == worker
 }
 
 // A build's name, and an id within that build.
 pub type Key = (Text, Text)
 
+pub data CandidateIndexes { ready_at: store.Index<(Text, Moment)> }
+
+CandidateIndexes is store.Indexes<Key, Candidate> {
+  fn add_keys(edit self, key: Key, candidate: Candidate) {
+    @ready_at.add((key.0, candidate.ready_at))
+  }
+}
+
 pub type State {
   pub builds: store.Table<Text, Build> = store.Table(),                                   // by name
   pub workers: store.Table<Text, Worker, store.InMemory, WorkerIndexes> = store.Table(),  // by id
-  pub candidates: store.Table<Key, Candidate> = store.Table(),
+  pub candidates: store.Table<Key, Candidate, store.InMemory, CandidateIndexes> = store.Table(),
 }
 
 pub State is store.Tables

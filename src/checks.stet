@@ -1,0 +1,80 @@
+// A check is one run of a candidate, as it's written. The worker isn't told what anyone else
+// reached, so it has nothing to copy.
+import error
+import json { Json }
+import server/http { Created, Reply, Request, Response, SignedIn }
+import server/verbs { Verbs }
+import ./access
+import ./sequences { BranchId, Reached }
+import ./state { Candidate, Run, State, database }
+
+// A worker has a check to itself for this long. After that, another may be given it.
+const check_lease = 10m
+
+pub fn add_routes(edit router: http.Router<Text>) {
+  router.write("POST /builds/:build/checks", start)
+  router.with(http.Options { max_body: sequences.max_upload }, group => {
+    group.write("POST /builds/:build/checks/:id", finish)
+  })
+}
+
+data Check is Json { id: Text, operations: List<Text> }
+
+fn start(caller: SignedIn<Text>, request: Request, build: Str) -> Response {
+  database.write(request, caller, (state, tx) => {
+    worker = access.worker_for(state, tx)
+    _ = state.open_build(build)
+    id = next_candidate(state, build, worker, tx.now) else return http.empty(204)
+    candidate = state.candidates.get((build, id)) else panic("it was just found")
+    state.candidates.put((build, id), Candidate {
+      ..candidate,
+      checker: worker,
+      ready_at: tx.now + check_lease,
+    })
+
+    Created(Check { id, operations: candidate.operations }).respond()
+  })
+}
+
+// Returns the id of the candidate that has waited longest, of those that this worker may run.
+fn next_candidate(state: State, build: Str, worker: Str, now: Moment) -> Text? {
+  for row in state.candidates.all_by(it => it.ready_at).under(build).through((build, now)) {
+    if not row.value().was_run_by(worker) { return row.key().1 }
+  }
+
+  none
+}
+
+data CheckResult is Json { branches: Reached }
+
+type Outcome = awaiting_second_run
+data Verdict is Json { outcome: Outcome }
+
+fn finish(
+  caller: SignedIn<Text>,
+  request: Request,
+  build: Str,
+  id: Str,
+  result: CheckResult,
+) -> Response {
+  branches = sequences.distinct(result.branches)
+  database.write(request, caller, (state, tx) => {
+    run = Run { worker: access.worker_for(state, tx), branches }
+    _ = state.open_build(build)
+    http.json_of(200, Verdict { outcome: settle(edit state, build, id, run, tx.now) })
+  })
+}
+
+fn settle(edit state: State, build: Str, id: Str, run: Run, now: Moment) -> Outcome {
+  candidate = error.found(state.candidates.get((build, id)))
+  if candidate.checker != run.worker or candidate.was_run_by(run.worker) { fail error.not_found() }
+
+  state.candidates.put((build, id), Candidate {
+    ..candidate,
+    first_run: run,
+    checker: none,
+    ready_at: now,
+  })
+
+  :awaiting_second_run
+}
