@@ -5,7 +5,7 @@ import server/http { Created, Reply, Request, Response, SignedIn }
 import server/verbs { Verbs }
 import ./access { Maintainer }
 import ./pages { Listing, Wanted }
-import ./state { Budget, Build, BuildName, TurnLimit, database }
+import ./state { Budget, Build, BuildName, State, TurnLimit, database }
 
 pub fn add_routes(edit router: http.Router<Text>) {
   router.write("POST /builds", create)
@@ -27,15 +27,20 @@ data BuildView is Json {
   max_budget: Int,
   rest_after: Int,
   is_open: Bool,
+  covered_branches: Int,
+  waiting_candidates: Int,
 }
 
-fn view_of(name: Str, build: Build) -> BuildView {
+fn view_of(state: State, name: Str) -> BuildView {
+  build = state.build(name)
   BuildView {
     name,
     turn_within: build.turn_within,
     max_budget: build.max_budget,
     rest_after: build.rest_after,
     is_open: build.is_open,
+    covered_branches: state.branches.count_under(name),
+    waiting_candidates: state.candidates.count_under(name),
   }
 }
 
@@ -46,23 +51,20 @@ fn create(caller: Maintainer, request: Request, new: NewBuild) -> Response {
       fail error.conflict("a build has that name", code: "name_taken")
     }
 
-    build = Build { turn_within, max_budget, rest_after }
-    state.builds.insert(name, build)
-    Created(view_of(name, build)).respond()
+    state.builds.insert(name, Build { turn_within, max_budget, rest_after })
+    Created(view_of(state, name)).respond()
   })
 }
 
 fn list(_: SignedIn<Text>, request: Request, wanted: Wanted) -> Listing<BuildView> {
   database.read(request, state => {
     pages.listing(
-      state.builds.all().page(wanted.from, wanted.limit, (name, build) => view_of(name, build))
+      state.builds.all().page(wanted.from, wanted.limit, (name, _) => view_of(state, name))
     )
   })
 }
 
-fn show(_: SignedIn<Text>, build: Str) -> BuildView {
-  view_of(build, database.state().build(build))
-}
+fn show(_: SignedIn<Text>, build: Str) -> BuildView { view_of(database.state(), build) }
 
 data BuildChanges is Json {
   turn_within: TurnLimit?,
@@ -88,6 +90,6 @@ fn change(caller: Maintainer, request: Request, build: Str, changes: BuildChange
     }
 
     state.builds.put(build, changed)
-    http.json_of(200, view_of(build, changed))
+    http.json_of(200, view_of(state, build))
   })
 }

@@ -5,8 +5,9 @@ import json { Json }
 import server/http { Created, Reply, Request, Response, SignedIn }
 import server/verbs { Verbs }
 import ./access
-import ./sequences { BranchId, Reached }
-import ./state { Candidate, Run, State, database }
+import ./corpus
+import ./sequences { Reached }
+import ./state { Candidate, Run, Seed, State, database }
 
 // A worker has a check to itself for this long. After that, another may be given it.
 const check_lease = 10m
@@ -47,7 +48,7 @@ fn next_candidate(state: State, build: Str, worker: Str, now: Moment) -> Text? {
 
 data CheckResult is Json { branches: Reached }
 
-type Outcome = awaiting_second_run
+type Outcome = awaiting_second_run | admitted | nothing_new
 data Verdict is Json { outcome: Outcome }
 
 fn finish(
@@ -68,6 +69,39 @@ fn finish(
 fn settle(edit state: State, build: Str, id: Str, run: Run, now: Moment) -> Outcome {
   candidate = error.found(state.candidates.get((build, id)))
   if candidate.checker != run.worker or candidate.was_run_by(run.worker) { fail error.not_found() }
+
+  first =
+    candidate.first_run else return record_first_run(edit state, build, id, candidate, run, now)
+  state.candidates.remove((build, id))
+
+  // Another seed may have covered the candidate's new branches while it waited.
+  branches = corpus.confirmed_branches(first.branches, run.branches)
+  if not corpus.has_new_branch(state, build, branches) { return :nothing_new }
+
+  seed = Seed {
+    operations: candidate.operations,
+    branches,
+    first_worker: first.worker,
+    second_worker: run.worker,
+    admitted_at: now,
+  }
+
+  corpus.admit(edit state, build, id, seed)
+  :admitted
+}
+
+fn record_first_run(
+  edit state: State,
+  build: Str,
+  id: Str,
+  candidate: Candidate,
+  run: Run,
+  now: Moment,
+) -> Outcome {
+  if not corpus.has_new_branch(state, build, run.branches) {
+    state.candidates.remove((build, id))
+    return :nothing_new
+  }
 
   state.candidates.put((build, id), Candidate {
     ..candidate,

@@ -1,7 +1,8 @@
 import tasks
 import server/scenarios { wait }
 import ./scenes {
-  add_build, add_starter, finish_check, maintainer, new_worker, start_check, with_server,
+  add_build, add_seed, add_starter, covered_branches, finish_check, maintainer, new_worker,
+  run_check, start_check, with_server,
 }
 
 with scenarios
@@ -50,5 +51,69 @@ test "workers that ask at once are given different checks" {
     replies = simulate(only: [], () => tasks.map_index(3, i => start_check(workers[i], "v1")))
     given = replies.filter(reply => reply.status() == 201).map(reply => reply.text_at("id"))
     expect given.sorted() == ids.sorted()
+  })
+}
+
+test "a seed is admitted by the second run, with only the branches that both reached" {
+  with_server(() => {
+    add_build("v1")
+    id = add_starter("v1", ["sync"])
+    _ = run_check(new_worker("ann"), "v1", [3, 1, 2, 3])
+    expect covered_branches("v1") == 0
+    expect maintainer().get("/builds/v1/seeds").int_at("items.size") == 0
+
+    expect run_check(new_worker("bo"), "v1", [4, 3, 2, 2]) == "admitted"
+    expect maintainer().get("/builds/v1/seeds/{id}").json_at("branches") == "[2,3]"
+    expect maintainer().get("/builds/v1/branches").json_at("items")
+      == `[{"branch":2,"seed_count":1},{"branch":3,"seed_count":1}]`
+    expect maintainer().get("/builds/v1").int_at("waiting_candidates") == 0
+  })
+}
+
+test "a candidate is dropped unless both runs reach the same new branch" {
+  with_server(() => {
+    add_build("v1")
+    _ = add_seed("v1", 1, [1])
+    (ann, bo) = (new_worker("ann"), new_worker("bo"))
+    for _ in 0..2 { _ = add_starter("v1", ["fsync"]) }
+    expect run_check(ann, "v1", [1]) == "nothing_new"
+    expect run_check(ann, "v1", [1, 2]) == "awaiting_second_run"
+    expect run_check(bo, "v1", [1, 3]) == "nothing_new"
+    expect covered_branches("v1") == 1 and start_check(bo, "v1").status() == 204
+  })
+}
+
+test "of two candidates that are confirmed at once for the same branch, one is admitted" {
+  with_server(() => {
+    add_build("v1")
+    (ann, others) = (new_worker("ann"), [new_worker("bo"), new_worker("cy")])
+    for _ in 0..2 {
+      _ = add_starter("v1", ["sync"])
+      _ = run_check(ann, "v1", [1])
+    }
+
+    ids = others.map(worker => start_check(worker, "v1").text_at("id"))
+    outcomes = simulate(only: [], () => {
+      tasks.map_index(2, i => finish_check(others[i], "v1", ids[i], [1]).text_at("outcome"))
+    })
+
+    expect outcomes.sorted() == ["admitted", "nothing_new"]
+  })
+}
+
+test "a branch that one build covers is still new in another" {
+  with_server(() => {
+    for name in ["v1", "v10"] { add_build(name) }
+    id = add_seed("v10", 1, [1, 2])
+    expect covered_branches("v1") == 0
+    expect maintainer().get("/builds/v1/seeds/{id}").status() == 404
+    _ = add_seed("v1", 1, [1])
+    expect covered_branches("v1") == 1 and covered_branches("v10") == 2
+
+    // Nor can a check be answered with another build's branches.
+    ann = new_worker("ann")
+    candidate = add_starter("v1", ["sync"])
+    _ = start_check(ann, "v1")
+    expect finish_check(ann, "v10", candidate, [9]).status() == 404
   })
 }

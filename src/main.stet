@@ -10,6 +10,7 @@ import ./access
 import ./builds
 import ./candidates
 import ./checks
+import ./coverage
 import ./state { database }
 import ./workers
 
@@ -18,6 +19,7 @@ fn add_routes(edit router: http.Router<Text>) {
   workers.add_routes(edit router)
   candidates.add_routes(edit router)
   checks.add_routes(edit router)
+  coverage.add_routes(edit router)
   router.health("/healthz", () => true)
 }
 

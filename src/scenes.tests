@@ -39,3 +39,21 @@ pub fn start_check(worker: TestClient, build: Str) -> Reply {
 pub fn finish_check(worker: TestClient, build: Str, id: Str, branches: List<Int>) -> Reply {
   worker.post("/builds/{build}/checks/{id}", json.object().put("branches", branches).finish())
 }
+
+// Has the worker run the next check, and returns its outcome.
+pub fn run_check(worker: TestClient, build: Str, branches: List<Int>) -> Text {
+  id = start_check(worker, build).text_at("id")
+  finish_check(worker, build, id, branches).text_at("outcome")
+}
+
+// Has two new workers confirm a sequence of this length, and returns the seed's id.
+pub fn add_seed(build: Str, length: Size, branches: List<Int>) -> Text {
+  id = add_starter(build, List.filled(length, "sync"))
+  expect run_check(new_worker("first"), build, branches) == "awaiting_second_run"
+  expect run_check(new_worker("second"), build, branches) == "admitted"
+  id
+}
+
+pub fn covered_branches(build: Str) -> Int {
+  maintainer().get("/builds/{build}").int_at("covered_branches")
+}

@@ -65,10 +65,24 @@ CandidateIndexes is store.Indexes<Key, Candidate> {
   }
 }
 
+// An admitted sequence. It has its candidate's id, and never changes.
+pub data Seed {
+  operations: Sequence,
+  branches: List<BranchId>,  // those that both workers reached, in ascending order
+  first_worker: Text,
+  second_worker: Text,
+  admitted_at: Moment,
+}
+
+// A covered branch. `seed_count` is how many admitted seeds have reached it.
+pub data Branch { seed_count: Int }
+
 pub type State {
   pub builds: store.Table<Text, Build> = store.Table(),                                   // by name
   pub workers: store.Table<Text, Worker, store.InMemory, WorkerIndexes> = store.Table(),  // by id
   pub candidates: store.Table<Key, Candidate, store.InMemory, CandidateIndexes> = store.Table(),
+  pub seeds: store.Table<Key, Seed> = store.Table(),
+  pub branches: store.Table<(Text, BranchId), Branch> = store.Table(),
 }
 
 pub State is store.Tables
