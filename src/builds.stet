@@ -28,6 +28,8 @@ data BuildView is Json {
   rest_after: Int,
   is_open: Bool,
   covered_branches: Int,
+  seeds: Int,
+  retired_seeds: Int,
   waiting_candidates: Int,
 }
 
@@ -40,6 +42,8 @@ fn view_of(state: State, name: Str) -> BuildView {
     rest_after: build.rest_after,
     is_open: build.is_open,
     covered_branches: state.branches.count_under(name),
+    seeds: state.rotation.count_under(name),
+    retired_seeds: state.seeds.count_under(name) - state.rotation.count_under(name),
     waiting_candidates: state.candidates.count_under(name),
   }
 }

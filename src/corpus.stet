@@ -1,6 +1,9 @@
 // Each build's collection of seeds, and the branches that they cover.
+//
+// Every covered branch has a keeper, which is the shortest seed that reaches it. A seed is retired
+// when it no longer keeps any branch, so an admission only has to look at its own branches.
 import ./sequences { BranchId }
-import ./state { Branch, Seed, State }
+import ./state { Branch, Seed, Standing, State }
 
 // Returns the branches that both runs reached. One that only a single run reached may be flaky, or
 // made up.
@@ -13,10 +16,33 @@ pub fn has_new_branch(state: State, build: Str, branches: [BranchId]) -> Bool {
   branches.any(branch => not state.branches.has((build, branch)))
 }
 
+// Adds a seed, and retires those that it makes redundant.
 pub fn admit(edit state: State, build: Str, id: Str, seed: Seed) {
   state.seeds.insert((build, id), seed)
-  for branch in seed.branches {
-    seed_count = (state.branches.get((build, branch))?.seed_count else 0) + 1
-    state.branches.put((build, branch), Branch { seed_count })
+  state.rotation.insert((build, id), Standing {})
+  for displaced in cover(edit state, build, id, seed) {
+    if state.branches.count_by(it => it.keeper, (build, displaced)) == 0 {
+      state.rotation.remove((build, displaced))
+    }
   }
+}
+
+// Records the seed's branches, and returns the ids of the seeds that it took a branch from.
+fn cover(edit state: State, build: Str, id: Str, seed: Seed) -> Set<Text> {
+  length = seed.operations.size
+  var displaced = Set<Text>()
+  for branch in seed.branches {
+    var row = state.branches.get((build, branch))
+      else Branch { keeper: id, keeper_length: length, seed_count: 0 }
+    row.seed_count += 1
+    if length < row.keeper_length {
+      displaced.add(row.keeper)
+      row.keeper = id
+      row.keeper_length = length
+    }
+
+    state.branches.put((build, branch), row)
+  }
+
+  displaced
 }

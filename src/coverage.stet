@@ -6,7 +6,7 @@ import server/verbs { Verbs }
 import ./access { Maintainer }
 import ./pages { Listing, Wanted }
 import ./sequences { BranchId }
-import ./state { Seed, database }
+import ./state { State, database }
 
 pub fn add_routes(edit router: http.Router<Text>) {
   router.read("GET /builds/:build/seeds", list_seeds)
@@ -14,8 +14,11 @@ pub fn add_routes(edit router: http.Router<Text>) {
   router.read("GET /builds/:build/branches", list_branches)
 }
 
+type Status = active | retired
+
 data SeedView is Json {
   id: Text,
+  status: Status,
   operations: List<Text>,
   branch_count: Int,
   first_worker: Text,
@@ -24,9 +27,11 @@ data SeedView is Json {
   branches: List<BranchId>? = none,  // Lists leave these out.
 }
 
-fn view_of(id: Str, seed: Seed) -> SeedView {
+fn view_of(state: State, build: Str, id: Str) -> SeedView {
+  seed = error.found(state.seeds.get((build, id)))
   SeedView {
     id,
+    status: if state.rotation.has((build, id)) { :active } else { :retired },
     operations: seed.operations,
     branch_count: seed.branches.size,
     first_worker: seed.first_worker,
@@ -35,18 +40,19 @@ fn view_of(id: Str, seed: Seed) -> SeedView {
   }
 }
 
+// The compact collection, which leaves out retired seeds.
 fn list_seeds(_: Maintainer, request: Request, build: Str, wanted: Wanted) -> Listing<SeedView> {
   database.read(request, state => {
     _ = state.build(build)
-    rows = state.seeds.all().under(build)
-    pages.listing(rows.page(wanted.from, wanted.limit, ((_, id), seed) => view_of(id, seed)))
+    rows = state.rotation.all().under(build)
+    pages.listing(rows.page(wanted.from, wanted.limit, ((_, id), _) => view_of(state, build, id)))
   })
 }
 
 fn show_seed(_: Maintainer, request: Request, build: Str, id: Str) -> SeedView {
   database.read(request, state => {
     seed = error.found(state.seeds.get((build, id)))
-    SeedView { ..view_of(id, seed), branches: seed.branches }
+    SeedView { ..view_of(state, build, id), branches: seed.branches }
   })
 }
 

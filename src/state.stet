@@ -74,15 +74,32 @@ pub data Seed {
   admitted_at: Moment,
 }
 
-// A covered branch. `seed_count` is how many admitted seeds have reached it.
-pub data Branch { seed_count: Int }
+// A covered branch. Its keeper is the shortest seed that reaches it, or the oldest of several.
+pub data Branch {
+  keeper: Text,
+  keeper_length: Int,
+  seed_count: Int,  // how many admitted seeds reach it, including retired ones
+}
+
+pub data BranchIndexes { keeper: store.Index<Key> }
+
+BranchIndexes is store.Indexes<(Text, BranchId), Branch> {
+  fn add_keys(edit self, key: (Text, BranchId), branch: Branch) {
+    @keeper.add((key.0, branch.keeper))
+  }
+}
+
+// A seed's place among those that are handed out. A retired seed has none.
+pub data Standing {}
 
 pub type State {
   pub builds: store.Table<Text, Build> = store.Table(),                                   // by name
   pub workers: store.Table<Text, Worker, store.InMemory, WorkerIndexes> = store.Table(),  // by id
   pub candidates: store.Table<Key, Candidate, store.InMemory, CandidateIndexes> = store.Table(),
   pub seeds: store.Table<Key, Seed> = store.Table(),
-  pub branches: store.Table<(Text, BranchId), Branch> = store.Table(),
+  pub branches: store.Table<(Text, BranchId), Branch, store.InMemory, BranchIndexes> =
+    store.Table(),
+  pub rotation: store.Table<Key, Standing> = store.Table(),  // the seeds that aren't retired
 }
 
 pub State is store.Tables
