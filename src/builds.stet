@@ -5,6 +5,7 @@ import server/http { Created, Reply, Request, Response, SignedIn }
 import server/verbs { Verbs }
 import ./access { Maintainer }
 import ./pages { Listing, Wanted }
+import ./schedule
 import ./state { Budget, Build, BuildName, State, TurnLimit, database }
 
 pub fn add_routes(edit router: http.Router<Text>) {
@@ -27,6 +28,7 @@ data BuildView is Json {
   max_budget: Int,
   rest_after: Int,
   is_open: Bool,
+  is_full: Bool,
   covered_branches: Int,
   seeds: Int,
   retired_seeds: Int,
@@ -41,6 +43,7 @@ fn view_of(state: State, name: Str) -> BuildView {
     max_budget: build.max_budget,
     rest_after: build.rest_after,
     is_open: build.is_open,
+    is_full: schedule.is_full(state, name),
     covered_branches: state.branches.count_under(name),
     seeds: state.rotation.count_under(name),
     retired_seeds: state.seeds.count_under(name) - state.rotation.count_under(name),

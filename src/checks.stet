@@ -6,6 +6,7 @@ import server/http { Created, Reply, Request, Response, SignedIn }
 import server/verbs { Verbs }
 import ./access
 import ./corpus
+import ./schedule
 import ./sequences { Reached }
 import ./state { Candidate, Run, Seed, State, database }
 
@@ -25,6 +26,7 @@ fn start(caller: SignedIn<Text>, request: Request, build: Str) -> Response {
   database.write(request, caller, (state, tx) => {
     worker = access.worker_for(state, tx)
     _ = state.open_build(build)
+    if schedule.is_full(state, build) { return http.empty(204) }
     id = next_candidate(state, build, worker, tx.now) else return http.empty(204)
     candidate = state.candidates.get((build, id)) else panic("it was just found")
     state.candidates.put((build, id), Candidate {

@@ -117,3 +117,24 @@ test "a branch that one build covers is still new in another" {
     expect finish_check(ann, "v10", candidate, [9]).status() == 404
   })
 }
+
+test "candidates wait while a build is full, until its turn_within is raised" {
+  with_server(() => {
+    add_build("v1", turn_within: 1)
+    (ann, bo) = (new_worker("ann"), new_worker("bo"))
+    for branch in [1, 2] {
+      _ = add_starter("v1", ["sync"])
+      _ = run_check(ann, "v1", [branch])
+    }
+
+    (first, second) = (start_check(bo, "v1").text_at("id"), start_check(bo, "v1").text_at("id"))
+    expect finish_check(bo, "v1", first, [1, 2]).text_at("outcome") == "admitted"
+    expect finish_check(bo, "v1", second, [1, 2]).text_at("error") == "build_full"
+    wait(1h)
+    expect start_check(bo, "v1").status() == 204
+    expect maintainer().get("/builds/v1").json_at("is_full") == "true"
+
+    _ = maintainer().patch("/builds/v1", `{"turn_within":2}`)
+    expect run_check(bo, "v1", [1, 2]) == "admitted"
+  })
+}

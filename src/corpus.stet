@@ -2,8 +2,9 @@
 //
 // Every covered branch has a keeper, which is the shortest seed that reaches it. A seed is retired
 // when it no longer keeps any branch, so an admission only has to look at its own branches.
+import ./schedule
 import ./sequences { BranchId }
-import ./state { Branch, Seed, Standing, State }
+import ./state { Branch, Seed, State }
 
 // Returns the branches that both runs reached. One that only a single run reached may be flaky, or
 // made up.
@@ -16,10 +17,10 @@ pub fn has_new_branch(state: State, build: Str, branches: [BranchId]) -> Bool {
   branches.any(branch => not state.branches.has((build, branch)))
 }
 
-// Adds a seed, and retires those that it makes redundant.
+// Adds a seed, and retires those that it makes redundant. Fails if the build is full.
 pub fn admit(edit state: State, build: Str, id: Str, seed: Seed) {
+  schedule.enter(edit state, build, id)
   state.seeds.insert((build, id), seed)
-  state.rotation.insert((build, id), Standing {})
   for displaced in cover(edit state, build, id, seed) {
     if state.branches.count_by(it => it.keeper, (build, displaced)) == 0 {
       state.rotation.remove((build, displaced))

@@ -24,6 +24,8 @@ pub data Build {
   max_budget: Budget,      // the most effort that one claim is given
   rest_after: Budget,      // A seed rests after this much effort has yielded nothing.
   is_open: Bool = true,
+  claims: Int = 0,  // how many have been made, which is also the latest one's number
+  front: Int = 0,   // the place that the front of the line has reached
 }
 
 pub type WorkerName = Text where 1 <= it.size <= 200
@@ -90,7 +92,21 @@ BranchIndexes is store.Indexes<(Text, BranchId), Branch> {
 }
 
 // A seed's place among those that are handed out. A retired seed has none.
-pub data Standing {}
+pub data Standing {
+  waiting_since: Int,  // the number of its last claim, or of the last one before it was admitted
+  due: Int,            // the number of the claim that's reserved for it
+  place: Int,          // its place in the line, where the lowest goes first
+  turns: Int = 0,
+}
+
+pub data StandingIndexes { due: store.Index<(Text, Int)>, place: store.Index<(Text, Int)> }
+
+StandingIndexes is store.Indexes<Key, Standing> {
+  fn add_keys(edit self, key: Key, standing: Standing) {
+    @due.add_unique((key.0, standing.due))
+    @place.add((key.0, standing.place))
+  }
+}
 
 pub type State {
   pub builds: store.Table<Text, Build> = store.Table(),                                   // by name
@@ -99,7 +115,8 @@ pub type State {
   pub seeds: store.Table<Key, Seed> = store.Table(),
   pub branches: store.Table<(Text, BranchId), Branch, store.InMemory, BranchIndexes> =
     store.Table(),
-  pub rotation: store.Table<Key, Standing> = store.Table(),  // the seeds that aren't retired
+  // the seeds that aren't retired
+  pub rotation: store.Table<Key, Standing, store.InMemory, StandingIndexes> = store.Table(),
 }
 
 pub State is store.Tables
@@ -127,6 +144,10 @@ pub fn State.open_build(self, name: Str) -> Build {
   }
 
   build
+}
+
+pub fn State.standing(self, build: Str, id: Str) -> Standing {
+  @rotation.get((build, id)) else panic("the caller knows that this seed isn't retired")
 }
 
 // Returns the worker's id.

@@ -1,0 +1,75 @@
+import ./corpus
+import ./sequences
+import ./state { Build }
+import ./tables { admit_seed, collection, new_state }
+
+// Makes this many claims, and returns the seed that each got.
+fn take_turns(edit state: State, count: Size) -> List<Text> {
+  var given = List<Text>()
+  for _ in 0..count {
+    given.push(take_turn(edit state, "v1") else panic("there's no seed"))
+  }
+
+  given
+}
+
+// Seed "common" ends up with no branch that fewer than four seeds reach.
+fn state_with_a_common_seed(turn_within: Int) -> State {
+  var state = new_state(turn_within)
+  admit_seed(edit state, "common", 1, [0])
+  for branch in 1..=3 { admit_seed(edit state, "rare{branch}", 2, [0, u32(branch)]) }
+  state
+}
+
+test "a build with no seeds counts no claim" {
+  var state = new_state()
+  expect take_turn(edit state, "v1") is none and state.build("v1").claims == 0
+}
+
+test "turns are shared in proportion to how rare each seed's rarest branch is" {
+  var state = state_with_a_common_seed(1_000)
+  given = take_turns(edit state, 130)
+  expect given.count(id => id == "common") == 10
+  for branch in 1..=3 { expect given.count(id => id == "rare{branch}") == 40 }
+}
+
+test "an unfavored seed still gets its turn within the set number of claims" {
+  turn_within = each(4, 5, 6)
+  var state = state_with_a_common_seed(turn_within)
+  given = take_turns(edit state, 60)
+  for from in 0..=given.size - turn_within {
+    expect Set.of(given[from..from + turn_within]).size == 4
+  }
+}
+
+test "a full build admits nothing" {
+  var state = state_with_a_common_seed(4)
+  expect is_full(state, "v1") and not is_full(state_with_a_common_seed(5), "v1")
+  expect admit_seed(edit state, "fifth", 2, [9]) fails error.Error { status: 409, .. }
+}
+
+type Small = Int where 1 <= it <= 6
+type FewBranches = Int where 0 <= it <= 15
+type Step = admit(Small, List<FewBranches>) | turn | raise_limit
+
+test "no seed waits longer than the set number of claims" (limit: Small, steps: List<Step>) {
+  var state = new_state(limit), waited = Map<Text, Int>()
+  for i, step in steps {
+    build = state.build("v1")
+    match step {
+      :admit(length, reached) => if collection(state).size < build.turn_within {
+        branches = sequences.distinct(reached.map(branch => u32(branch)))
+        if corpus.has_new_branch(state, "v1", branches) {
+          admit_seed(edit state, "{i}", length, branches)
+        }
+      }
+      :raise_limit => state.builds.put("v1", Build { ..build, turn_within: build.turn_within + 1 })
+      :turn => if take_turn(edit state, "v1") is some(given) {
+        expect collection(state).has(given)
+        for id in collection(state) { waited.increment(id) }
+        waited[given] = 0
+        expect collection(state).all(id => (waited.get(id) else 0) < build.turn_within)
+      }
+    }
+  }
+}
