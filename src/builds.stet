@@ -33,6 +33,7 @@ data BuildView is Json {
   seeds: Int,
   retired_seeds: Int,
   waiting_candidates: Int,
+  claims: Int,
 }
 
 fn view_of(state: State, name: Str) -> BuildView {
@@ -48,6 +49,7 @@ fn view_of(state: State, name: Str) -> BuildView {
     seeds: state.rotation.count_under(name),
     retired_seeds: state.seeds.count_under(name) - state.rotation.count_under(name),
     waiting_candidates: state.candidates.count_under(name),
+    claims: build.claims,
   }
 }
 

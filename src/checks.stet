@@ -83,6 +83,7 @@ fn settle(edit state: State, build: Str, id: Str, run: Run, now: Moment) -> Outc
   seed = Seed {
     operations: candidate.operations,
     branches,
+    parent: candidate.parent,
     first_worker: first.worker,
     second_worker: run.worker,
     admitted_at: now,

@@ -1,5 +1,4 @@
 // The routes that show a build's seeds and what they cover.
-import error
 import json { Json }
 import server/http { Request, SignedIn }
 import server/verbs { Verbs }
@@ -21,6 +20,7 @@ data SeedView is Json {
   status: Status,
   operations: List<Text>,
   branch_count: Int,
+  parent: Text?,
   first_worker: Text,
   second_worker: Text,
   admitted_at: Moment,
@@ -28,12 +28,13 @@ data SeedView is Json {
 }
 
 fn view_of(state: State, build: Str, id: Str) -> SeedView {
-  seed = error.found(state.seeds.get((build, id)))
+  seed = state.seed(build, id)
   SeedView {
     id,
     status: if state.rotation.has((build, id)) { :active } else { :retired },
     operations: seed.operations,
     branch_count: seed.branches.size,
+    parent: seed.parent,
     first_worker: seed.first_worker,
     second_worker: seed.second_worker,
     admitted_at: seed.admitted_at,
@@ -51,8 +52,7 @@ fn list_seeds(_: Maintainer, request: Request, build: Str, wanted: Wanted) -> Li
 
 fn show_seed(_: Maintainer, request: Request, build: Str, id: Str) -> SeedView {
   database.read(request, state => {
-    seed = error.found(state.seeds.get((build, id)))
-    SeedView { ..view_of(state, build, id), branches: seed.branches }
+    SeedView { ..view_of(state, build, id), branches: state.seed(build, id).branches }
   })
 }
 

@@ -10,6 +10,7 @@ import ./access
 import ./builds
 import ./candidates
 import ./checks
+import ./claims
 import ./coverage
 import ./state { database }
 import ./workers
@@ -19,6 +20,7 @@ fn add_routes(edit router: http.Router<Text>) {
   workers.add_routes(edit router)
   candidates.add_routes(edit router)
   checks.add_routes(edit router)
+  claims.add_routes(edit router)
   coverage.add_routes(edit router)
   router.health("/healthz", () => true)
 }

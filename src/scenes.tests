@@ -1,5 +1,5 @@
 // Helpers for the tests that run the real server on a simulated network, disk and clock.
-import json
+import json { Json }
 import server/scenarios { Reply, TestClient, as_user }
 import ./main
 
@@ -56,4 +56,26 @@ pub fn add_seed(build: Str, length: Size, branches: List<Int>) -> Text {
 
 pub fn covered_branches(build: Str) -> Int {
   maintainer().get("/builds/{build}").int_at("covered_branches")
+}
+
+pub fn new_claim(worker: TestClient, build: Str, budget: Int = 100) -> Reply {
+  worker.post("/builds/{build}/claims", json.object().put("budget", budget).finish())
+}
+
+data Find is Json { operations: List<Text>, branches: List<Int> }
+
+// Each find is a sequence's length, and the branches that it reached.
+pub fn report_finds(
+  worker: TestClient,
+  build: Str,
+  id: Int,
+  finds: List<(Size, List<Int>)>,
+  effort: Int = 100,
+) -> Reply {
+  sent =
+    finds.map(((length, branches)) => Find { operations: List.filled(length, "sync"), branches })
+  worker.post(
+    "/builds/{build}/claims/{id}",
+    json.object().put("effort", effort).put("finds", sent).finish(),
+  )
 }

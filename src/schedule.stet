@@ -39,7 +39,7 @@ pub fn take_turn(edit state: State, build: Str) -> Text? {
   current.claims += 1
 
   id = reserved_by(state, build, current.claims) else first_id
-  seed = state.seeds.get((build, id)) else panic("a seed is never removed")
+  seed = state.seed(build, id)
   was = state.standing(build, id)
   state.rotation.put((build, id), Standing {
     ..was,

@@ -47,6 +47,7 @@ pub data Run { worker: Text, branches: List<BranchId> }
 // A sequence that may become a seed, once two workers have run it.
 pub data Candidate {
   operations: Sequence,
+  parent: Text? = none,    // the seed that it's a variation of, unless it's a maintainer's
   first_run: Run? = none,  // A maintainer's sequence starts without one.
   checker: Text? = none,   // the worker that it was last given to
   ready_at: Moment,        // when it may next be given to a worker
@@ -59,11 +60,17 @@ pub fn Candidate.was_run_by(self, worker: Str) -> Bool {
 // A build's name, and an id within that build.
 pub type Key = (Text, Text)
 
-pub data CandidateIndexes { ready_at: store.Index<(Text, Moment)> }
+pub data CandidateIndexes {
+  ready_at: store.Index<(Text, Moment)>,  // by build
+  finder: store.Index<(Text, Text)>,      // the worker that reported it, and the build
+}
 
 CandidateIndexes is store.Indexes<Key, Candidate> {
   fn add_keys(edit self, key: Key, candidate: Candidate) {
     @ready_at.add((key.0, candidate.ready_at))
+    if candidate.parent is not none and candidate.first_run is some(run) {
+      @finder.add((run.worker, key.0))
+    }
   }
 }
 
@@ -71,6 +78,7 @@ CandidateIndexes is store.Indexes<Key, Candidate> {
 pub data Seed {
   operations: Sequence,
   branches: List<BranchId>,  // those that both workers reached, in ascending order
+  parent: Text? = none,
   first_worker: Text,
   second_worker: Text,
   admitted_at: Moment,
@@ -108,10 +116,23 @@ StandingIndexes is store.Indexes<Key, Standing> {
   }
 }
 
+// A claim that hasn't been reported. Its key is its build and its number.
+pub data OpenClaim { worker: Text, seed: Text, budget: Int, expires_at: Moment }
+
+pub data ClaimIndexes { worker: store.Index<Text>, expiry: store.Index<(Text, Moment)> }
+
+ClaimIndexes is store.Indexes<(Text, Int), OpenClaim> {
+  fn add_keys(edit self, _key: (Text, Int), open: OpenClaim) {
+    @worker.add(open.worker)
+    @expiry.add((open.worker, open.expires_at))
+  }
+}
+
 pub type State {
   pub builds: store.Table<Text, Build> = store.Table(),                                   // by name
   pub workers: store.Table<Text, Worker, store.InMemory, WorkerIndexes> = store.Table(),  // by id
   pub candidates: store.Table<Key, Candidate, store.InMemory, CandidateIndexes> = store.Table(),
+  pub claims: store.Table<(Text, Int), OpenClaim, store.InMemory, ClaimIndexes> = store.Table(),
   pub seeds: store.Table<Key, Seed> = store.Table(),
   pub branches: store.Table<(Text, BranchId), Branch, store.InMemory, BranchIndexes> =
     store.Table(),
@@ -145,6 +166,8 @@ pub fn State.open_build(self, name: Str) -> Build {
 
   build
 }
+
+pub fn State.seed(self, build: Str, id: Str) -> Seed { error.found(@seeds.get((build, id))) }
 
 pub fn State.standing(self, build: Str, id: Str) -> Standing {
   @rotation.get((build, id)) else panic("the caller knows that this seed isn't retired")

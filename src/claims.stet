@@ -1,0 +1,107 @@
+// The routes by which a worker claims a seed to vary, and reports what came of it.
+import error
+import json { Json }
+import server/http { Created, Reply, Request, Response, SignedIn }
+import server/saved_state { Tx }
+import server/verbs { Verbs }
+import ./access
+import ./corpus
+import ./schedule
+import ./sequences { Reached, Sequence }
+import ./state { Budget, Candidate, OpenClaim, Run, State, database }
+
+const claim_lifetime = 24h
+const max_open_claims = 1_000  // for each worker
+const max_waiting_finds = 500  // for each worker in each build
+
+pub fn add_routes(edit router: http.Router<Text>) {
+  router.write("POST /builds/:build/claims", claim_seed)
+  router.with(http.Options { max_body: sequences.max_upload }, group => {
+    group.write("POST /builds/:build/claims/:id", report)
+  })
+}
+
+data NewClaim is Json { budget: Budget }
+
+data ClaimView is Json {
+  id: Int,
+  seed: Text,
+  operations: List<Text>,
+  budget: Int,
+  expires_at: Moment,
+}
+
+fn claim_seed(caller: SignedIn<Text>, request: Request, build: Str, new: NewClaim) -> Response {
+  database.write(request, caller, (state, tx) => {
+    worker = access.worker_for(state, tx)
+    budget = min(new.budget, state.open_build(build).max_budget)
+
+    // Expired claims are removed here, so no worker ever has more rows than its limit.
+    expired = state.claims.all_by(it => it.expiry).under(worker).through((worker, tx.now)).keys()
+    for key in expired { state.claims.remove(key) }
+    if state.claims.count_by(it => it.worker, worker) >= max_open_claims {
+      fail error.new(429, "too many claims haven't been reported", code: "too_many_claims")
+    }
+
+    seed = schedule.take_turn(edit state, build) else return http.empty(204)
+    (id, expires_at) = (state.build(build).claims, tx.now + claim_lifetime)
+    state.claims.insert((build, id), OpenClaim { worker, seed, budget, expires_at })
+    operations = state.seed(build, seed).operations
+    Created(ClaimView { id, seed, operations, budget, expires_at }).respond()
+  })
+}
+
+// A variation of the seed, and what it reached.
+data Find is Json { operations: Sequence, branches: Reached }
+
+type Finds = List<Find> where it.size <= 100
+type Effort = Int where it >= 0
+data Report is Json { effort: Effort, finds: Finds = [] }
+
+type Outcome = queued | nothing_new | too_many_waiting
+data FindReceipt is Json { outcome: Outcome, id: Text? = none }
+data Receipt is Json { finds: List<FindReceipt> }
+
+fn report(caller: SignedIn<Text>, request: Request, build: Str, id: Int, sent: Report) -> Response {
+  database.write(request, caller, (state, tx) => {
+    worker = access.worker_for(state, tx)
+    _ = state.open_build(build)
+    claimed = error.found(state.claims.get((build, id)))
+    if claimed.worker != worker or claimed.expires_at <= tx.now { fail error.not_found() }
+    error.check(sent.effort <= claimed.budget, "effort is over the budget", code: "over_budget")
+    state.claims.remove((build, id))
+
+    var receipts = List<FindReceipt>()
+    for find in sent.finds {
+      receipts.push(queue_find(edit state, edit tx, build, claimed, find))
+    }
+
+    http.json_of(200, Receipt { finds: receipts })
+  })
+}
+
+fn queue_find(
+  edit state: State,
+  edit tx: Tx,
+  build: Str,
+  claimed: OpenClaim,
+  find: Find,
+) -> FindReceipt {
+  if not corpus.has_new_branch(state, build, find.branches) {
+    return FindReceipt { outcome: :nothing_new }
+  }
+
+  if state.candidates.count_by(it => it.finder, (claimed.worker, build)) >= max_waiting_finds {
+    return FindReceipt { outcome: :too_many_waiting }
+  }
+
+  id = tx.new_id()
+  state.candidates.insert((build, id), Candidate {
+    operations: find.operations,
+    parent: claimed.seed,
+    first_run: Run { worker: tx.user_id, branches: sequences.distinct(find.branches) },
+    ready_at: tx.now,
+  })
+
+  FindReceipt { outcome: :queued, id }
+}
