@@ -34,6 +34,7 @@ data BuildView is Json {
   retired_seeds: Int,
   waiting_candidates: Int,
   claims: Int,
+  effort: Int,
 }
 
 fn view_of(state: State, name: Str) -> BuildView {
@@ -50,6 +51,7 @@ fn view_of(state: State, name: Str) -> BuildView {
     retired_seeds: state.seeds.count_under(name) - state.rotation.count_under(name),
     waiting_candidates: state.candidates.count_under(name),
     claims: build.claims,
+    effort: build.effort,
   }
 }
 

@@ -70,6 +70,7 @@ fn report(caller: SignedIn<Text>, request: Request, build: Str, id: Int, sent: R
     if claimed.worker != worker or claimed.expires_at <= tx.now { fail error.not_found() }
     error.check(sent.effort <= claimed.budget, "effort is over the budget", code: "over_budget")
     state.claims.remove((build, id))
+    schedule.record_effort(edit state, build, claimed.seed, sent.effort)
 
     var receipts = List<FindReceipt>()
     for find in sent.finds {

@@ -89,3 +89,20 @@ test "a worker is told when too many of its finds are waiting" {
     expect receipt.text_at("finds.0.outcome") == "queued"
   })
 }
+
+test "a seed rests after fruitless effort, and wakes when a variation of it is admitted" {
+  with_server(() => {
+    add_build("v1", rest_after: 200)
+    (ann, seed) = (new_worker("ann"), add_seed("v1", 1, [1]))
+    path = "/builds/v1/seeds/{seed}"
+    _ = report_finds(ann, "v1", new_claim(ann, "v1").int_at("id"), [])
+    expect maintainer().get(path).text_at("status") == "active"
+    _ = report_finds(ann, "v1", new_claim(ann, "v1").int_at("id"), [(2, [1, 2])])
+    expect maintainer().get(path).text_at("status") == "resting"
+
+    expect run_check(new_worker("bo"), "v1", [1, 2]) == "admitted"
+    woken = maintainer().get(path)
+    expect woken.text_at("status") == "active" and woken.int_at("fruitless_effort") == 0
+    expect woken.int_at("turns") == 2 and maintainer().get("/builds/v1").int_at("effort") == 200
+  })
+}

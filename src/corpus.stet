@@ -21,6 +21,7 @@ pub fn has_new_branch(state: State, build: Str, branches: [BranchId]) -> Bool {
 pub fn admit(edit state: State, build: Str, id: Str, seed: Seed) {
   schedule.enter(edit state, build, id)
   state.seeds.insert((build, id), seed)
+  if seed.parent is some(parent) { schedule.record_yield(edit state, build, parent) }
   for displaced in cover(edit state, build, id, seed) {
     if state.branches.count_by(it => it.keeper, (build, displaced)) == 0 {
       state.rotation.remove((build, displaced))

@@ -5,7 +5,7 @@ import server/verbs { Verbs }
 import ./access { Maintainer }
 import ./pages { Listing, Wanted }
 import ./sequences { BranchId }
-import ./state { State, database }
+import ./state { Standing, State, database }
 
 pub fn add_routes(edit router: http.Router<Text>) {
   router.read("GET /builds/:build/seeds", list_seeds)
@@ -13,11 +13,21 @@ pub fn add_routes(edit router: http.Router<Text>) {
   router.read("GET /builds/:build/branches", list_branches)
 }
 
-type Status = active | retired
+type Status = active | resting | retired
+
+fn status_of(standing: Standing?) -> Status {
+  match standing?.is_resting {
+    some(false) => :active
+    some(true) => :resting
+    none => :retired
+  }
+}
 
 data SeedView is Json {
   id: Text,
   status: Status,
+  turns: Int?,
+  fruitless_effort: Int?,
   operations: List<Text>,
   branch_count: Int,
   parent: Text?,
@@ -28,10 +38,12 @@ data SeedView is Json {
 }
 
 fn view_of(state: State, build: Str, id: Str) -> SeedView {
-  seed = state.seed(build, id)
+  (seed, standing) = (state.seed(build, id), state.rotation.get((build, id)))
   SeedView {
     id,
-    status: if state.rotation.has((build, id)) { :active } else { :retired },
+    status: status_of(standing),
+    turns: standing?.turns,
+    fruitless_effort: standing?.fruitless_effort,
     operations: seed.operations,
     branch_count: seed.branches.size,
     parent: seed.parent,

@@ -4,9 +4,12 @@
 // A claim that's reserved goes to its seed. Any other goes to the seed at the front of a line,
 // which is where rare branches are favored. Whichever way a seed gets a turn, it then reserves the
 // claim that's `turn_within` later, which no other seed can have reserved yet.
+//
+// Resting seeds stand behind all the others, so they get only their reserved claims, unless every
+// seed is resting.
 import error
 import ./sequences { BranchId }
-import ./state { Standing, State }
+import ./state { Build, Standing, State }
 
 // Each seed needs a claim of its own to reserve.
 pub fn is_full(state: State, build: Str) -> Bool {
@@ -34,7 +37,7 @@ pub fn enter(edit state: State, build: Str, id: Str) {
 // Counts a claim, and returns the id of its seed. Returns none if the build has no seeds.
 pub fn take_turn(edit state: State, build: Str) -> Text? {
   var current = state.build(build)
-  (_, first_id) = try state.rotation.all_by(it => it.place).under(build).limit(1).keys().first()
+  (_, first_id) = try state.rotation.all_by(it => it.line).under(build).limit(1).keys().first()
   current.front = max(current.front, state.standing(build, first_id).place)
   current.claims += 1
 
@@ -67,4 +70,22 @@ fn rarest_count(state: State, build: Str, branches: [BranchId]) -> Int {
   })
 
   counts.min() else panic("a seed has at least one branch")
+}
+
+// Counts the effort that a worker has spent on a seed, and rests the seed if that's enough. A find
+// doesn't count as a yield until it's admitted, so a worker can't keep a seed awake by itself.
+pub fn record_effort(edit state: State, build: Str, id: Str, effort: Int) {
+  current = state.build(build)
+  state.builds.put(build, Build { ..current, effort: current.effort + effort })
+
+  var standing = state.rotation.get((build, id)) else return  // It was retired in the meantime.
+  standing.fruitless_effort += effort
+  standing.is_resting = standing.fruitless_effort >= current.rest_after
+  state.rotation.put((build, id), standing)
+}
+
+// Wakes a seed, unless it's retired, because one of its variations has been admitted.
+pub fn record_yield(edit state: State, build: Str, id: Str) {
+  standing = state.rotation.get((build, id)) else return
+  state.rotation.put((build, id), Standing { ..standing, fruitless_effort: 0, is_resting: false })
 }

@@ -48,9 +48,40 @@ test "a full build admits nothing" {
   expect admit_seed(edit state, "fifth", 2, [9]) fails error.Error { status: 409, .. }
 }
 
+test "a resting seed gets only its reserved turns" {
+  var state = new_state(10, rest_after: 100)
+  admit_seed(edit state, "tired", 1, [1])
+  admit_seed(edit state, "fresh", 1, [2])
+  record_effort(edit state, "v1", "tired", 99)
+  expect take_turns(edit state, 20).count(id => id == "tired") == 10
+
+  record_effort(edit state, "v1", "tired", 1)
+  expect take_turns(edit state, 100).count(id => id == "tired") == 10
+
+  // Once it's woken, it doesn't get back the turns that it missed. It had the last claim, so it
+  // starts from behind the other seed.
+  record_yield(edit state, "v1", "tired")
+  expect take_turns(edit state, 6) == ["fresh", "fresh", "tired", "fresh", "tired", "fresh"]
+}
+
+test "when every seed is resting, they share the claims" {
+  var state = state_with_a_common_seed(1_000)
+  for id in collection(state) { record_effort(edit state, "v1", id, 1_000) }
+  expect take_turns(edit state, 130).count(id => id == "common") == 10
+}
+
+test "a retired seed isn't brought back by a late report or a late yield" {
+  var state = new_state()
+  admit_seed(edit state, "long", 2, [1])
+  admit_seed(edit state, "short", 1, [1, 2])
+  record_effort(edit state, "v1", "long", 5)
+  record_yield(edit state, "v1", "long")
+  expect collection(state) == ["short"] and state.build("v1").effort == 5
+}
+
 type Small = Int where 1 <= it <= 6
 type FewBranches = Int where 0 <= it <= 15
-type Step = admit(Small, List<FewBranches>) | turn | raise_limit
+type Step = admit(Small, List<FewBranches>) | turn | rest(Small) | raise_limit
 
 test "no seed waits longer than the set number of claims" (limit: Small, steps: List<Step>) {
   var state = new_state(limit), waited = Map<Text, Int>()
@@ -62,6 +93,9 @@ test "no seed waits longer than the set number of claims" (limit: Small, steps: 
         if corpus.has_new_branch(state, "v1", branches) {
           admit_seed(edit state, "{i}", length, branches)
         }
+      }
+      :rest(nth) => if collection(state).get(nth - 1) is some(id) {
+        record_effort(edit state, "v1", id, build.rest_after)
       }
       :raise_limit => state.builds.put("v1", Build { ..build, turn_within: build.turn_within + 1 })
       :turn => if take_turn(edit state, "v1") is some(given) {

@@ -25,6 +25,7 @@ pub data Build {
   rest_after: Budget,      // A seed rests after this much effort has yielded nothing.
   is_open: Bool = true,
   claims: Int = 0,  // how many have been made, which is also the latest one's number
+  effort: Int = 0,  // the total that has been reported
   front: Int = 0,   // the place that the front of the line has reached
 }
 
@@ -105,14 +106,19 @@ pub data Standing {
   due: Int,            // the number of the claim that's reserved for it
   place: Int,          // its place in the line, where the lowest goes first
   turns: Int = 0,
+  fruitless_effort: Int = 0,  // spent on it since one of its variations was last admitted
+  is_resting: Bool = false,
 }
 
-pub data StandingIndexes { due: store.Index<(Text, Int)>, place: store.Index<(Text, Int)> }
+pub data StandingIndexes {
+  due: store.Index<(Text, Int)>,
+  line: store.Index<(Text, Int, Int)>,  // by build, with resting seeds last, and then by place
+}
 
 StandingIndexes is store.Indexes<Key, Standing> {
   fn add_keys(edit self, key: Key, standing: Standing) {
     @due.add_unique((key.0, standing.due))
-    @place.add((key.0, standing.place))
+    @line.add((key.0, if standing.is_resting { 1 } else { 0 }, standing.place))
   }
 }
 
