@@ -13,6 +13,10 @@ import ./state { Candidate, Run, Seed, State, database }
 // A worker has a check to itself for this long. After that, another may be given it.
 const check_lease = 10m
 
+// How many overtaken candidates one request may drop, which keeps its change short. If there are
+// more, the next is handed out, and its result drops it.
+const max_dropped = 10
+
 pub fn add_routes(edit router: http.Router<Text>) {
   router.write("POST /builds/:build/checks", start)
   router.with(http.Options { max_body: sequences.max_upload }, group => {
@@ -27,6 +31,7 @@ fn start(caller: SignedIn<Text>, request: Request, build: Str) -> Response {
     worker = access.worker_for(state, tx)
     _ = state.open_build(build)
     if schedule.is_full(state, build) { return http.empty(204) }
+    drop_overtaken(edit state, build, worker, tx.now)
     id = next_candidate(state, build, worker, tx.now) else return http.empty(204)
     candidate = state.candidates.get((build, id)) else panic("it was just found")
     state.candidates.put((build, id), Candidate {
@@ -46,6 +51,17 @@ fn next_candidate(state: State, build: Str, worker: Str, now: Moment) -> Text? {
   }
 
   none
+}
+
+// Many workers may find the same branch at about the same time. Once one find is admitted, the
+// others aren't worth a second run.
+fn drop_overtaken(edit state: State, build: Str, worker: Str, now: Moment) {
+  for _ in 0..max_dropped {
+    id = next_candidate(state, build, worker, now) else return
+    first = state.candidates.get((build, id))?.first_run else return
+    if corpus.has_new_branch(state, build, first.branches) { return }
+    state.candidates.remove((build, id))
+  }
 }
 
 data CheckResult is Json { branches: Reached }

@@ -1,8 +1,8 @@
 import tasks
 import server/scenarios { wait }
 import ./scenes {
-  add_build, add_seed, add_starter, covered_branches, finish_check, maintainer, new_worker,
-  run_check, start_check, with_server,
+  add_build, add_seed, add_starter, covered_branches, finish_check, maintainer, new_claim,
+  new_worker, report_finds, run_check, start_check, with_server,
 }
 
 with scenarios
@@ -136,5 +136,18 @@ test "candidates wait while a build is full, until its turn_within is raised" {
 
     _ = maintainer().patch("/builds/v1", `{"turn_within":2}`)
     expect run_check(bo, "v1", [1, 2]) == "admitted"
+  })
+}
+
+test "finds that another has overtaken are dropped, ten at a time, without a second run" {
+  with_server(() => {
+    add_build("v1")
+    (ann, bo, _) = (new_worker("ann"), new_worker("bo"), add_seed("v1", 1, [1]))
+    finds = List<(Size, List<Int>)>.filled(14, (1, [2])) + [(5, [2, 3])]
+    _ = report_finds(ann, "v1", new_claim(ann, "v1").int_at("id"), finds)
+    expect run_check(bo, "v1", [2]) == "admitted"
+    expect run_check(bo, "v1", [2]) == "nothing_new"
+    expect start_check(bo, "v1").int_at("operations.size") == 5
+    expect maintainer().get("/builds/v1").int_at("waiting_candidates") == 1
   })
 }

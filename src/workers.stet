@@ -42,11 +42,17 @@ fn list(_: Maintainer, request: Request, wanted: Wanted) -> Listing<WorkerView> 
   })
 }
 
-// The row stays, since seeds and failures name the worker.
+// The row stays, since seeds name the worker. Its finds and claims go, since its word no longer
+// counts.
 fn revoke(caller: Maintainer, request: Request, id: Str) -> Response {
   database.write(request, caller, (state, _) => {
     worker = error.found(state.workers.get(id))
     state.workers.put(id, Worker { ..worker, key_hash: none })
+    for key in state.claims.all_with_key(it => it.worker, id).keys() { state.claims.remove(key) }
+    for key in state.candidates.all_by(it => it.finder).under(id).keys() {
+      state.candidates.remove(key)
+    }
+
     http.empty(204)
   })
 }

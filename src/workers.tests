@@ -1,5 +1,7 @@
 import server/scenarios { as_user, kill, start }
-import ./scenes { maintainer, new_worker, with_server }
+import ./scenes {
+  add_build, add_seed, maintainer, new_claim, new_worker, report_finds, with_server,
+}
 
 with scenarios
 
@@ -26,5 +28,19 @@ test "a worker can't enroll another, or set up a build" {
     expect ann.post("/workers", `{"name":"ann again"}`).status() == 403
     expect ann.get("/workers").status() == 403
     expect ann.post("/builds", `{"name":"v1"}`).status() == 403
+  })
+}
+
+test "a revoked worker's finds are dropped, and nobody else's are" {
+  with_server(() => {
+    add_build("v1")
+    (ann, bo, _) = (new_worker("ann"), new_worker("bo"), add_seed("v1", 1, [1]))
+    _ = report_finds(ann, "v1", new_claim(ann, "v1").int_at("id"), [(1, [2])])
+    kept =
+      report_finds(bo, "v1", new_claim(bo, "v1").int_at("id"), [(1, [3])]).text_at("finds.0.id")
+
+    _ = maintainer().delete("/workers/{maintainer().get("/workers").text_at("items.0.id")}")
+    waiting = maintainer().get("/builds/v1/candidates")
+    expect waiting.int_at("items.size") == 1 and waiting.text_at("items.0.id") == kept
   })
 }
