@@ -33,6 +33,7 @@ data BuildView is Json {
   seeds: Int,
   retired_seeds: Int,
   waiting_candidates: Int,
+  failure_locations: Int,
   claims: Int,
   effort: Int,
 }
@@ -50,6 +51,7 @@ fn view_of(state: State, name: Str) -> BuildView {
     seeds: state.rotation.count_under(name),
     retired_seeds: state.seeds.count_under(name) - state.rotation.count_under(name),
     waiting_candidates: state.candidates.count_under(name),
+    failure_locations: state.failures.count_under(name),
     claims: build.claims,
     effort: build.effort,
   }

@@ -6,9 +6,10 @@ import server/http { Created, Reply, Request, Response, SignedIn }
 import server/verbs { Verbs }
 import ./access
 import ./corpus
+import ./failures { Failure }
 import ./schedule
 import ./sequences { Reached }
-import ./state { Candidate, Run, Seed, State, database }
+import ./state { Candidate, Location, Message, Run, Seed, State, database }
 
 // A worker has a check to itself for this long. After that, another may be given it.
 const check_lease = 10m
@@ -64,9 +65,10 @@ fn drop_overtaken(edit state: State, build: Str, worker: Str, now: Moment) {
   }
 }
 
-data CheckResult is Json { branches: Reached }
+data CheckFailure is Json { location: Location, message: Message = "" }
+data CheckResult is Json { branches: Reached, failure: CheckFailure? }
 
-type Outcome = awaiting_second_run | admitted | nothing_new
+type Outcome = awaiting_second_run | admitted | nothing_new | failed
 data Verdict is Json { outcome: Outcome }
 
 fn finish(
@@ -80,36 +82,28 @@ fn finish(
   database.write(request, caller, (state, tx) => {
     run = Run { worker: access.worker_for(state, tx), branches }
     _ = state.open_build(build)
-    http.json_of(200, Verdict { outcome: settle(edit state, build, id, run, tx.now) })
+    candidate = error.found(state.candidates.get((build, id)))
+    if candidate.checker != run.worker or candidate.was_run_by(run.worker) {
+      fail error.not_found()
+    }
+
+    state.candidates.remove((build, id))
+    outcome: Outcome = if result.failure is some(CheckFailure { location, message }) {
+      failure = Failure { operations: candidate.operations, location, message }
+      failures.record(edit state, build, run.worker, failure, tx.now)
+      :failed
+    } else if candidate.first_run is some(first) {
+      take_second_run(edit state, build, id, candidate, first, run, tx.now)
+    } else {
+      take_first_run(edit state, build, id, candidate, run, tx.now)
+    }
+
+    http.json_of(200, Verdict { outcome })
   })
 }
 
-fn settle(edit state: State, build: Str, id: Str, run: Run, now: Moment) -> Outcome {
-  candidate = error.found(state.candidates.get((build, id)))
-  if candidate.checker != run.worker or candidate.was_run_by(run.worker) { fail error.not_found() }
-
-  first =
-    candidate.first_run else return record_first_run(edit state, build, id, candidate, run, now)
-  state.candidates.remove((build, id))
-
-  // Another seed may have covered the candidate's new branches while it waited.
-  branches = corpus.confirmed_branches(first.branches, run.branches)
-  if not corpus.has_new_branch(state, build, branches) { return :nothing_new }
-
-  seed = Seed {
-    operations: candidate.operations,
-    branches,
-    parent: candidate.parent,
-    first_worker: first.worker,
-    second_worker: run.worker,
-    admitted_at: now,
-  }
-
-  corpus.admit(edit state, build, id, seed)
-  :admitted
-}
-
-fn record_first_run(
+// Puts a maintainer's sequence back in the queue, if it's worth a second run.
+fn take_first_run(
   edit state: State,
   build: Str,
   id: Str,
@@ -117,17 +111,35 @@ fn record_first_run(
   run: Run,
   now: Moment,
 ) -> Outcome {
-  if not corpus.has_new_branch(state, build, run.branches) {
-    state.candidates.remove((build, id))
-    return :nothing_new
+  if not corpus.has_new_branch(state, build, run.branches) { return :nothing_new }
+
+  waiting = Candidate { ..candidate, first_run: run, checker: none, ready_at: now }
+  state.candidates.insert((build, id), waiting)
+  :awaiting_second_run
+}
+
+fn take_second_run(
+  edit state: State,
+  build: Str,
+  id: Str,
+  candidate: Candidate,
+  first: Run,
+  second: Run,
+  now: Moment,
+) -> Outcome {
+  // Another seed may have covered the candidate's new branches while it waited.
+  branches = corpus.confirmed_branches(first.branches, second.branches)
+  if not corpus.has_new_branch(state, build, branches) { return :nothing_new }
+
+  seed = Seed {
+    operations: candidate.operations,
+    branches,
+    parent: candidate.parent,
+    first_worker: first.worker,
+    second_worker: second.worker,
+    admitted_at: now,
   }
 
-  state.candidates.put((build, id), Candidate {
-    ..candidate,
-    first_run: run,
-    checker: none,
-    ready_at: now,
-  })
-
-  :awaiting_second_run
+  corpus.admit(edit state, build, id, seed)
+  :admitted
 }

@@ -6,6 +6,7 @@ import server/saved_state { Tx }
 import server/verbs { Verbs }
 import ./access
 import ./corpus
+import ./failures { Failure }
 import ./schedule
 import ./sequences { Reached, Sequence }
 import ./state { Budget, Candidate, OpenClaim, Run, State, database }
@@ -55,8 +56,9 @@ fn claim_seed(caller: SignedIn<Text>, request: Request, build: Str, new: NewClai
 data Find is Json { operations: Sequence, branches: Reached }
 
 type Finds = List<Find> where it.size <= 100
+type Failures = List<Failure> where it.size <= 100
 type Effort = Int where it >= 0
-data Report is Json { effort: Effort, finds: Finds = [] }
+data Report is Json { effort: Effort, finds: Finds = [], failures: Failures = [] }
 
 type Outcome = queued | nothing_new | too_many_waiting
 data FindReceipt is Json { outcome: Outcome, id: Text? = none }
@@ -71,6 +73,7 @@ fn report(caller: SignedIn<Text>, request: Request, build: Str, id: Int, sent: R
     error.check(sent.effort <= claimed.budget, "effort is over the budget", code: "over_budget")
     state.claims.remove((build, id))
     schedule.record_effort(edit state, build, claimed.seed, sent.effort)
+    for failure in sent.failures { failures.record(edit state, build, worker, failure, tx.now) }
 
     var receipts = List<FindReceipt>()
     for find in sent.finds {

@@ -12,6 +12,7 @@ import ./candidates
 import ./checks
 import ./claims
 import ./coverage
+import ./failures
 import ./state { database }
 import ./workers
 
@@ -22,6 +23,7 @@ fn add_routes(edit router: http.Router<Text>) {
   checks.add_routes(edit router)
   claims.add_routes(edit router)
   coverage.add_routes(edit router)
+  failures.add_routes(edit router)
   router.health("/healthz", () => true)
 }
 

@@ -1,5 +1,6 @@
 // The stored data. Each change is synced to disk before its response is sent.
 import error
+import json { Json }
 import server/saved_state { Tx }
 import server/store
 import ./sequences { BranchId, Sequence }
@@ -134,11 +135,29 @@ ClaimIndexes is store.Indexes<(Text, Int), OpenClaim> {
   }
 }
 
+// Such as "fs/inode.c:120". Two locations are the same only if they're spelled the same.
+pub type Location = Text where 1 <= it.size <= 500
+pub type Message = Text where it.size <= 16_384
+
+pub data Sighting is Json { operations: Sequence, message: Message, worker: Text, at: Moment }
+
+// The failures at one location. Nobody confirms them, so the first is kept beside the shortest.
+pub data FailureGroup { count: Int, first: Sighting, shortest: Sighting, last_seen: Moment }
+
+pub data FailureIndexes { first_worker: store.Index<(Text, Text)> }  // by build
+
+FailureIndexes is store.Indexes<Key, FailureGroup> {
+  fn add_keys(edit self, key: Key, group: FailureGroup) {
+    @first_worker.add((key.0, group.first.worker))
+  }
+}
+
 pub type State {
   pub builds: store.Table<Text, Build> = store.Table(),                                   // by name
   pub workers: store.Table<Text, Worker, store.InMemory, WorkerIndexes> = store.Table(),  // by id
   pub candidates: store.Table<Key, Candidate, store.InMemory, CandidateIndexes> = store.Table(),
   pub claims: store.Table<(Text, Int), OpenClaim, store.InMemory, ClaimIndexes> = store.Table(),
+  pub failures: store.Table<Key, FailureGroup, store.InMemory, FailureIndexes> = store.Table(),
   pub seeds: store.Table<Key, Seed> = store.Table(),
   pub branches: store.Table<(Text, BranchId), Branch, store.InMemory, BranchIndexes> =
     store.Table(),

@@ -42,8 +42,8 @@ fn list(_: Maintainer, request: Request, wanted: Wanted) -> Listing<WorkerView> 
   })
 }
 
-// The row stays, since seeds name the worker. Its finds and claims go, since its word no longer
-// counts.
+// The row stays, since seeds and failures name the worker. Its finds and claims go, since its word
+// no longer counts.
 fn revoke(caller: Maintainer, request: Request, id: Str) -> Response {
   database.write(request, caller, (state, _) => {
     worker = error.found(state.workers.get(id))
