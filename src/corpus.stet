@@ -4,7 +4,7 @@
 // when it no longer keeps any branch, so an admission only has to look at its own branches.
 import ./schedule
 import ./sequences { BranchId }
-import ./state { Branch, Seed, State }
+import ./state { Branch, Build, Milestone, Seed, State }
 
 // Returns the branches that both runs reached. One that only a single run reached may be flaky, or
 // made up.
@@ -27,6 +27,14 @@ pub fn admit(edit state: State, build: Str, id: Str, seed: Seed) {
       state.rotation.remove((build, displaced))
     }
   }
+
+  add_milestone(edit state, build, id, seed.admitted_at)
+}
+
+fn add_milestone(edit state: State, build: Str, seed: Str, at: Moment) {
+  Build { claims, effort, .. } = state.build(build)
+  milestone = Milestone { at, seed, seeds: state.rotation.count_under(build), claims, effort }
+  state.milestones.insert((build, state.branches.count_under(build)), milestone)
 }
 
 // Records the seed's branches, and returns the ids of the seeds that it took a branch from.

@@ -5,12 +5,13 @@ import server/verbs { Verbs }
 import ./access { Maintainer }
 import ./pages { Listing, Wanted }
 import ./sequences { BranchId }
-import ./state { Standing, State, database }
+import ./state { Milestone, Standing, State, database }
 
 pub fn add_routes(edit router: http.Router<Text>) {
   router.read("GET /builds/:build/seeds", list_seeds)
   router.read("GET /builds/:build/seeds/:id", show_seed)
   router.read("GET /builds/:build/branches", list_branches)
+  router.read("GET /builds/:build/coverage", list_milestones)
 }
 
 type Status = active | resting | retired
@@ -82,6 +83,32 @@ fn list_branches(
     rows = state.branches.all().under(build)
     pages.listing(rows.page(wanted.from, wanted.limit, ((_, branch), covered) => {
       BranchView { branch, seed_count: covered.seed_count }
+    }))
+  })
+}
+
+data MilestoneView is Json {
+  at: Moment,
+  covered_branches: Int,
+  seed: Text,
+  seeds: Int,
+  claims: Int,
+  effort: Int,
+}
+
+// Coverage over time, oldest first.
+fn list_milestones(
+  _: Maintainer,
+  request: Request,
+  build: Str,
+  wanted: Wanted,
+) -> Listing<MilestoneView> {
+  database.read(request, state => {
+    _ = state.build(build)
+    rows = state.milestones.all().under(build)
+    pages.listing(rows.page(wanted.from, wanted.limit, ((_, covered_branches), milestone) => {
+      Milestone { at, seed, seeds, claims, effort } = milestone
+      MilestoneView { at, covered_branches, seed, seeds, claims, effort }
     }))
   })
 }

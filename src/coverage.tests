@@ -1,5 +1,7 @@
-import server/scenarios
-import ./scenes { add_build, add_seed, maintainer, with_server }
+import server/scenarios { wait }
+import ./scenes {
+  add_build, add_seed, maintainer, new_claim, new_worker, report_finds, with_server,
+}
 
 with scenarios
 
@@ -16,5 +18,23 @@ test "a retired seed leaves the collection, but can still be looked up" {
     expect maintainer().get("/builds/v1/seeds/{long}").text_at("status") == "retired"
     build = maintainer().get("/builds/v1")
     expect build.int_at("seeds") == 1 and build.int_at("retired_seeds") == 1
+  })
+}
+
+test "coverage over time has a point for each admission in that build" {
+  with_server(() => {
+    for name in ["v1", "v2"] { add_build(name) }
+    (ann, _) = (new_worker("ann"), add_seed("v1", 3, [1, 2]))
+    _ = add_seed("v2", 1, [7])
+    _ = report_finds(ann, "v1", new_claim(ann, "v1").int_at("id"), [], effort: 60)
+    wait(2h)
+    short = add_seed("v1", 2, [1, 2, 3, 4, 5])
+
+    points = maintainer().get("/builds/v1/coverage")
+    expect points.int_at("items.size") == 2 and points.is_time_near("items.1.at", 0s)
+    expect points.int_at("items.0.covered_branches") == 2 and points.int_at("items.0.effort") == 0
+    expect points.int_at("items.1.covered_branches") == 5 and points.int_at("items.1.effort") == 60
+    expect points.int_at("items.1.seeds") == 1 and points.int_at("items.1.claims") == 1
+    expect points.text_at("items.1.seed") == short
   })
 }

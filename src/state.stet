@@ -123,6 +123,10 @@ StandingIndexes is store.Indexes<Key, Standing> {
   }
 }
 
+// A build's totals just after a seed was admitted. Its key is the build and its number of covered
+// branches, which every admission raises.
+pub data Milestone { at: Moment, seed: Text, seeds: Int, claims: Int, effort: Int }
+
 // A claim that hasn't been reported. Its key is its build and its number.
 pub data OpenClaim { worker: Text, seed: Text, budget: Int, expires_at: Moment }
 
@@ -158,6 +162,7 @@ pub type State {
   pub candidates: store.Table<Key, Candidate, store.InMemory, CandidateIndexes> = store.Table(),
   pub claims: store.Table<(Text, Int), OpenClaim, store.InMemory, ClaimIndexes> = store.Table(),
   pub failures: store.Table<Key, FailureGroup, store.InMemory, FailureIndexes> = store.Table(),
+  pub milestones: store.Table<(Text, Int), Milestone> = store.Table(),
   pub seeds: store.Table<Key, Seed> = store.Table(),
   pub branches: store.Table<(Text, BranchId), Branch, store.InMemory, BranchIndexes> =
     store.Table(),
