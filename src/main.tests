@@ -1,0 +1,102 @@
+// Tests of the whole server. Each feature's own scenes are beside its module.
+import tasks
+import server/access_test { Customer }
+import server/request_search
+import server/scenarios { Reply, TestClient }
+import ./scenes {
+  add_build, add_seed, add_starter, covered_branches, finish_check, maintainer, new_claim,
+  new_worker, report_finds, run_check, start_check, with_server,
+}
+
+with scenarios
+
+test "whatever fails, an acknowledged find or seed is kept, and a retry doesn't add it twice" {
+  set_time_limit(120s)
+  with_server(() => {
+    add_build("v1")
+    _ = add_seed("v1", 3, [1])
+    (ann, bo) = (new_worker("ann"), new_worker("bo"))
+    candidate = add_starter("v1", ["sync"])
+    _ = run_check(ann, "v1", [1, 2])
+    _ = start_check(bo, "v1")
+    claimed = new_claim(ann, "v1").int_at("id")
+
+    replies = simulate(() => tasks.map_index(2, i => send_result(i, ann, claimed, bo, candidate)))
+    if replies[0].end is :status(200) {
+      expect maintainer().get("/builds/v1/candidates").contains(replies[0].text_at("finds.0.id"))
+    }
+
+    if replies[1].end is :status(200) { expect covered_branches("v1") == 2 }
+    expect maintainer().get("/builds/v1").int_at("seeds") == 1
+
+    retries = tasks.map_index(2, i => send_result(i, ann, claimed, bo, candidate))
+    expect retries[0].text_at("finds.0.outcome") == "queued"
+    expect retries[1].text_at("outcome") == "admitted"
+    build = maintainer().get("/builds/v1")
+    expect build.int_at("waiting_candidates") == 1 and build.int_at("effort") == 100
+    expect build.int_at("seeds") == 1 and build.int_at("retired_seeds") == 1
+  })
+}
+
+// The first result is a report with a find. The second confirms a seed, which retires another.
+fn send_result(
+  i: Int,
+  finder: TestClient,
+  claimed: Int,
+  checker: TestClient,
+  candidate: Str,
+) -> Reply {
+  if i == 0 {
+    report_finds(finder.with_header("idempotency-key", "k"), "v1", claimed, [(2, [1, 9])])
+  } else {
+    finish_check(checker.with_header("idempotency-key", "k"), "v1", candidate, [1, 2])
+  }
+}
+
+test "claims made at once each count, and between them give every seed its turn" {
+  with_server(() => {
+    add_build("v1", turn_within: 3)
+    seeds = [1, 2, 3].map(branch => add_seed("v1", 1, [branch]))
+    workers = ["ann", "bo", "cy"].map(name => new_worker(name))
+    replies = simulate(only: [], () => tasks.map_index(3, i => new_claim(workers[i], "v1")))
+    expect replies.map(reply => reply.int_at("id")).sorted() == [1, 2, 3]
+    expect replies.map(reply => reply.text_at("seed")).sorted() == seeds.sorted()
+  })
+}
+
+// A build that has passed through each kind of work, and has some of each still open.
+fn set_up_build(name: Str) -> Customer {
+  add_build(name, turn_within: 3, rest_after: 100)
+  (first, second) = (new_worker("{name} one"), new_worker("{name} two"))
+  for length in [3, 2] { _ = add_seed(name, length, [1, length]) }
+  _ = report_finds(first, name, new_claim(first, name).int_at("id"), [(1, [1, 2, 4]), (1, [5])])
+  _ = run_check(second, name, [1, 2, 4])
+  failure = `{"effort":1,"failures":[{"operations":["sync"],"location":"a.c:1"}]}`
+  _ = second.post("/builds/{name}/claims/{new_claim(second, name).int_at("id")}", failure)
+  _ = start_check(second, name)
+  _ = new_claim(first, name)
+  _ = add_starter(name, ["mount"])
+
+  spare = maintainer().post("/workers", `{"name":"spare"}`)
+  _ = maintainer().delete("/workers/{spare.text_at("id")}")
+  Customer {
+    people: [maintainer(), first, second],
+    refused: [
+      (
+        first,
+        "/* except /builds /builds/:build /builds/:build/branches /builds/:build/checks/* /builds/:build/claims/* /healthz",
+      ),
+      (first, "POST PATCH /builds /builds/:build"),
+    ],
+  }
+}
+
+// Everyone works on one project, so nothing is kept apart but the roles.
+test "a worker is refused by every route that isn't for workers, and a stranger by all" {
+  set_time_limit(5m)
+  access_test.run(with_server, set_up_build, [:shared("/*")])
+}
+
+test "no sequence of requests breaks a rule or causes a panic" (seed: request_search.Seed) {
+  request_search.run(with_server, seed, set_up_build)
+}
