@@ -55,7 +55,11 @@ fn claim_seed(caller: SignedIn<Text>, request: Request, build: Str, new: NewClai
 // A variation of the seed, and what it reached.
 data Find is Json { operations: Sequence, branches: Reached }
 
-type Finds = List<Find> where it.size <= 100
+// Other writers wait while a report's branches are looked up, so their total is limited too.
+type Finds = List<Find>
+  where it.size <= 100 and it.sum(find => find.branches.size) <= 200_000,
+    "must be at most 100 finds, with at most 200,000 branches in all"
+
 type Failures = List<Failure> where it.size <= 100
 type Effort = Int where it >= 0
 data Report is Json { effort: Effort, finds: Finds = [], failures: Failures = [] }

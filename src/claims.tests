@@ -106,3 +106,14 @@ test "a seed rests after fruitless effort, and wakes when a variation of it is a
     expect woken.int_at("turns") == 2 and maintainer().get("/builds/v1").int_at("effort") == 200
   })
 }
+
+test "a report with too many branches in all is refused, and can be sent again with fewer" {
+  with_server(() => {
+    add_build("v1")
+    (ann, _) = (new_worker("ann"), add_seed("v1", 1, [1]))
+    id = new_claim(ann, "v1").int_at("id")
+    most = List<(Size, List<Int>)>.filled(10, (1, List.filled(20_000, 2)))
+    expect report_finds(ann, "v1", id, most + [(1, [2])]).status() == 400
+    expect report_finds(ann, "v1", id, most).status() == 200
+  })
+}
