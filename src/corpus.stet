@@ -9,6 +9,10 @@ import ./state { Branch, Build, Milestone, Seed, State }
 // Returns the branches that both runs reached. One that only a single run reached may be flaky, or
 // made up.
 pub fn confirmed_branches(first: [BranchId], second: [BranchId]) -> List<BranchId> {
+  claim every branch: BranchId {
+    result.has(branch) == (first.has(branch) and second.has(branch))
+  }
+
   reached_again = Set.of(second)
   first.filter(branch => reached_again.has(branch))
 }

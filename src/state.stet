@@ -1,4 +1,6 @@
 // The stored data. Each change is synced to disk before its response is sent.
+part rules
+
 import error
 import json { Json }
 import server/saved_state { Tx }
@@ -173,17 +175,6 @@ pub type State {
 pub State is store.Tables
 
 pub const database = saved_state.Database<State>.new()
-
-pub State is saved_state.Stored {
-  fn rules(_before: State, _after: State, edit _tx: Tx) {}
-
-  // A key may be revoked while its request is running.
-  fn check_caller(self, user: saved_state.AppUser, _now: Moment) {
-    if user.key_hash is some(hash) and @worker_with_key(hash) is none {
-      fail error.new(401, code: "key_revoked")
-    }
-  }
-}
 
 pub fn State.build(self, name: Str) -> Build { error.found(@builds.get(name)) }
 

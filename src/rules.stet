@@ -1,0 +1,50 @@
+// What every change to the stored data has to obey, whichever route makes it. A change that breaks
+// a rule saves nothing.
+part of state
+
+pub State is saved_state.Stored {
+  fn rules(before: State, after: State, edit tx: Tx) {
+    confirmed = tx.keeps_rule(
+      "a seed is added only when a second worker confirms a new branch, and never changes",
+      seeds_are_confirmed(before, after, tx.user_id),
+    )
+    proved require confirmed
+
+    own_runs = tx.keeps_rule(
+      "a first run is recorded only by the worker that made it",
+      runs_are_first_hand(before, after, tx.user_id),
+    )
+    proved require own_runs
+  }
+
+  // A key may be revoked while its request is running.
+  fn check_caller(self, user: saved_state.AppUser, _now: Moment) {
+    if user.key_hash is some(hash) and @worker_with_key(hash) is none {
+      fail error.new(401, code: "key_revoked")
+    }
+  }
+}
+
+fn seeds_are_confirmed(before: State, after: State, user: Str) -> Bool {
+  after.seeds.all_changes(before.seeds, (key, old_seed, new_seed) => {
+    seed = new_seed else return false
+    candidate = before.candidates.get(key) else return false
+    first = candidate.first_run else return false
+    reached_first = Set.of(first.branches)
+    old_seed is none
+      and before.workers.has(user)
+      and candidate.checker == user
+      and first.worker != user
+      and seed.operations == candidate.operations
+      and seed.branches.all(branch => reached_first.has(branch))
+      and seed.branches.any(branch => not before.branches.has((key.0, branch)))
+  })
+}
+
+fn runs_are_first_hand(before: State, after: State, user: Str) -> Bool {
+  after.candidates.all_changes(before.candidates, (_, was, candidate) => {
+    run = candidate?.first_run else return true
+    is_unchanged = was?.first_run == run and was?.operations == candidate?.operations
+    is_unchanged or (run.worker == user and before.workers.has(user))
+  })
+}

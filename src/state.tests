@@ -1,0 +1,56 @@
+// These tests break each rule on purpose. The routes never do, so nothing else would notice if a
+// rule were weakened.
+import ./tables { admit_seed, new_state, seed_of }
+
+// Seed "s" covers branch 1. Ann has run candidate "c", and it's now with Bo.
+fn starting_state() -> State {
+  var state = new_state(turn_within: 3)
+  for name in ["ann", "bo", "cy"] { state.workers.insert(name, Worker { name, key_hash: name }) }
+  admit_seed(edit state, "s", 2, [1])
+  state.candidates.insert(("v1", "c"), candidate_run_by("ann"))
+  state
+}
+
+fn candidate_run_by(worker: Str) -> Candidate {
+  first_run = Run { worker, branches: [1, 2] }
+  Candidate { operations: ["sync"], first_run, checker: "bo", ready_at: Moment.epoch() }
+}
+
+// Returns the name of the first rule that this edit breaks, or "".
+fn broken_by<E>(
+  user: Str,
+  make_edit: fn(edit State) fails E,
+  before: State = starting_state(),
+) -> Text {
+  role = if user == "mia" { 1 } else { 0 }
+  var after = copy before, tx = saved_state.fake_tx(user, Moment.epoch(), role)
+  make_edit(edit after)
+  saved_state.run_rules(before, after, edit tx)
+  tx.broken_rule.map(broken => "{broken.text()}") else ""
+}
+
+test "a seed needs a second worker, and a new branch that the first reached" {
+  rule = "a seed is added only"
+  expect broken_by("bo", state => admit_seed(edit state, "c", 1, [1, 2])) == ""
+  expect broken_by("cy", state => admit_seed(edit state, "c", 1, [1, 2])).contains(rule)
+  expect broken_by("bo", state => admit_seed(edit state, "d", 1, [1, 2])).contains(rule)
+  expect broken_by("bo", state => admit_seed(edit state, "c", 2, [1, 2])).contains(rule)
+  expect broken_by("bo", state => admit_seed(edit state, "c", 1, [2, 3])).contains(rule)
+  expect broken_by("bo", state => state.seeds.insert(("v1", "c"), seed_of(1, [1]))).contains(rule)
+  expect broken_by("bo", state => state.seeds.remove(("v1", "s"))).contains(rule)
+
+  var found_by_bo = starting_state()
+  found_by_bo.candidates.put(("v1", "c"), candidate_run_by("bo"))
+  expect broken_by("bo", state => admit_seed(edit state, "c", 1, [2]), found_by_bo).contains(rule)
+}
+
+test "nobody records a run in another worker's name" {
+  rule = "a first run"
+  expect broken_by("cy", state => state.candidates.put(("v1", "d"), candidate_run_by("cy"))) == ""
+  expect broken_by("cy", state => state.candidates.put(("v1", "d"), candidate_run_by("ann")))
+    .contains(rule)
+  expect broken_by("mia", state => state.candidates.put(("v1", "d"), candidate_run_by("mia")))
+    .contains(rule)
+  swapped = Candidate { ..candidate_run_by("ann"), operations: ["mount"] }
+  expect broken_by("cy", state => state.candidates.put(("v1", "c"), swapped)).contains(rule)
+}
