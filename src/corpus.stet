@@ -4,7 +4,7 @@
 // when it no longer keeps any branch, so an admission only has to look at its own branches.
 import ./schedule
 import ./sequences { BranchId }
-import ./state { Branch, Build, Milestone, Seed, State }
+import ./state { Branch, BranchTable, Build, Key, Milestone, Rotation, Seed, State }
 
 // Returns the branches that both runs reached. One that only a single run reached may be flaky, or
 // made up.
@@ -26,12 +26,8 @@ pub fn admit(edit state: State, build: Str, id: Str, seed: Seed) {
   schedule.enter(edit state, build, id)
   state.seeds.insert((build, id), seed)
   if seed.parent is some(parent) { schedule.record_yield(edit state, build, parent) }
-  for displaced in cover(edit state, build, id, seed) {
-    if state.branches.count_by(it => it.keeper, (build, displaced)) == 0 {
-      state.rotation.remove((build, displaced))
-    }
-  }
-
+  displaced = cover(edit state.branches, build, id, seed)
+  retire_unneeded(edit state.rotation, state.branches, build, displaced)
   add_milestone(edit state, build, id, seed.admitted_at)
 }
 
@@ -42,11 +38,15 @@ fn add_milestone(edit state: State, build: Str, seed: Str, at: Moment) {
 }
 
 // Records the seed's branches, and returns the ids of the seeds that it took a branch from.
-fn cover(edit state: State, build: Str, id: Str, seed: Seed) -> Set<Text> {
+fn cover(edit branches: BranchTable, build: Str, id: Str, seed: Seed) -> Set<Text> {
+  claim records(old branches, branches, build, id, seed.branches)
+
   length = seed.operations.size
   var displaced = Set<Text>()
-  for branch in seed.branches {
-    var row = state.branches.get((build, branch))
+  for done, branch in seed.branches {
+    invariant records(old branches, branches, build, id, seed.branches[..done])
+
+    var row = branches.get((build, branch))
       else Branch { keeper: id, keeper_length: length, seed_count: 0 }
     row.seed_count += 1
     if length < row.keeper_length {
@@ -55,8 +55,45 @@ fn cover(edit state: State, build: Str, id: Str, seed: Seed) -> Set<Text> {
       row.keeper_length = length
     }
 
-    state.branches.put((build, branch), row)
+    branches.put((build, branch), row)
   }
 
   displaced
+}
+
+// The reached branches are covered in this build, each by this seed or by its old keeper. No other
+// branch of any build has changed.
+spec fn records(
+  was: BranchTable,
+  now: BranchTable,
+  build: Str,
+  id: Str,
+  reached: [BranchId],
+) -> Bool {
+  every name: Text, branch: BranchId {
+    if name == build and reached.has(branch) {
+      now.row((name, branch)) is some(row)
+        and (row.keeper == id or was.row((name, branch))?.keeper == row.keeper)
+    } else {
+      now.row((name, branch)) == was.row((name, branch))
+    }
+  }
+}
+
+// Retires those of these seeds that keep no branch.
+fn retire_unneeded(edit rotation: Rotation, branches: BranchTable, build: Str, ids: Set<Text>) {
+  claim every key: Key {
+    rotation.row(key) == (old rotation).row(key)
+      or (rotation.row(key) is none and branches.count_by(it => it.keeper, key) == 0)
+  }
+
+  claim every name: Text, branch: BranchId {
+    if branches.row((name, branch)) is some(row) {
+      rotation.row((name, row.keeper)) == (old rotation).row((name, row.keeper))
+    }
+  }
+
+  for id in ids {
+    if branches.count_by(it => it.keeper, (build, id)) == 0 { rotation.remove((build, id)) }
+  }
 }

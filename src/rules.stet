@@ -15,6 +15,22 @@ pub State is saved_state.Stored {
       runs_are_first_hand(before, after, tx.user_id),
     )
     proved require own_runs
+
+    kept = tx.keeps_rule(
+      "a covered branch keeps a seed that isn't retired",
+      branches_are_kept(before, after),
+    )
+    proved require kept
+
+    one_build = tx.keeps_rule(
+      "coverage changes only in a build that gains a seed",
+      coverage_has_a_source(before, after),
+    )
+    proved require one_build
+
+    if not tx.skips_proof {
+      proved require if before.has_exact_coverage() { after.has_exact_coverage() }
+    }
   }
 
   // A key may be revoked while its request is running.
@@ -48,3 +64,39 @@ fn runs_are_first_hand(before: State, after: State, user: Str) -> Bool {
     is_unchanged or (run.worker == user and before.workers.has(user))
   })
 }
+
+fn branches_are_kept(before: State, after: State) -> Bool {
+  has_keepers = after.branches.all_changes(before.branches, ((build, _), was, now) => {
+    branch = now else return false
+    was?.keeper == branch.keeper or after.rotation.has((build, branch.keeper))
+  })
+
+  has_keepers and after.rotation.all_changes(before.rotation, (key, _, standing) => {
+    standing is not none or after.branches.count_by(it => it.keeper, key) == 0
+  })
+}
+
+fn coverage_has_a_source(before: State, after: State) -> Bool {
+  after.branches.all_changes(before.branches, ((build, _), _, _) => {
+    after.seeds.count_under(build) > before.seeds.count_under(build)
+  })
+}
+
+// Each build covers exactly the branches that its own seeds reached, and each of those is reached
+// by a seed of that build that isn't retired.
+spec fn State.has_exact_coverage(self) -> Bool {
+  (every build: Text, branch: BranchId {
+    if @branches.row((build, branch)) is some(covered) {
+      @rotation.row((build, covered.keeper)) is not none
+        and @seeds.row((build, covered.keeper)) is some(keeper)
+        and keeper.branches.has(branch)
+    }
+  })
+    and every build: Text, id: Text {
+      if @seeds.row((build, id)) is some(seed) {
+        every branch in seed.branches { @branches.row((build, branch)) is not none }
+      }
+    }
+}
+
+pub proof fn new_state_has_exact_coverage() { claim State {}.has_exact_coverage() }

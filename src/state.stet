@@ -97,7 +97,7 @@ pub data Branch {
 
 pub data BranchIndexes { keeper: store.Index<Key> }
 
-BranchIndexes is store.Indexes<(Text, BranchId), Branch> {
+pub BranchIndexes is store.Indexes<(Text, BranchId), Branch> {
   fn add_keys(edit self, key: (Text, BranchId), branch: Branch) {
     @keeper.add((key.0, branch.keeper))
   }
@@ -118,7 +118,7 @@ pub data StandingIndexes {
   line: store.Index<(Text, Int, Int)>,  // by build, with resting seeds last, and then by place
 }
 
-StandingIndexes is store.Indexes<Key, Standing> {
+pub StandingIndexes is store.Indexes<Key, Standing> {
   fn add_keys(edit self, key: Key, standing: Standing) {
     @due.add_unique((key.0, standing.due))
     @line.add((key.0, if standing.is_resting { 1 } else { 0 }, standing.place))
@@ -158,6 +158,9 @@ FailureIndexes is store.Indexes<Key, FailureGroup> {
   }
 }
 
+pub type BranchTable = store.Table<(Text, BranchId), Branch, store.InMemory, BranchIndexes>
+pub type Rotation = store.Table<Key, Standing, store.InMemory, StandingIndexes>
+
 pub type State {
   pub builds: store.Table<Text, Build> = store.Table(),                                   // by name
   pub workers: store.Table<Text, Worker, store.InMemory, WorkerIndexes> = store.Table(),  // by id
@@ -166,10 +169,8 @@ pub type State {
   pub failures: store.Table<Key, FailureGroup, store.InMemory, FailureIndexes> = store.Table(),
   pub milestones: store.Table<(Text, Int), Milestone> = store.Table(),
   pub seeds: store.Table<Key, Seed> = store.Table(),
-  pub branches: store.Table<(Text, BranchId), Branch, store.InMemory, BranchIndexes> =
-    store.Table(),
-  // the seeds that aren't retired
-  pub rotation: store.Table<Key, Standing, store.InMemory, StandingIndexes> = store.Table(),
+  pub branches: BranchTable = store.Table(),
+  pub rotation: Rotation = store.Table(),  // the seeds that aren't retired
 }
 
 pub State is store.Tables

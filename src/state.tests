@@ -54,3 +54,22 @@ test "nobody records a run in another worker's name" {
   swapped = Candidate { ..candidate_run_by("ann"), operations: ["mount"] }
   expect broken_by("cy", state => state.candidates.put(("v1", "c"), swapped)).contains(rule)
 }
+
+test "a covered branch can't be dropped, and nor can the seed that keeps it" {
+  rule = "a covered branch keeps"
+  expect broken_by("bo", state => state.branches.remove(("v1", 1))).contains(rule)
+  expect broken_by("bo", state => state.rotation.remove(("v1", "s"))).contains(rule)
+  unkept = Branch { keeper: "nobody", keeper_length: 1, seed_count: 1 }
+  expect broken_by("bo", state => state.branches.put(("v1", 1), unkept)).contains(rule)
+}
+
+test "a seed of one build can't change another's coverage" {
+  var before = starting_state()
+  before.branches.put(("v2", 1), Branch { keeper: "t", keeper_length: 1, seed_count: 1 })
+  broken = broken_by("bo", state => {
+    admit_seed(edit state, "c", 1, [1, 2])
+    _ = state.branches.update(("v2", 1), branch => branch.seed_count += 1)
+  }, before)
+
+  expect broken.contains("coverage changes only")
+}
