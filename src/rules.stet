@@ -28,7 +28,20 @@ pub State is saved_state.Stored {
     )
     proved require one_build
 
+    real_turns = tx.keeps_rule(
+      "a seed's wait ends only when a claim is given that seed",
+      turns_are_real(before, after),
+    )
+    proved require real_turns
+
+    counted = tx.keeps_rule(
+      "every claim is counted, and is made by a worker for itself",
+      claims_are_counted(before, after, tx.user_id),
+    )
+    proved require counted
+
     if not tx.skips_proof {
+      proved require if before.is_on_schedule() { after.is_on_schedule() }
       proved require if before.has_exact_coverage() { after.has_exact_coverage() }
     }
   }
@@ -82,6 +95,43 @@ fn coverage_has_a_source(before: State, after: State) -> Bool {
   })
 }
 
+fn turns_are_real(before: State, after: State) -> Bool {
+  after.rotation.all_changes(before.rotation, ((build, id), was, now) => {
+    standing = now else return true
+    if was?.waiting_since == standing.waiting_since { return true }
+    is_admitted = not before.seeds.has((build, id))
+    is_claimed = after.claims.get((build, standing.waiting_since))?.seed == id
+    after.builds.get(build)?.claims == standing.waiting_since and (is_admitted or is_claimed)
+  })
+}
+
+fn claims_are_counted(before: State, after: State, user: Str) -> Bool {
+  never_falls = after.builds.all_changes(before.builds, (_, was, now) => {
+    now is some(build) and build.claims >= (was?.claims else 0)
+  })
+
+  never_falls and after.claims.all_changes(before.claims, ((build, number), _, now) => {
+    open = now else return true
+    open.worker == user
+      and before.workers.has(user)
+      and before.builds.get(build) is some(was)
+      and was.claims < number
+      and after.builds.get(build)?.claims == number
+  })
+}
+
+// Every seed that isn't retired has waited fewer claims than its build's set number, and has one
+// reserved within that number.
+spec fn State.is_on_schedule(self) -> Bool {
+  every name: Text, id: Text {
+    if @rotation.row((name, id)) is some(standing) {
+      @builds.row(name) is some(build)
+        and standing.waiting_since <= build.claims < standing.due
+        and standing.due <= standing.waiting_since + build.turn_within
+    }
+  }
+}
+
 // Each build covers exactly the branches that its own seeds reached, and each of those is reached
 // by a seed of that build that isn't retired.
 spec fn State.has_exact_coverage(self) -> Bool {
@@ -99,4 +149,6 @@ spec fn State.has_exact_coverage(self) -> Bool {
     }
 }
 
-pub proof fn new_state_has_exact_coverage() { claim State {}.has_exact_coverage() }
+pub proof fn new_state_is_valid() {
+  claim State {}.has_exact_coverage() and State {}.is_on_schedule()
+}

@@ -1,5 +1,6 @@
 // These tests break each rule on purpose. The routes never do, so nothing else would notice if a
 // rule were weakened.
+import ./schedule
 import ./tables { admit_seed, new_state, seed_of }
 
 // Seed "s" covers branch 1. Ann has run candidate "c", and it's now with Bo.
@@ -72,4 +73,25 @@ test "a seed of one build can't change another's coverage" {
   }, before)
 
   expect broken.contains("coverage changes only")
+}
+
+// Gives seed "s" a turn, and records the claim as Ann's and as being for `seed`.
+fn claim_as_ann(edit state: State, seed: Str) {
+  _ = schedule.take_turn(edit state, "v1")
+  state.claims.insert(("v1", 1), OpenClaim {
+    worker: "ann",
+    seed,
+    budget: 1,
+    expires_at: Moment.epoch(),
+  })
+}
+
+test "a turn has to be a real claim, and a claim has to be counted" {
+  expect broken_by("ann", state => claim_as_ann(edit state, "s")) == ""
+  expect broken_by("ann", state => claim_as_ann(edit state, "other")).contains("a seed's wait ends")
+  expect broken_by("bo", state => claim_as_ann(edit state, "s")).contains("every claim is counted")
+
+  uncounted = OpenClaim { worker: "ann", seed: "s", budget: 1, expires_at: Moment.epoch() }
+  expect broken_by("ann", state => state.claims.insert(("v1", 0), uncounted))
+    .contains("every claim is counted")
 }
