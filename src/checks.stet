@@ -8,7 +8,7 @@ import ./access
 import ./corpus
 import ./failures { Failure }
 import ./schedule
-import ./sequences { Reached }
+import ./sequences { BranchId, Reached }
 import ./state { Candidate, Location, Message, Run, Seed, State, database }
 
 // A worker has a check to itself for this long. After that, another may be given it.
@@ -127,6 +127,22 @@ fn take_second_run(
   second: Run,
   now: Moment,
 ) -> Outcome {
+  // A candidate is admitted exactly when both runs reached a branch that wasn't covered, and its
+  // seed then has exactly the branches that both reached.
+  claim if succeeds {
+    (result == :admitted) == any branch in first.branches {
+      second.branches.has(branch) and (old state).branches.row((build, branch)) is none
+    }
+  }
+
+  claim if succeeds and result == :admitted {
+    state.seeds.row((build, id)) is some(added) and every branch: BranchId {
+      added.branches.has(branch) == (first.branches.has(branch) and second.branches.has(branch))
+    }
+  }
+
+  claim if succeeds and result != :admitted { identical(state, old state) }
+
   // Another seed may have covered the candidate's new branches while it waited.
   branches = corpus.confirmed_branches(first.branches, second.branches)
   if not corpus.has_new_branch(state, build, branches) { return :nothing_new }

@@ -19,6 +19,8 @@ pub const max_upload = 4 << 20
 
 // Returns each branch once, in ascending order.
 pub fn distinct(reached: [BranchId]) -> List<BranchId> {
+  claim every branch: BranchId { result.has(branch) == reached.has(branch) }
+
   var branches = reached.sorted()
   branches.dedup()
   branches
