@@ -40,6 +40,15 @@ pub State is saved_state.Stored {
     )
     proved require counted
 
+    if tx.role < access.maintainer_role {
+      tx.guard_rule(
+        "only a maintainer changes workers and builds' settings",
+        set_up_is_unchanged(before, after),
+      )
+      own_claims = after.claims.all_old_rows(before.claims, open => open.worker == tx.user_id)
+      tx.guard_rule("a worker can end only its own claims", own_claims)
+    }
+
     if not tx.skips_proof {
       proved require if before.is_on_schedule() { after.is_on_schedule() }
       proved require if before.has_exact_coverage() { after.has_exact_coverage() }
@@ -118,6 +127,18 @@ fn claims_are_counted(before: State, after: State, user: Str) -> Bool {
       and was.claims < number
       and after.builds.get(build)?.claims == number
   })
+}
+
+fn set_up_is_unchanged(before: State, after: State) -> Bool {
+  after.workers.all_changes(before.workers, (_, _, _) => false)
+    and after.builds.all_changes(
+      before.builds,
+      (_, was, now) => was.map(build => build.settings()) == now.map(build => build.settings()),
+    )
+}
+
+fn Build.settings(self) -> (Int, Int, Int, Bool) {
+  (@turn_within, @max_budget, @rest_after, @is_open)
 }
 
 // Every seed that isn't retired has waited fewer claims than its build's set number, and has one

@@ -5,6 +5,7 @@ import error
 import json { Json }
 import server/saved_state { Tx }
 import server/store
+import ./access
 import ./sequences { BranchId, Sequence }
 
 const name_characters =

@@ -95,3 +95,18 @@ test "a turn has to be a real claim, and a claim has to be counted" {
   expect broken_by("ann", state => state.claims.insert(("v1", 0), uncounted))
     .contains("every claim is counted")
 }
+
+test "only a maintainer changes workers and builds' settings" {
+  (user, is_allowed) = each(("mia", true), ("ann", false))
+  closed = Build { ..starting_state().build("v1"), is_open: false }
+  expect (broken_by(user, state => state.workers.remove("bo")) == "") == is_allowed
+  expect (broken_by(user, state => state.builds.put("v1", closed)) == "") == is_allowed
+  expect (broken_by(user, state => state.builds.put("v2", closed)) == "") == is_allowed
+}
+
+test "a claim is ended only by its worker or a maintainer" {
+  (user, is_allowed) = each(("ann", true), ("mia", true), ("bo", false))
+  var before = starting_state()
+  claim_as_ann(edit before, "s")
+  expect (broken_by(user, state => state.claims.remove(("v1", 1)), before) == "") == is_allowed
+}
