@@ -23,3 +23,26 @@
 4. No seed is forgotten. Until it's retired, it gets a turn within its build's set number of claims.
 5. A claim is reported once, by the worker that made it, and a result that was acknowledged is kept.
 6. Only maintainers set up builds, enroll workers and read failures.
+
+## Other rules
+- A maintainer's sequence needs runs by two workers, as any other does. A maintainer can't be one.
+- A worker that checks a candidate isn't told its branches. Checks go to the longest-waiting
+  candidate, and don't count as claims.
+- A check is one worker's for ten minutes. Its result counts after that too, until another is given it.
+- A candidate is dropped if its check fails or confirms nothing new, or if other seeds cover its
+  branches first. It may be reported again. A flaky sequence can so become a seed twice.
+- A seed whose rarest branch is reached by k seeds, counting retired ones, gets 1/k of the turns of
+  one that's alone on a branch. A new seed gets the first claim that isn't reserved for another.
+- A claim is a turn even if it's never reported. It expires after a day.
+- A seed rests once `rest_after` runs have been reported since it was admitted, or since a variation
+  of it last was. Only such an admission wakes it, or a report after `rest_after` has been raised.
+  If every seed is resting, they share the claims.
+- `turn_within` can be raised, up to 100,000, but not lowered.
+- A full build hands out no checks, and refuses a result that would admit a seed with `build_full`.
+- A closed build can be read and reopened, but takes no claims, checks, results or sequences.
+  Builds and seeds are never deleted.
+- Failures aren't confirmed. They're grouped within a build, by the exact text of their location.
+- A worker may have 1,000 unreported claims. In each build it may have 500 finds waiting, and be the
+  first to report 1,000 locations. A report that would pass that last limit is refused whole.
+- Revoking a worker drops its claims and waiting finds. Its seeds, its failures and its runs of
+  maintainers' sequences stay.
