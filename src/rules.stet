@@ -49,6 +49,7 @@ pub State is saved_state.Stored {
       tx.guard_rule("a worker can end only its own claims", own_claims)
     }
 
+    // These are about every row, so they're proved and never run.
     if not tx.skips_proof {
       proved require if before.is_on_schedule() { after.is_on_schedule() }
       proved require if before.has_exact_coverage() { after.has_exact_coverage() }
