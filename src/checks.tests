@@ -2,7 +2,7 @@ import tasks
 import server/scenarios { wait }
 import ./scenes {
   add_build, add_seed, add_starter, covered_branches, finish_check, maintainer, new_claim,
-  new_worker, report_finds, run_check, start_check, with_server,
+  new_worker, report_finds, run_check, start_check, with_server, worker_id,
 }
 
 with scenarios
@@ -67,6 +67,32 @@ test "a seed is admitted by the second run, with only the branches that both rea
     expect maintainer().get("/builds/v1/branches").json_at("items")
       == `[{"branch":2,"seed_count":1},{"branch":3,"seed_count":1}]`
     expect maintainer().get("/builds/v1").int_at("waiting_candidates") == 0
+  })
+}
+
+test "a seed names the two workers that ran it, and not one that only held its check" {
+  with_server(() => {
+    add_build("v1")
+    (ann, bo, cy) = (new_worker("ann"), new_worker("bo"), new_worker("cy"))
+    starter = add_starter("v1", ["sync"])
+    _ = run_check(ann, "v1", [1])
+    _ = start_check(bo, "v1")
+    wait(11m)
+    _ = run_check(cy, "v1", [1])
+    receipt = report_finds(bo, "v1", new_claim(bo, "v1").int_at("id"), [(2, [2])])
+    _ = run_check(ann, "v1", [2])
+
+    // A bad worker has to be traced after it's been revoked too.
+    _ = maintainer().delete("/workers/{worker_id("ann")}")
+    listed = maintainer().get("/builds/v1/seeds")
+    found = receipt.text_at("finds.0.id")
+    for i, (id, first, second) in [(starter, "ann", "cy"), (found, "bo", "ann")] {
+      shown = maintainer().get("/builds/v1/seeds/{id}")
+      expect shown.text_at("first_worker") == worker_id(first)
+      expect shown.text_at("second_worker") == worker_id(second)
+      expect listed.text_at("items.{i}.first_worker") == worker_id(first)
+      expect listed.text_at("items.{i}.second_worker") == worker_id(second)
+    }
   })
 }
 

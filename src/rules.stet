@@ -10,6 +10,12 @@ pub State is saved_state.Stored {
     )
     proved require confirmed
 
+    traceable = tx.keeps_rule(
+      "a seed names the two workers that ran it, and the seed that it was varied from",
+      seeds_are_traceable(before, after, tx.user_id),
+    )
+    proved require traceable
+
     own_runs = tx.keeps_rule(
       "a first run is recorded only by the worker that made it",
       runs_are_first_hand(before, after, tx.user_id),
@@ -77,6 +83,16 @@ fn seeds_are_confirmed(before: State, after: State, user: Str) -> Bool {
       and seed.operations == candidate.operations
       and seed.branches.all(branch => reached_first.has(branch))
       and seed.branches.any(branch => not before.branches.has((key.0, branch)))
+  })
+}
+
+fn seeds_are_traceable(before: State, after: State, user: Str) -> Bool {
+  after.seeds.all_changes(before.seeds, (key, _, new_seed) => {
+    seed = new_seed else return true
+    candidate = before.candidates.get(key) else return false
+    candidate.first_run?.worker == seed.first_worker
+      and seed.second_worker == user
+      and seed.parent == candidate.parent
   })
 }
 

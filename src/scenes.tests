@@ -19,6 +19,16 @@ pub fn new_worker(name: Str) -> TestClient {
   as_user(name).with_login(reply, token_at: "key")
 }
 
+// Returns the id of the first worker that was enrolled with this name.
+pub fn worker_id(name: Str) -> Text {
+  listed = json.parse(maintainer().get("/workers").body)
+  for worker in listed.at("items").items() {
+    if worker.at("name").text() == name { return worker.at("id").text() }
+  }
+
+  panic("no worker is called {name}")
+}
+
 pub fn add_build(name: Str, turn_within: Int = 1_000, rest_after: Int = 1_000) {
   body =
     json.object().put("name", name).put("turn_within", turn_within).put("rest_after", rest_after)

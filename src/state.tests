@@ -1,5 +1,6 @@
 // These tests break each rule on purpose. The routes never do, so nothing else would notice if a
 // rule were weakened.
+import ./corpus
 import ./schedule
 import ./tables { admit_seed, new_state, seed_of }
 
@@ -43,6 +44,19 @@ test "a seed needs a second worker, and a new branch that the first reached" {
   var found_by_bo = starting_state()
   found_by_bo.candidates.put(("v1", "c"), candidate_run_by("bo"))
   expect broken_by("bo", state => admit_seed(edit state, "c", 1, [2]), found_by_bo).contains(rule)
+}
+
+test "a seed can't name other workers or another parent" {
+  seed = seed_of(1, [1, 2])
+  wrong = each(
+    Seed { ..seed, first_worker: "cy" },
+    Seed { ..seed, second_worker: "cy" },
+    Seed { ..seed, first_worker: "bo", second_worker: "ann" },
+    Seed { ..seed, parent: "s" },
+  )
+
+  expect broken_by("bo", state => corpus.admit(edit state, "v1", "c", wrong))
+    .contains("a seed names the two workers")
 }
 
 test "nobody records a run in another worker's name" {
