@@ -39,12 +39,12 @@ fn add_milestone(edit state: State, build: Str, seed: Str, at: Moment) {
 
 // Records the seed's branches, and returns the ids of the seeds that it took a branch from.
 fn cover(edit branches: BranchTable, build: Str, id: Str, seed: Seed) -> Set<Text> {
-  claim records(old branches, branches, build, id, seed.branches)
+  claim records(old branches, branches, build, id, seed.operations.size, seed.branches)
 
   length = seed.operations.size
   var displaced = Set<Text>()
   for done, branch in seed.branches {
-    invariant records(old branches, branches, build, id, seed.branches[..done])
+    invariant records(old branches, branches, build, id, length, seed.branches[..done])
 
     var row = branches.get((build, branch))
       else Branch { keeper: id, keeper_length: length, seed_count: 0 }
@@ -61,19 +61,24 @@ fn cover(edit branches: BranchTable, build: Str, id: Str, seed: Seed) -> Set<Tex
   displaced
 }
 
-// The reached branches are covered in this build, each by this seed or by its old keeper. No other
-// branch of any build has changed.
+// The reached branches are covered in this build, each by its old keeper unless this seed is
+// shorter. No other branch of any build has changed.
 spec fn records(
   was: BranchTable,
   now: BranchTable,
   build: Str,
   id: Str,
+  length: Int,
   reached: [BranchId],
 ) -> Bool {
   every name: Text, branch: BranchId {
     if name == build and reached.has(branch) {
       now.row((name, branch)) is some(row)
-        and (row.keeper == id or was.row((name, branch))?.keeper == row.keeper)
+        and if was.row((name, branch)) is some(earlier) and earlier.keeper_length <= length {
+          row.keeper == earlier.keeper and row.keeper_length == earlier.keeper_length
+        } else {
+          row.keeper == id and row.keeper_length == length
+        }
     } else {
       now.row((name, branch)) == was.row((name, branch))
     }

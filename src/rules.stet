@@ -28,6 +28,14 @@ pub State is saved_state.Stored {
     )
     proved require kept
 
+    // Its proof needs each keeper's recorded length to be right, so it's at the end.
+    to_shorter = branches_pass_to_shorter_seeds(before, after)
+    tx.guard_rule("a branch passes only to a shorter seed", to_shorter)
+
+    stay_retired =
+      tx.keeps_rule("a retired seed never comes back", only_new_seeds_enter(before, after))
+    proved require stay_retired
+
     one_build = tx.keeps_rule(
       "coverage changes only in a build that gains a seed",
       coverage_has_a_source(before, after),
@@ -59,6 +67,9 @@ pub State is saved_state.Stored {
     if not tx.skips_proof {
       proved require if before.is_on_schedule() { after.is_on_schedule() }
       proved require if before.has_exact_coverage() { after.has_exact_coverage() }
+      proved require if before.has_exact_coverage() and before.has_shortest_keepers() {
+        after.has_shortest_keepers() and to_shorter
+      }
     }
   }
 
@@ -112,6 +123,25 @@ fn branches_are_kept(before: State, after: State) -> Bool {
 
   has_keepers and after.rotation.all_changes(before.rotation, (key, _, standing) => {
     standing is not none or after.branches.count_by(it => it.keeper, key) == 0
+  })
+}
+
+fn branches_pass_to_shorter_seeds(before: State, after: State) -> Bool {
+  after.branches.all_changes(before.branches, ((build, _), was, now) => {
+    (old_keeper, new_keeper) = (was?.keeper else return true, now?.keeper else return false)
+    if old_keeper == new_keeper { return true }
+    old_length = before.seed_length(build, old_keeper) else return false
+    after.seed_length(build, new_keeper) is some(length) and length < old_length
+  })
+}
+
+fn State.seed_length(self, build: Str, id: Str) -> Int? {
+  @seeds.read((build, id), seed => seed.operations.size)
+}
+
+fn only_new_seeds_enter(before: State, after: State) -> Bool {
+  after.rotation.all_changes(before.rotation, (key, was, _) => {
+    was is not none or (after.seeds.has(key) and not before.seeds.has(key))
   })
 }
 
@@ -187,6 +217,25 @@ spec fn State.has_exact_coverage(self) -> Bool {
     }
 }
 
+// No seed that reaches a branch, retired or not, is shorter than that branch's keeper.
+spec fn State.has_shortest_keepers(self) -> Bool {
+  (every build: Text, branch: BranchId {
+    if @branches.row((build, branch)) is some(covered) {
+      @seeds.row((build, covered.keeper)) is some(keeper)
+        and keeper.operations.size == covered.keeper_length
+    }
+  })
+    and every build: Text, id: Text {
+      if @seeds.row((build, id)) is some(seed) {
+        every branch in seed.branches {
+          @branches.row((build, branch)) is some(covered)
+            and covered.keeper_length <= seed.operations.size
+        }
+      }
+    }
+}
+
 pub proof fn new_state_is_valid() {
   claim State {}.has_exact_coverage() and State {}.is_on_schedule()
+  claim State {}.has_shortest_keepers()
 }

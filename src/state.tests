@@ -2,7 +2,7 @@
 // rule were weakened.
 import ./corpus
 import ./schedule
-import ./tables { admit_seed, new_state, seed_of }
+import ./tables { admit_seed, collection, new_state, seed_of }
 
 // Seed "s" covers branch 1. Ann has run candidate "c", and it's now with Bo.
 fn starting_state() -> State {
@@ -76,6 +76,29 @@ test "a covered branch can't be dropped, and nor can the seed that keeps it" {
   expect broken_by("bo", state => state.rotation.remove(("v1", "s"))).contains(rule)
   unkept = Branch { keeper: "nobody", keeper_length: 1, seed_count: 1 }
   expect broken_by("bo", state => state.branches.put(("v1", 1), unkept)).contains(rule)
+}
+
+test "a branch can't pass to a seed that's as long or longer, whatever length is recorded" {
+  (length, is_allowed) = each((1, true), (2, false), (3, false))
+  var before = starting_state()
+  operations = seed_of(length, []).operations
+  before.candidates.put(("v1", "c"), Candidate { ..candidate_run_by("ann"), operations })
+  broken = broken_by("bo", state => {
+    admit_seed(edit state, "c", length, [1, 2])
+    state.branches.put(("v1", 1), Branch { keeper: "c", keeper_length: 1, seed_count: 2 })
+    state.rotation.remove(("v1", "s"))
+  }, before)
+
+  expect if is_allowed { broken == "" } else { broken.contains("a branch passes only") }
+}
+
+test "a retired seed can't come back, and nor can one that was never admitted get turns" {
+  var before = starting_state()
+  admit_seed(edit before, "c", 1, [1, 2])
+  expect collection(before) == ["c"]
+  id = each("s", "nobody")
+  expect broken_by("bo", state => schedule.enter(edit state, "v1", id), before)
+    .contains("a retired seed never comes back")
 }
 
 test "a seed of one build can't change another's coverage" {
