@@ -4,7 +4,7 @@
 // when it no longer keeps any branch, so an admission only has to look at its own branches.
 import ./schedule
 import ./sequences { BranchId }
-import ./state { Branch, BranchTable, Build, Key, Milestone, Rotation, Seed, State }
+import ./state { Branch, BranchTable, Build, Key, Milestone, Rotation, Seed, State, is_keeper }
 
 // Returns the branches that both runs reached. One that only a single run reached may be flaky, or
 // made up.
@@ -23,10 +23,21 @@ pub fn has_new_branch(state: State, build: Str, branches: [BranchId]) -> Bool {
 
 // Adds a seed, and retires those that it makes redundant. Fails if the build is full.
 pub fn admit(edit state: State, build: Str, id: Str, seed: Seed) {
+  claim if succeeds and has_new_branch(old state, build, seed.branches) {
+    if (old state).is_compact() { state.is_compact() }
+  }
+
   schedule.enter(edit state, build, id)
   state.seeds.insert((build, id), seed)
   if seed.parent is some(parent) { schedule.record_yield(edit state, build, parent) }
   displaced = cover(edit state.branches, build, id, seed)
+  prove if has_new_branch(old state, build, seed.branches) { is_keeper(state.branches, build, id) }
+  prove every name: Text, other: Text {
+    if is_keeper((old state).branches, name, other) {
+      is_keeper(state.branches, name, other) or (name == build and displaced.has(other))
+    }
+  }
+
   retire_unneeded(edit state.rotation, state.branches, build, displaced)
   add_milestone(edit state, build, id, seed.admitted_at)
 }
@@ -40,11 +51,13 @@ fn add_milestone(edit state: State, build: Str, seed: Str, at: Moment) {
 // Records the seed's branches, and returns the ids of the seeds that it took a branch from.
 fn cover(edit branches: BranchTable, build: Str, id: Str, seed: Seed) -> Set<Text> {
   claim records(old branches, branches, build, id, seed.operations.size, seed.branches)
+  claim lists_losers(old branches, branches, build, result)
 
   length = seed.operations.size
   var displaced = Set<Text>()
   for done, branch in seed.branches {
     invariant records(old branches, branches, build, id, length, seed.branches[..done])
+    invariant lists_losers(old branches, branches, build, displaced)
 
     var row = branches.get((build, branch))
       else Branch { keeper: id, keeper_length: length, seed_count: 0 }
@@ -85,6 +98,15 @@ spec fn records(
   }
 }
 
+// Every seed that has lost a branch is among these ids.
+spec fn lists_losers(was: BranchTable, now: BranchTable, build: Str, ids: Set<Text>) -> Bool {
+  every branch: BranchId {
+    if was.row((build, branch)) is some(earlier) {
+      now.row((build, branch))?.keeper == earlier.keeper or ids.has(earlier.keeper)
+    }
+  }
+}
+
 // Retires those of these seeds that keep no branch.
 fn retire_unneeded(edit rotation: Rotation, branches: BranchTable, build: Str, ids: Set<Text>) {
   claim every key: Key {
@@ -98,7 +120,23 @@ fn retire_unneeded(edit rotation: Rotation, branches: BranchTable, build: Str, i
     }
   }
 
-  for id in ids {
-    if branches.count_by(it => it.keeper, (build, id)) == 0 { rotation.remove((build, id)) }
+  claim every id in ids {
+    if rotation.row((build, id)) is not none { is_keeper(branches, build, id) }
   }
+
+  for id in ids {
+    if not keeps_a_branch(branches, build, id) { rotation.remove((build, id)) }
+  }
+}
+
+fn keeps_a_branch(branches: BranchTable, build: Str, id: Str) -> Bool {
+  claim result == (branches.count_by(it => it.keeper, (build, id)) != 0)
+  claim if result { is_keeper(branches, build, id) }
+
+  spec kept = branches.rows_with(it => it.keeper, (build, id))
+  prove if kept.size() > 0 {
+    kept.has(kept.keys()[0]) and branches.row((build, kept.keys()[0].1))?.keeper == id
+  }
+
+  branches.count_by(it => it.keeper, (build, id)) > 0
 }

@@ -70,6 +70,8 @@ pub State is saved_state.Stored {
       proved require if before.has_exact_coverage() and before.has_shortest_keepers() {
         after.has_shortest_keepers() and to_shorter
       }
+
+      proved require if before.is_compact() { after.is_compact() }
     }
   }
 
@@ -235,7 +237,18 @@ spec fn State.has_shortest_keepers(self) -> Bool {
     }
 }
 
+// Every seed that isn't retired is the keeper of some branch.
+pub spec fn State.is_compact(self) -> Bool {
+  every build: Text, id: Text {
+    if @rotation.row((build, id)) is not none { is_keeper(@branches, build, id) }
+  }
+}
+
+pub spec fn is_keeper(branches: BranchTable, build: Str, id: Str) -> Bool {
+  any branch: BranchId { branches.row((build, branch))?.keeper == id }
+}
+
 pub proof fn new_state_is_valid() {
   claim State {}.has_exact_coverage() and State {}.is_on_schedule()
-  claim State {}.has_shortest_keepers()
+  claim State {}.has_shortest_keepers() and State {}.is_compact()
 }
