@@ -9,7 +9,7 @@ import ./corpus
 import ./failures { Failure }
 import ./schedule
 import ./sequences { Reached, Sequence }
-import ./state { Budget, Candidate, OpenClaim, Run, State, database }
+import ./state { Budget, Candidate, Key, OpenClaim, Run, State, database }
 
 const claim_lifetime = 24h
 const max_open_claims = 1_000  // for each worker
@@ -77,15 +77,39 @@ fn report(caller: SignedIn<Text>, request: Request, build: Str, id: Int, sent: R
     error.check(sent.effort <= claimed.budget, "effort is over the budget", code: "over_budget")
     state.claims.remove((build, id))
     schedule.record_effort(edit state, build, claimed.seed, sent.effort)
-    for failure in sent.failures { failures.record(edit state, build, worker, failure, tx.now) }
-
-    var receipts = List<FindReceipt>()
-    for find in sent.finds {
-      receipts.push(queue_find(edit state, edit tx, build, claimed, find))
-    }
-
-    http.json_of(200, Receipt { finds: receipts })
+    record_failures(edit state, build, worker, sent.failures, tx.now)
+    http.json_of(200, queue_finds(edit state, edit tx, build, claimed, sent.finds))
   })
+}
+
+fn record_failures(edit state: State, build: Str, worker: Str, sent: [Failure], now: Moment) {
+  claim every key: Key {
+    key.0 == build or state.failures.row(key) == (old state).failures.row(key)
+  }
+
+  for failure in sent { failures.record(edit state, build, worker, failure, now) }
+}
+
+fn queue_finds(
+  edit state: State,
+  edit tx: Tx,
+  build: Str,
+  claimed: OpenClaim,
+  finds: [Find],
+) -> Receipt {
+  claim every key: Key {
+    state.candidates.row(key) == (old state).candidates.row(key)
+      or (key.0 == build
+        and (old state).candidates.row(key) is none
+        and state.candidates.row(key)?.parent == claimed.seed)
+  }
+
+  var receipts = List<FindReceipt>()
+  for find in finds {
+    receipts.push(queue_find(edit state, edit tx, build, claimed, find))
+  }
+
+  Receipt { finds: receipts }
 }
 
 fn queue_find(

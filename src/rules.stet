@@ -42,6 +42,24 @@ pub State is saved_state.Stored {
     )
     proved require one_build
 
+    effort_reported = tx.keeps_rule(
+      "effort comes only from a report on one of that build's claims",
+      effort_has_a_source(before, after, tx.user_id, tx.now),
+    )
+    proved require effort_reported
+
+    finds_reported = tx.keeps_rule(
+      "a run comes only from a claim or a check in its own build",
+      runs_have_a_source(before, after, tx.user_id, tx.now),
+    )
+    proved require finds_reported
+
+    failures_reported = tx.keeps_rule(
+      "a failure comes only from a claim or a check in its own build",
+      failures_have_a_source(before, after, tx.user_id, tx.now),
+    )
+    proved require failures_reported
+
     real_turns = tx.keeps_rule(
       "a seed's wait ends only when a claim is given that seed",
       turns_are_real(before, after),
@@ -147,9 +165,77 @@ fn only_new_seeds_enter(before: State, after: State) -> Bool {
   })
 }
 
+fn gains_a_seed(before: State, after: State, build: Str) -> Bool {
+  after.seeds.count_under(build) > before.seeds.count_under(build)
+}
+
 fn coverage_has_a_source(before: State, after: State) -> Bool {
-  after.branches.all_changes(before.branches, ((build, _), _, _) => {
-    after.seeds.count_under(build) > before.seeds.count_under(build)
+  after.branches.all_changes(before.branches, (key, _, _) => gains_a_seed(before, after, key.0))
+    and after.milestones.all_changes(before.milestones, ((build, _), was, _) => {
+      was is none and gains_a_seed(before, after, build)
+    })
+}
+
+// A report ends one claim, which is the user's own and hasn't expired, and touches no other.
+fn is_report(before: State, after: State, user: Str, now: Moment) -> Bool {
+  after.claims.size() == before.claims.size() - 1
+    and after.claims.all_changes(before.claims, (_, was, left) => {
+      left is none and was is some(open) and open.worker == user and now < open.expires_at
+    })
+}
+
+// In a report, these two say which build and which seed its claim was for.
+fn ends_claim_in(before: State, after: State, build: Str) -> Bool {
+  after.claims.count_under(build) < before.claims.count_under(build)
+}
+
+fn ends_claim_on(before: State, after: State, build: Str, seed: Str) -> Bool {
+  ends_claim_in(before, after, build)
+    and after.claims.all_old_rows(before.claims, open => open.seed == seed)
+}
+
+fn effort_has_a_source(before: State, after: State, user: Str, now: Moment) -> Bool {
+  reports = is_report(before, after, user, now)
+  in_builds = after.builds.all_changes(before.builds, (name, was, build) => {
+    is_unchanged = (build?.effort else 0) == (was?.effort else 0)
+    is_unchanged or (reports and ends_claim_in(before, after, name))
+  })
+
+  in_builds and after.rotation.all_changes(before.rotation, ((build, id), was, standing) => {
+    effort = standing?.fruitless_effort else return true
+    effort == (was?.fruitless_effort else 0)
+      or (effort == 0 and gains_a_seed(before, after, build))
+      or (reports and ends_claim_on(before, after, build, id))
+  })
+}
+
+// A first run is either the result of that candidate's check, or a new find in a report.
+fn runs_have_a_source(before: State, after: State, user: Str, now: Moment) -> Bool {
+  are_checks = after.candidates.all_changes(before.candidates, (_, was, changed) => {
+    candidate = changed else return true
+    if candidate.first_run is none { return true }
+    earlier = was else return false
+    is_checked = earlier.first_run is none and earlier.checker == user
+    candidate.parent == earlier.parent and (candidate.first_run == earlier.first_run or is_checked)
+  })
+
+  if are_checks { return true }
+  is_report(before, after, user, now)
+    and after.candidates.all_changes(before.candidates, ((build, _), was, find) => {
+      was is none and find?.parent is some(parent) and ends_claim_on(before, after, build, parent)
+    })
+}
+
+fn failures_have_a_source(before: State, after: State, user: Str, now: Moment) -> Bool {
+  reports = is_report(before, after, user, now)
+  ends_check = after.candidates.size() == before.candidates.size() - 1
+    and after.candidates.all_changes(before.candidates, (_, was, left) => {
+      left is none and was?.checker == user
+    })
+
+  after.failures.all_changes(before.failures, ((build, _), _, _) => {
+    (reports and ends_claim_in(before, after, build))
+      or (ends_check and after.candidates.count_under(build) < before.candidates.count_under(build))
   })
 }
 

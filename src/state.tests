@@ -1,6 +1,7 @@
 // These tests break each rule on purpose. The routes never do, so nothing else would notice if a
 // rule were weakened.
 import ./corpus
+import ./failures
 import ./schedule
 import ./tables { admit_seed, collection, new_state, seed_of }
 
@@ -61,7 +62,11 @@ test "a seed can't name other workers or another parent" {
 
 test "nobody records a run in another worker's name" {
   rule = "a first run"
-  expect broken_by("cy", state => state.candidates.put(("v1", "d"), candidate_run_by("cy"))) == ""
+  var with_cy = starting_state()
+  unrun = Candidate { operations: ["sync"], checker: "cy", ready_at: Moment.epoch() }
+  with_cy.candidates.put(("v1", "d"), unrun)
+  by_cy = candidate_run_by("cy")
+  expect broken_by("cy", state => state.candidates.put(("v1", "d"), by_cy), with_cy) == ""
   expect broken_by("cy", state => state.candidates.put(("v1", "d"), candidate_run_by("ann")))
     .contains(rule)
   expect broken_by("mia", state => state.candidates.put(("v1", "d"), candidate_run_by("mia")))
@@ -110,6 +115,95 @@ test "a seed of one build can't change another's coverage" {
   }, before)
 
   expect broken.contains("coverage changes only")
+}
+
+test "coverage over time gets a point only from a seed of its own build, and keeps those it has" {
+  key = each(("v2", 2), ("v1", 1))
+  point = Milestone { at: Moment.epoch(), seed: "c", seeds: 1, claims: 0, effort: 0 }
+  broken = broken_by("bo", state => {
+    admit_seed(edit state, "c", 1, [1, 2])
+    state.milestones.put(key, point)
+  })
+
+  expect broken.contains("coverage changes only")
+}
+
+// Builds "v1" and "v2" each have seeds "s" and "t". In each, Ann has claim 1, for "s", and claim 2,
+// which has expired.
+fn state_with_claims() -> State {
+  var state = starting_state()
+  admit_seed(edit state, "t", 2, [7])
+  state.builds.insert("v2", state.build("v1"))
+  for id in ["s", "t"] { corpus.admit(edit state, "v2", id, state.seed("v1", id)) }
+  open = OpenClaim { worker: "ann", seed: "s", budget: 9, expires_at: Moment.epoch() + 1h }
+  for build in ["v1", "v2"] {
+    state.claims.insert((build, 1), open)
+    state.claims.insert((build, 2), OpenClaim { ..open, expires_at: Moment.epoch() })
+  }
+
+  state
+}
+
+table Yield   | rule: Str {
+  effort      | "effort comes only"
+  seed_effort | "effort comes only"
+  find        | "a run comes only"
+  failure     | "a failure comes only"
+}
+
+fn Yield.record(self, edit state: State, build: Str, seed: Str) {
+  match self {
+    :effort => _ = state.builds.update(build, row => row.effort += 5)
+    :seed_effort => _ = state.rotation.update((build, seed), row => row.fruitless_effort += 5)
+    :find =>
+      state.candidates.insert((build, "d"), Candidate { ..candidate_run_by("ann"), parent: seed })
+    :failure => {
+      failure = failures.Failure { operations: ["sync"], location: "a.c:1" }
+      failures.record(edit state, build, "ann", failure, Moment.epoch())
+    }
+  }
+}
+
+// Returns the rule that's broken when Ann ends these claims, and records this for the build's seed.
+fn broken_by_report(ended: [(Text, Int)], kind: Yield, build: Str, seed: Str = "s") -> Text {
+  broken_by("ann", state => {
+    for key in ended { state.claims.remove(key) }
+    kind.record(edit state, build, seed)
+  }, state_with_claims())
+}
+
+test "effort, finds and failures go only to the build of the one live claim that's ended" {
+  kind = each(Yield.all)
+  expect broken_by_report([("v1", 1)], kind, "v1") == ""
+  expect broken_by_report([("v1", 1)], kind, "v2").contains(kind.rule)
+  expect broken_by_report([("v1", 1), ("v2", 1)], kind, "v2").contains(kind.rule)
+  expect broken_by_report([("v1", 2)], kind, "v1").contains(kind.rule)
+  expect broken_by_report([], kind, "v1").contains(kind.rule)
+}
+
+test "a seed is credited only with the effort and finds of its own claim" {
+  kind = each(Yield.seed_effort, :find)
+  expect broken_by_report([("v1", 1)], kind, "v1", seed: "t").contains(kind.rule)
+}
+
+test "a check's run or failure goes only to its own build, and from the worker that has it" {
+  (user, build, is_allowed) = each(("bo", "v1", true), ("bo", "v2", false), ("cy", "v1", false))
+  failed = broken_by(user, state => {
+    state.candidates.remove(("v1", "c"))
+    Yield.failure.record(edit state, build, "s")
+  })
+
+  expect if is_allowed { failed == "" } else { failed.contains("a failure comes only") }
+
+  var before = starting_state()
+  _ = before.candidates.update(("v1", "c"), candidate => candidate.first_run = none)
+  ran = broken_by(user, state => state.candidates.put((build, "c"), candidate_run_by(user)), before)
+  expect if is_allowed { ran == "" } else { ran.contains("a run comes only") }
+}
+
+test "a first run can't be replaced, even by the worker that's checking it" {
+  expect broken_by("bo", state => state.candidates.put(("v1", "c"), candidate_run_by("bo")))
+    .contains("a run comes only")
 }
 
 // Gives seed "s" a turn, and records the claim as Ann's and as being for `seed`.
