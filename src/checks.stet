@@ -65,8 +65,12 @@ fn drop_overtaken(edit state: State, build: Str, worker: Str, now: Moment) {
   }
 }
 
-data CheckFailure is Json { location: Location, message: Message = "" }
-data CheckResult is Json { branches: Reached, failure: CheckFailure? }
+pub data CheckFailure is Json { location: Location, message: Message = "" }
+pub data CheckResult is Json { branches: Reached, failure: CheckFailure? }
+
+pub spec fn CheckResult.confirms(self, seed: Seed) -> Bool {
+  @failure is none and every branch in seed.branches { @branches.has(branch) }
+}
 
 type Outcome = awaiting_second_run | admitted | nothing_new | failed
 data Verdict is Json { outcome: Outcome }
@@ -76,9 +80,18 @@ fn finish(
   request: Request,
   build: Str,
   id: Str,
-  result: CheckResult,
+  sent: CheckResult,
 ) -> Response {
-  branches = sequences.distinct(result.branches)
+  claim before State.add_seed(_, to_build, seed_id, seed) {
+    to_build == build and seed_id == id and sent.confirms(seed)
+  }
+
+  // Nothing that the worker reached is left out, either.
+  claim before take_second_run(second: run) {
+    every branch: BranchId { run.branches.has(branch) == sent.branches.has(branch) }
+  }
+
+  branches = sequences.distinct(sent.branches)
   database.write(request, caller, (state, tx) => {
     run = Run { worker: access.worker_for(state, tx), branches }
     _ = state.open_build(build)
@@ -88,7 +101,7 @@ fn finish(
     }
 
     state.candidates.remove((build, id))
-    outcome: Outcome = if result.failure is some(CheckFailure { location, message }) {
+    outcome: Outcome = if sent.failure is some(CheckFailure { location, message }) {
       failure = Failure { operations: candidate.operations, location, message }
       failures.record(edit state, build, run.worker, failure, tx.now)
       :failed

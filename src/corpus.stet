@@ -28,7 +28,7 @@ pub fn admit(edit state: State, build: Str, id: Str, seed: Seed) {
   }
 
   schedule.enter(edit state, build, id)
-  state.seeds.insert((build, id), seed)
+  state.add_seed(build, id, seed)
   if seed.parent is some(parent) { schedule.record_yield(edit state, build, parent) }
   displaced = cover(edit state.branches, build, id, seed)
   prove if has_new_branch(old state, build, seed.branches) { is_keeper(state.branches, build, id) }

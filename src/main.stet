@@ -13,8 +13,22 @@ import ./checks
 import ./claims
 import ./coverage
 import ./failures
-import ./state { database }
+import ./state { State, database }
 import ./workers
+
+// Whichever route adds a seed, its request is a check's result for that build and that candidate.
+// The result reports no failure, and lists every branch that the seed is given.
+claim before State.add_seed(_, build, id, seed) inside http.run_route {
+  is_in_path("build", build)
+    and is_in_path("id", id)
+    and any http.has_read<checks.CheckResult>(_, _, sent) returned _ { sent.confirms(seed) }
+}
+
+spec fn is_in_path(name: Str, value: Str) -> Bool {
+  any http.has_read<Text>(_, read_name, read_value) returned _ {
+    read_name == name and read_value == value
+  }
+}
 
 fn add_routes(edit router: http.Router<Text>) {
   builds.add_routes(edit router)

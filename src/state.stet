@@ -169,12 +169,14 @@ pub type State {
   pub claims: store.Table<(Text, Int), OpenClaim, store.InMemory, ClaimIndexes> = store.Table(),
   pub failures: store.Table<Key, FailureGroup, store.InMemory, FailureIndexes> = store.Table(),
   pub milestones: store.Table<(Text, Int), Milestone> = store.Table(),
-  pub seeds: store.Table<Key, Seed> = store.Table(),
+  pub readonly seeds: store.Table<Key, Seed> = store.Table(),  // written only by add_seed
   pub branches: BranchTable = store.Table(),
   pub rotation: Rotation = store.Table(),  // the seeds that aren't retired
 }
 
 pub State is store.Tables
+
+pub fn State.new() -> State { State {} }
 
 pub const database = saved_state.Database<State>.new()
 
@@ -191,6 +193,11 @@ pub fn State.open_build(self, name: Str) -> Build {
 }
 
 pub fn State.seed(self, build: Str, id: Str) -> Seed { error.found(@seeds.get((build, id))) }
+
+// main.stet has a claim about every call of this.
+pub fn State.add_seed(edit self, build: Str, id: Str, seed: Seed) {
+  @seeds.insert((build, id), seed)
+}
 
 pub fn State.standing(self, build: Str, id: Str) -> Standing {
   @rotation.get((build, id)) else panic("the caller knows that this seed isn't retired")

@@ -5,7 +5,7 @@ import ./state { Build, Budget, Seed, State, TurnLimit }
 
 // Returns a State whose only build is "v1".
 pub fn new_state(turn_within: TurnLimit = 1_000, rest_after: Budget = 1_000) -> State {
-  var made = State {}
+  var made = State()
   made.builds.insert("v1", Build { turn_within, max_budget: 1_000, rest_after })
   made
 }
