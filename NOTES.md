@@ -23,11 +23,12 @@
 4. No seed is forgotten. Until it's retired, it gets a turn within its build's set number of claims.
 5. A claim is reported once, by the worker that made it, and a result that was acknowledged is kept.
 6. Only maintainers set up builds, enroll workers and read failures.
+7. A check is blind. Until its result is taken, a worker can learn nothing of the first run's
+   branches, except whether any of them is still uncovered.
 
 ## Other rules
 - A maintainer's sequence needs runs by two workers, as any other does. A maintainer can't be one.
-- A worker that checks a candidate isn't told its branches. Checks go to the longest-waiting
-  candidate, and don't count as claims.
+- Checks go to the longest-waiting candidate, and don't count as claims.
 - A check is one worker's for ten minutes. Its result counts after that too, until another is given it.
 - A candidate is dropped if its check fails or confirms nothing new, or if other seeds cover its
   branches first. It may be reported again. A flaky sequence can so become a seed twice.
@@ -38,7 +39,8 @@
   of it last was. Only such an admission wakes it, or a report after `rest_after` has been raised.
   If every seed is resting, they share the claims.
 - `turn_within` can be raised, up to 100,000, but not lowered.
-- A full build hands out no checks, and refuses a result that would admit a seed with `build_full`.
+- A full build hands out no checks, and refuses every second run with `build_full`, whatever it
+  reached. The check stays open. It still takes a first run, or a result that reports a failure.
 - A closed build can be read and reopened, but takes no claims, checks, results or sequences.
   Builds and seeds are never deleted.
 - Failures aren't confirmed. They're grouped within a build, by the exact text of their location.

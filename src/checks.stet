@@ -156,6 +156,15 @@ fn take_second_run(
 
   claim if succeeds and result != :admitted { identical(state, old state) }
 
+  // Whether it's refused doesn't depend on what either run reached.
+  claim if (old state).builds.row(build) is some(settings) {
+    fails == ((old state).rotation.count_under(build) >= settings.turn_within)
+  }
+
+  // This comes before the runs are compared. A refusal leaves the check open, so one that depended
+  // on them would let the worker test one guess after another.
+  schedule.refuse_if_full(state, build)
+
   // Another seed may have covered the candidate's new branches while it waited.
   branches = corpus.confirmed_branches(first.branches, second.branches)
   if not corpus.has_new_branch(state, build, branches) { return :nothing_new }

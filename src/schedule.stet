@@ -16,8 +16,15 @@ pub fn is_full(state: State, build: Str) -> Bool {
   state.rotation.count_under(build) >= state.build(build).turn_within
 }
 
+pub fn refuse_if_full(state: State, build: Str) {
+  if is_full(state, build) {
+    fail error.conflict("the build has as many seeds as its turn_within allows", code: "build_full")
+  }
+}
+
 // Puts a new seed at the front of the line, and reserves the first free claim for it.
 pub fn enter(edit state: State, build: Str, id: Str) {
+  refuse_if_full(state, build)
   current = state.build(build)
   for due in current.claims + 1..=current.claims + current.turn_within {
     if state.rotation.count_by(it => it.due, (build, due)) == 0 {
@@ -31,7 +38,7 @@ pub fn enter(edit state: State, build: Str, id: Str) {
     }
   }
 
-  fail error.conflict("the build has as many seeds as its turn_within allows", code: "build_full")
+  panic("each seed reserves one claim, so a build that isn't full has a free one")
 }
 
 // Counts a claim, and returns the id of its seed. Returns none if the build has no seeds.

@@ -1,0 +1,88 @@
+// Plays each scene twice, with first runs that reached different branches. A worker that didn't
+// make those runs has to be sent the same bytes both times.
+import json
+import server/scenarios { Reply, TestClient, anonymous, wait }
+import server/two_worlds
+import ./scenes {
+  add_build, add_seed, add_starter, finish_check, maintainer, new_claim, new_worker, report_finds,
+  run_check, start_check, with_server,
+}
+
+with scenarios
+
+// A result that's taken ends the check, and its outcome says whether the two runs agreed.
+const meant_to_tell: List<Text> = ["POST /builds/:build/checks/:id"]
+
+// Ann runs a maintainer's sequence, and reports a find. No route shows their branches even to a
+// maintainer, so a failure's message is what lets one tell the two worlds apart.
+fn make_first_runs(ann: TestClient, starter: Str, claimed: Int, branches: List<Int>) -> Reply {
+  expect finish_check(ann, "v1", starter, branches).text_at("outcome") == "awaiting_second_run"
+  find = json.object().put("operations", ["fsync"]).put("branches", branches).finish()
+  failure = `{"operations":["sync"],"location":"a.c:1","message":"` + "{branches}" + `"}`
+  body = `{"effort":1,"finds":[` + "{find}" + `],"failures":[` + failure + "]}"
+  receipt = ann.post("/builds/v1/claims/{claimed}", body)
+  expect receipt.text_at("finds.0.outcome") == "queued"
+  receipt
+}
+
+// Leaves two candidates waiting. Their first runs reached branch 2 in one world and not in the
+// other, and also differ in how many branches they reached, how many are new, and which are
+// covered.
+fn keep_runs_from(edit worlds: two_worlds.Worlds, bo: TestClient, turn_within: Int = 1_000) {
+  add_build("v1", turn_within)
+  (ann, _) = (new_worker("ann"), add_seed("v1", 1, [1]))
+  starter = add_starter("v1", ["mount"])
+  _ = start_check(ann, "v1")
+  claimed = new_claim(ann, "v1").int_at("id")
+  _ = worlds.secretly_either(
+    owner: maintainer(),
+    outsiders: [bo, anonymous()],
+    () => make_first_runs(ann, starter, claimed, [2]),
+    () => make_first_runs(ann, starter, claimed, [1, 3, 4, 70_000]),
+  )
+}
+
+test "nothing that a worker can ask for tells it a waiting candidate's branches" {
+  two_worlds.run(with_server, worlds => {
+    bo = new_worker("bo")
+    keep_runs_from(edit worlds, bo)
+
+    // A guess that's sent as a find, or as a result for a check that Bo wasn't given, learns
+    // nothing.
+    _ = report_finds(bo, "v1", new_claim(bo, "v1").int_at("id"), [(1, [2]), (1, [3])])
+    waiting = maintainer().get("/builds/v1/candidates").text_at("items.0.id")
+    expect finish_check(bo, "v1", waiting, [2]).status() == 404
+    worlds.also_get(["/builds?limit=1", "/builds/v1/branches?limit=1"])
+  }, except: meant_to_tell)
+}
+
+test "nor does being given its check, once or again, or reporting that it failed" {
+  two_worlds.run(with_server, worlds => {
+    bo = new_worker("bo")
+    keep_runs_from(edit worlds, bo)
+    for _ in 0..2 { expect start_check(bo, "v1").status() == 201 }
+    wait(11m)
+    id = start_check(bo, "v1").text_at("id")
+    failed = bo.post("/builds/v1/checks/{id}", `{"branches":[2],"failure":{"location":"b.c:1"}}`)
+    expect failed.text_at("outcome") == "failed"
+  }, except: meant_to_tell)
+}
+
+// A refused result leaves the check open, so a refusal that depended on the branches would let a
+// worker try one guess after another.
+test "nor does a result that's refused because the build is full or closed" {
+  two_worlds.run(with_server, worlds => {
+    bo = new_worker("bo")
+    keep_runs_from(edit worlds, bo, turn_within: 2)
+    ids = [0, 1].map(_ => start_check(bo, "v1").text_at("id"))
+    _ = add_seed("v1", 1, [9])
+    for id in ids {
+      expect finish_check(bo, "v1", id, [2]).text_at("error") == "build_full"
+    }
+
+    _ = maintainer().patch("/builds/v1", `{"turn_within":3,"is_open":false}`)
+    for id in ids {
+      expect finish_check(bo, "v1", id, [2]).text_at("error") == "build_closed"
+    }
+  }, except: meant_to_tell)
+}
