@@ -60,7 +60,7 @@ fn drop_overtaken(edit state: State, build: Str, worker: Str, now: Moment) {
   for _ in 0..max_dropped {
     id = next_candidate(state, build, worker, now) else return
     first = state.candidates.get((build, id))?.first_run else return
-    if corpus.has_new_branch(state, build, first.branches) { return }
+    if not first.is_overtaken(state, build) { return }
     state.candidates.remove((build, id))
   }
 }
@@ -88,12 +88,12 @@ fn finish(
 
   // Nothing that the worker reached is left out, either.
   claim before take_second_run(second: run) {
-    every branch: BranchId { run.branches.has(branch) == sent.branches.has(branch) }
+    every branch: BranchId { run.reached(branch) == sent.branches.has(branch) }
   }
 
   branches = sequences.distinct(sent.branches)
   database.write(request, caller, (state, tx) => {
-    run = Run { worker: access.worker_for(state, tx), branches }
+    run = Run(access.worker_for(state, tx), branches)
     _ = state.open_build(build)
     candidate = error.found(state.candidates.get((build, id)))
     if candidate.checker != run.worker or candidate.was_run_by(run.worker) {
@@ -124,7 +124,7 @@ fn take_first_run(
   run: Run,
   now: Moment,
 ) -> Outcome {
-  if not corpus.has_new_branch(state, build, run.branches) { return :nothing_new }
+  if run.is_overtaken(state, build) { return :nothing_new }
 
   waiting = Candidate { ..candidate, first_run: run, checker: none, ready_at: now }
   state.candidates.insert((build, id), waiting)
@@ -143,14 +143,16 @@ fn take_second_run(
   // A candidate is admitted exactly when both runs reached a branch that wasn't covered, and its
   // seed then has exactly the branches that both reached.
   claim if succeeds {
-    (result == :admitted) == any branch in first.branches {
-      second.branches.has(branch) and (old state).branches.row((build, branch)) is none
+    (result == :admitted) == any branch: BranchId {
+      first.reached(branch)
+        and second.reached(branch)
+        and (old state).branches.row((build, branch)) is none
     }
   }
 
   claim if succeeds and result == :admitted {
     state.seeds.row((build, id)) is some(added) and every branch: BranchId {
-      added.branches.has(branch) == (first.branches.has(branch) and second.branches.has(branch))
+      added.branches.has(branch) == (first.reached(branch) and second.reached(branch))
     }
   }
 
@@ -166,7 +168,7 @@ fn take_second_run(
   schedule.refuse_if_full(state, build)
 
   // Another seed may have covered the candidate's new branches while it waited.
-  branches = corpus.confirmed_branches(first.branches, second.branches)
+  branches = first.confirmed_by(second)
   if not corpus.has_new_branch(state, build, branches) { return :nothing_new }
 
   seed = Seed {

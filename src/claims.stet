@@ -131,7 +131,7 @@ fn queue_find(
   state.candidates.insert((build, id), Candidate {
     operations: find.operations,
     parent: claimed.seed,
-    first_run: Run { worker: tx.user_id, branches: sequences.distinct(find.branches) },
+    first_run: Run(tx.user_id, sequences.distinct(find.branches)),
     ready_at: tx.now,
   })
 

@@ -6,17 +6,6 @@ import ./schedule
 import ./sequences { BranchId }
 import ./state { Branch, BranchTable, Build, Key, Milestone, Rotation, Seed, State, is_keeper }
 
-// Returns the branches that both runs reached. One that only a single run reached may be flaky, or
-// made up.
-pub fn confirmed_branches(first: [BranchId], second: [BranchId]) -> List<BranchId> {
-  claim every branch: BranchId {
-    result.has(branch) == (first.has(branch) and second.has(branch))
-  }
-
-  reached_again = Set.of(second)
-  first.filter(branch => reached_again.has(branch))
-}
-
 pub fn has_new_branch(state: State, build: Str, branches: [BranchId]) -> Bool {
   branches.any(branch => not state.branches.has((build, branch)))
 }

@@ -13,7 +13,7 @@ import ./checks
 import ./claims
 import ./coverage
 import ./failures
-import ./state { State, database }
+import ./state { Run, State, database }
 import ./workers
 
 // Whichever route adds a seed, its request is a check's result for that build and that candidate.
@@ -23,6 +23,10 @@ claim before State.add_seed(_, build, id, seed) inside http.run_route {
     and is_in_path("id", id)
     and any http.has_read<checks.CheckResult>(_, _, sent) returned _ { sent.confirms(seed) }
 }
+
+// No route reads a run's branches, except to drop what's overtaken and to judge a second run.
+claim never uses Run.is_overtaken except [checks.drop_overtaken, checks.take_first_run]
+claim never uses Run.confirmed_by except [checks.take_second_run]
 
 spec fn is_in_path(name: Str, value: Str) -> Bool {
   any http.has_read<Text>(_, read_name, read_value) returned _ {

@@ -1,5 +1,5 @@
 // The stored data. Each change is synced to disk before its response is sent.
-part rules
+part rules, runs
 
 import error
 import json { Json }
@@ -45,9 +45,6 @@ WorkerIndexes is store.Indexes<Text, Worker> {
     if worker.key_hash is some(hash) { @key_hash.add_unique(hash) }
   }
 }
-
-// What one worker says that a sequence reached, in ascending order.
-pub data Run { worker: Text, branches: List<BranchId> }
 
 // A sequence that may become a seed, once two workers have run it.
 pub data Candidate {
