@@ -8,7 +8,7 @@ import ./access
 import ./corpus
 import ./failures { Failure }
 import ./schedule
-import ./sequences { BranchId, Reached }
+import ./sequences { BranchId, Reached, are_same }
 import ./state { Candidate, Location, Message, Run, Seed, State, database }
 
 // A worker has a check to itself for this long. After that, another may be given it.
@@ -85,6 +85,8 @@ fn finish(
   claim before State.add_seed(_, to_build, seed_id, seed) {
     to_build == build and seed_id == id and sent.confirms(seed)
   }
+
+  claim before Run.new(_, reached) { are_same(reached, sent.branches) }
 
   // Nothing that the worker reached is left out, either.
   claim before take_second_run(second: run) {

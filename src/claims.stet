@@ -8,7 +8,7 @@ import ./access
 import ./corpus
 import ./failures { Failure }
 import ./schedule
-import ./sequences { Reached, Sequence }
+import ./sequences { Reached, Sequence, are_same }
 import ./state { Budget, Candidate, Key, OpenClaim, Run, State, database }
 
 const claim_lifetime = 24h
@@ -53,7 +53,7 @@ fn claim_seed(caller: SignedIn<Text>, request: Request, build: Str, new: NewClai
 }
 
 // A variation of the seed, and what it reached.
-data Find is Json { operations: Sequence, branches: Reached }
+pub data Find is Json { operations: Sequence, branches: Reached }
 
 // Other writers wait while a report's branches are looked up, so their total is limited too.
 type Finds = List<Find>
@@ -62,13 +62,17 @@ type Finds = List<Find>
 
 type Failures = List<Failure> where it.size <= 100
 type Effort = Int where it >= 0
-data Report is Json { effort: Effort, finds: Finds = [], failures: Failures = [] }
+pub data Report is Json { effort: Effort, finds: Finds = [], failures: Failures = [] }
 
 type Outcome = queued | nothing_new | too_many_waiting
 data FindReceipt is Json { outcome: Outcome, id: Text? = none }
 data Receipt is Json { finds: List<FindReceipt> }
 
 fn report(caller: SignedIn<Text>, request: Request, build: Str, id: Int, sent: Report) -> Response {
+  claim before Run.new(_, reached) {
+    any find in sent.finds { are_same(reached, find.branches) }
+  }
+
   database.write(request, caller, (state, tx) => {
     worker = access.worker_for(state, tx)
     _ = state.open_build(build)

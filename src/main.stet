@@ -13,6 +13,7 @@ import ./checks
 import ./claims
 import ./coverage
 import ./failures
+import ./sequences { are_same }
 import ./state { Run, State, database }
 import ./workers
 
@@ -22,6 +23,16 @@ claim before State.add_seed(_, build, id, seed) inside http.run_route {
   is_in_path("build", build)
     and is_in_path("id", id)
     and any http.has_read<checks.CheckResult>(_, _, sent) returned _ { sent.confirms(seed) }
+}
+
+// A run has exactly the branches that its request listed, as a check's result or as a find.
+claim before Run.new(_, branches) inside http.run_route {
+  (any http.has_read<checks.CheckResult>(_, _, sent) returned _ {
+    are_same(branches, sent.branches)
+  })
+    or any http.has_read<claims.Report>(_, _, sent) returned _ {
+      any find in sent.finds { are_same(branches, find.branches) }
+    }
 }
 
 // No route reads a run's branches, except to drop what's overtaken and to judge a second run.

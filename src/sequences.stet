@@ -17,9 +17,13 @@ pub type Reached = List<BranchId> where it.size <= 20_000
 // The largest request that may carry sequences and branches, in bytes.
 pub const max_upload = 4 << 20
 
+pub spec fn are_same(a: [BranchId], b: [BranchId]) -> Bool {
+  every branch: BranchId { a.has(branch) == b.has(branch) }
+}
+
 // Returns each branch once, in ascending order.
 pub fn distinct(reached: [BranchId]) -> List<BranchId> {
-  claim every branch: BranchId { result.has(branch) == reached.has(branch) }
+  claim are_same(result, reached)
 
   var branches = reached.sorted()
   branches.dedup()
