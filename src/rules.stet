@@ -73,12 +73,17 @@ pub State is saved_state.Stored {
     proved require counted
 
     if tx.role < access.maintainer_role {
-      tx.guard_rule(
+      set_up = tx.keeps_rule(
         "only a maintainer changes workers and builds' settings",
         set_up_is_unchanged(before, after),
       )
-      own_claims = after.claims.all_old_rows(before.claims, open => open.worker == tx.user_id)
-      tx.guard_rule("a worker can end only its own claims", own_claims)
+      proved require set_up
+
+      own_claims = tx.keeps_rule(
+        "a worker can end only its own claims",
+        after.claims.all_old_rows(before.claims, open => open.worker == tx.user_id),
+      )
+      proved require own_claims
     }
 
     // These are about every row, so they're proved and never run.
