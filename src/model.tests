@@ -1,145 +1,492 @@
-// Runs the server beside a plain model that's written from the spec, and shares no code with it.
-import json
-import server/scenarios { TestClient, power_loss, start }
+// Runs the server beside a plain model that's written from SPEC.md and NOTES.md, and shares no code
+// with it. After each action, all that a maintainer can see of both builds has to match.
+import json { Json }
+import server/scenarios { Reply, TestClient, move_clock, power_loss, start }
 import ./scenes {
-  add_build, add_starter, finish_check, maintainer, new_claim, new_worker, report_finds,
-  start_check, with_server,
+  add_build, add_starter, finish_check, maintainer, new_claim, new_worker, start_check, with_server,
+  worker_id,
 }
 
-const turn_within = 5
+with scenarios
 
 // With five branches there are at most five seeds, so a build is never too full to admit one.
 type Branch = Int where 0 <= it <= 4
 type Length = Int where 1 <= it <= 3
 type Which = Int where 0 <= it <= 1
-type Someone = Int where 0 <= it <= 2
+type Someone = Int where 0 <= it <= 3
+type Age = Int where 0 <= it <= 2  // 0 is the latest
+type Location = inode | journal
+
+// No sum of these falls on a deadline, so the milliseconds that requests take don't matter.
+table Delay | minutes: Int {
+  short     | 6
+  long      | 780
+}
+
+const budget = 100
+
+table Effort | runs: Int {
+  all        | 100
+  half       | 50
+  too_much   | 101
+}
 
 // A sequence, and what every run of it reaches. A run may also reach one flaky branch.
-data Sample { length: Length, always: List<Branch> }
+data Sample { length: Length, always: List<Branch>, flaky: Branch? = none }
+
+type Samples = List<Sample> where it.size <= 2
+type Crashes = List<(Location, Length)> where it.size <= 2
+
+// What a worker reports on a claim.
+data Work { effort: Effort = :all, finds: Samples = [], failures: Crashes = [] }
 
 type Action =
   | add_starter(Which, Sample)
-  | vary(Which, Someone, Sample, Branch?)
+  | claim(Which, Someone)
+  | report(Which, Age, Someone?, Work)  // by the claim's own worker, unless another is named
+  | vary(Which, Someone, Work)          // a claim and its report
   | check(Which, Someone, Branch?)
-  | settle(Which)
+  | settle(Which)  // a check by each worker
+  | set_rest_after(Which, Effort)
+  | wait(Delay)
   | crash
 
 type Actions = List<Action> where it.size <= 24
 
-data Waiting { sample: Sample, runs: List<(Int, Set<Int>)> }
-data ModelSeed { id: Text, length: Int, branches: Set<Int>, waited: Int = 0 }
-data ModelBuild { name: Text, waiting: Map<Text, Waiting> = Map(), seeds: List<ModelSeed> = [] }
+// The rarer things that can happen. The model notes each that it meets.
+type Situation =
+  | retirement
+  | late_report
+  | second_report
+  | report_by_another
+  | report_on_retired_seed
+  | over_budget
+  | repeated_failure
+  | reserved_turn_while_resting
+  | waking
 
-fn Sample.run(self, flaky: Branch?) -> Set<Int> {
-  var reached = Set<Int>()
-  for branch in @always { reached.add(branch) }
-  if flaky is some(branch) { reached.add(branch) }
-  reached
+data Volunteer { id: Text, client: TestClient }
+data ModelRun { worker: Text, reached: Set<Int> }
+data ModelClaim { who: Int, seed: Int, made_at: Int, is_reported: Bool = false }
+data ModelFailure { location: Text, operations: List<Text>, worker: Text }
+
+data Waiting {
+  id: Text,
+  operations: List<Text>,
+  always: Set<Int>,
+  parent: Int? = none,
+  first: ModelRun? = none,
 }
 
-fn ModelBuild.covered(self) -> Set<Int> { Set.of(@seeds.flat_map(seed => seed.branches.keys())) }
+data ModelSeed {
+  id: Text,
+  operations: List<Text>,
+  branches: Set<Int>,
+  parent: Int?,
+  workers: (Text, Text),
+  turns: Int = 0,
+  waited: Int = 0,  // claims since its last turn
+  fruitless_effort: Int = 0,
+  is_resting: Bool = false,
+}
 
-fn ModelBuild.is_retired(self, i: Int) -> Bool {
-  seed = @seeds[i]
-  seed.branches.all(branch => {
-    @seeds.any(other => other.length < seed.length and other.branches.has(branch))
-      or @seeds[..i].any(older => older.length == seed.length and older.branches.has(branch))
+// A seed is known by its position in `seeds`, a claim's number is one more than its position, and
+// time is in minutes.
+data Model {
+  name: Text,
+  workers: List<Volunteer>,
+  turn_within: Int = 5,
+  rest_after: Int = 150,
+  now: Int = 0,
+  sequences_made: Int = 0,
+  effort: Int = 0,
+  waiting: List<Waiting> = [],
+  seeds: List<ModelSeed> = [],
+  claims: List<ModelClaim> = [],
+  failures: List<ModelFailure> = [],
+  points: List<ShownPoint> = [],
+  met: Set<Situation> = Set(),
+}
+
+fn Model.covered(self) -> Set<Int> { Set.of(@seeds.flat_map(seed => seed.branches.keys())) }
+
+fn Model.is_retired(self, i: Int) -> Bool {
+  length = @seeds[i].operations.size
+  @seeds[i].branches.all(branch => {
+    @seeds.any(other => other.operations.size < length and other.branches.has(branch))
+      or @seeds[..i].any(older => older.operations.size == length and older.branches.has(branch))
   })
 }
 
-fn ModelBuild.vary(edit self, workers: [TestClient], who: Int, sample: Sample, flaky: Branch?) {
-  claimed = new_claim(workers[who], @name)
-  expect claimed.status() == if @seeds.is_empty() { 204 } else { 201 }
-  if @seeds.is_empty() { return }
-
-  for i in 0..@seeds.size {
-    is_given = @seeds[i].id == claimed.text_at("seed")
-    @seeds[i].waited = if is_given { 0 } else { @seeds[i].waited + 1 }
-    expect if @is_retired(i) { not is_given } else { @seeds[i].waited < turn_within }
-  }
-
-  reached = sample.run(flaky)
-  receipt =
-    report_finds(workers[who], @name, claimed.int_at("id"), [(sample.length, reached.keys())])
-  is_new = not @covered().has_all(reached)
-  expect receipt.text_at("finds.0.outcome") == if is_new { "queued" } else { "nothing_new" }
-  if is_new {
-    @waiting[receipt.text_at("finds.0.id")] = Waiting { sample, runs: [(who, reached)] }
-  }
+fn Model.collection(self) -> List<Int> {
+  List.filled_by(@seeds.size, i => i).filter(i => not @is_retired(i))
 }
 
-fn ModelBuild.check(edit self, workers: [TestClient], who: Int, flaky: Branch?) {
-  given = start_check(workers[who], @name)
-  if given.status() == 204 {
-    // Nothing is left that this worker could usefully run.
-    expect @covered().size == 5
-      or @waiting.all(
-        (_, left) => left.runs.any(((by, reached)) => by == who or @covered().has_all(reached))
-      )
+// No two are alike, so one can't be taken for another.
+fn Model.new_sequence(edit self, length: Length) -> List<Text> {
+  @sequences_made += 1
+  List.filled(length, "touch /{@name}/{@sequences_made}")
+}
+
+fn reached_by(always: Set<Int>, flaky: Branch?) -> Set<Int> {
+  if flaky is some(branch) { always.union(Set.of([Int(branch)])) } else { always }
+}
+
+fn Sample.branches(self) -> Set<Int> { Set.of(@always.map(branch => Int(branch))) }
+
+fn Model.add_starter(edit self, sample: Sample) {
+  operations = @new_sequence(sample.length)
+  id = add_starter(@name, operations)
+  @waiting.push(Waiting { id, operations, always: sample.branches() })
+}
+
+// The model doesn't say which seed gets a claim, only which mustn't, and which can't wait longer.
+fn Model.claim_seed(edit self, who: Int) -> Bool {
+  reply = new_claim(@workers[who].client, @name, budget)
+  expect reply.status() == if @seeds.is_empty() { 204 } else { 201 }
+  if @seeds.is_empty() { return false }
+
+  given = @seeds.find_where(seed => seed.id == reply.text_at("seed")) else panic("no such seed")
+  expect not @is_retired(given)
+    and reply.json_at("operations") == json.encode(@seeds[given].operations)
+  if @seeds[given].is_resting and @collection().any(i => not @seeds[i].is_resting) {
+    expect @seeds[given].waited + 1 == @turn_within
+    @met.add(:reserved_turn_while_resting)
+  }
+
+  @seeds[given].turns += 1
+  for i in @collection() {
+    @seeds[i].waited = if i == given { 0 } else { @seeds[i].waited + 1 }
+    expect @seeds[i].waited < @turn_within
+  }
+
+  @claims.push(ModelClaim { who, seed: given, made_at: @now })
+  expect reply.int_at("id") == @claims.size and reply.int_at("budget") == budget
+  true
+}
+
+data SentFind is Json { operations: List<Text>, branches: List<Int> }
+data SentFailure is Json { operations: List<Text>, location: Text }
+
+data SentReport is Json {
+  effort: Int,
+  finds: List<SentFind> = [],
+  failures: List<SentFailure> = [],
+}
+
+fn Model.write_report(edit self, work: Work) -> SentReport {
+  var sent = SentReport { effort: work.effort.runs }
+  for sample in work.finds {
+    branches = reached_by(sample.branches(), sample.flaky).keys()
+    sent.finds.push(SentFind { operations: @new_sequence(sample.length), branches })
+  }
+
+  for (location, length) in work.failures {
+    sent.failures.push(SentFailure { operations: @new_sequence(length), location: location.name })
+  }
+
+  sent
+}
+
+fn Model.why_refuse_report(self, claimed: ModelClaim, who: Int, effort: Int) -> Situation? {
+  if who != claimed.who { return :report_by_another }
+  if claimed.is_reported { return :second_report }
+  if @now - claimed.made_at >= 24 * 60 { return :late_report }
+  if effort > budget { :over_budget } else { none }
+}
+
+fn Model.report(edit self, age: Age, sender: Someone?, work: Work) {
+  number = @claims.size - age
+  claimed = @claims.get(number - 1) else return
+  who: Int = if sender is some(other) { other } else { claimed.who }
+  sent = @write_report(work)
+  reply = @workers[who].client.post("/builds/{@name}/claims/{number}", json.encode(sent))
+  if @why_refuse_report(claimed, who, sent.effort) is some(reason) {
+    expect reply.status() == if reason is :over_budget { 400 } else { 404 }
+    @met.add(reason)
     return
   }
 
-  id = given.text_at("id")
-  var candidate = @waiting.swap_remove(id) else panic("{id} isn't waiting in this build")
-  expect candidate.runs.all(((by, _)) => by != who)
-  reached = candidate.sample.run(flaky)
-  candidate.runs.push((who, reached))
-  agreed = reached.intersection(candidate.runs[0].1)
+  expect reply.int_at("finds.size") == sent.finds.size
+  @claims[number - 1].is_reported = true
+  @effort += sent.effort
+  @seeds[claimed.seed].fruitless_effort += sent.effort
+  @seeds[claimed.seed].is_resting = @seeds[claimed.seed].fruitless_effort >= @rest_after
+  if @is_retired(claimed.seed) { @met.add(:report_on_retired_seed) }
+  for failure in sent.failures { @note_failure(who, failure.location, failure.operations) }
 
-  outcome = finish_check(workers[who], @name, id, reached.keys()).text_at("outcome")
-  if @covered().has_all(agreed) {
-    expect outcome == "nothing_new"
-  } else if candidate.runs.size == 1 {
-    expect outcome == "awaiting_second_run"
-    @waiting[id] = candidate
-  } else {
-    expect outcome == "admitted"
-    @seeds.push(ModelSeed { id, length: candidate.sample.length, branches: agreed })
+  for i, find in sent.finds {
+    first = ModelRun { worker: @workers[who].id, reached: Set.of(find.branches) }
+    is_new = not @covered().has_all(first.reached)
+    expect reply.text_at("finds.{i}.outcome") == if is_new { "queued" } else { "nothing_new" }
+    if not is_new { continue }
+    (id, always) = (reply.text_at("finds.{i}.id"), work.finds[i].branches())
+    @waiting.push(Waiting { id, operations: find.operations, always, parent: claimed.seed, first })
   }
 }
 
-fn ModelBuild.expect_same(self) {
-  branches = json.parse(maintainer().get("/builds/{@name}/branches").body).at("items").items()
-  expect Set.of(branches.map(item => item.at("branch").int())) == @covered()
-
-  listed = maintainer().get("/builds/{@name}/seeds")
-  var still_covered = Set<Int>(), count = 0
-  for i, seed in @seeds {
-    if @is_retired(i) { continue }
-    expect listed.contains(`"id":"` + seed.id)
-    still_covered.add_all(seed.branches)
-    count += 1
-  }
-
-  expect listed.int_at("items.size") == count and still_covered == @covered()
+fn Model.note_failure(edit self, who: Int, location: Str, operations: List<Text>) {
+  if @failures.any(earlier => earlier.location == location) { @met.add(:repeated_failure) }
+  @failures.push(ModelFailure { location, operations, worker: @workers[who].id })
 }
 
-test "the server agrees with a plain model of two builds" (actions: Actions) with scenarios {
-  set_time_limit(120s)
-  with_server(() => {
-    workers = ["ann", "bo", "cy"].map(name => new_worker(name))
-    var builds = [ModelBuild { name: "v1" }, ModelBuild { name: "v10" }]
+// Returns the position of the candidate that has waited longest, of those that this worker may run.
+fn Model.next_for(self, worker: Str) -> Int? {
+  @waiting.find_where(candidate => candidate.first?.worker != worker)
+}
 
-    // Each build starts with a long seed, so that there's something to vary and to retire.
-    first = Sample { length: 3, always: [0] }
-    set_up: List<Action> = [:add_starter(0, first), :add_starter(1, first), :settle(0), :settle(1)]
-    for build in builds { add_build(build.name, turn_within, rest_after: 200) }
-    for action in set_up + actions {
-      match action {
-        :add_starter(which, sample) => {
-          id = add_starter(builds[which].name, List.filled(sample.length, "sync"))
-          builds[which].waiting[id] = Waiting { sample, runs: [] }
-        }
-        :vary(which, who, sample, flaky) => builds[which].vary(workers, who, sample, flaky)
-        :check(which, who, flaky) => builds[which].check(workers, who, flaky)
-        :settle(which) => for who in 0..3 { builds[which].check(workers, who, none) }
-        :crash => {
-          power_loss()
-          start([])
-        }
-      }
-    }
+fn Model.check(edit self, who: Int, flaky: Branch?) {
+  Volunteer { id: worker, client } = @workers[who]
+  given = start_check(client, @name)
+  for _ in 0..10 {
+    next = @next_for(worker) else break
+    if not @covered().has_all(@waiting[next].first?.reached else break) { break }
+    _ = @waiting.remove(next)
+  }
 
-    for build in builds { build.expect_same() }
+  expect given.status() == if @next_for(worker) is none { 204 } else { 201 }
+  candidate = @waiting.remove(@next_for(worker) else return)
+  expect given.text_at("id") == candidate.id
+  expect given.json_at("operations") == json.encode(candidate.operations)
+
+  run = ModelRun { worker, reached: reached_by(candidate.always, flaky) }
+  reply = finish_check(client, @name, candidate.id, run.reached.keys())
+  expect reply.text_at("outcome") == @take_run(candidate, run)
+}
+
+// Returns the outcome.
+fn Model.take_run(edit self, candidate: Waiting, run: ModelRun) -> Text {
+  branches = run.reached.intersection(candidate.first?.reached else run.reached)
+  if @covered().has_all(branches) { return "nothing_new" }
+  first = candidate.first else {
+    @waiting.push(Waiting { ..candidate, first: run })
+    return "awaiting_second_run"
+  }
+
+  if candidate.parent is some(parent) {
+    if @seeds[parent].is_resting and not @is_retired(parent) { @met.add(:waking) }
+    @seeds[parent].fruitless_effort = 0
+    @seeds[parent].is_resting = false
+  }
+
+  Waiting { id, operations, parent, .. } = candidate
+  @seeds.push(ModelSeed { id, operations, branches, parent, workers: (first.worker, run.worker) })
+  if @collection().size < @seeds.size { @met.add(:retirement) }
+  @points.push(ShownPoint {
+    covered_branches: @covered().size,
+    seed: id,
+    seeds: @collection().size,
+    claims: @claims.size,
+    effort: @effort,
   })
+
+  "admitted"
+}
+
+data ShownBuild is Json {
+  covered_branches: Int,
+  seeds: Int,
+  retired_seeds: Int,
+  waiting_candidates: Int,
+  failure_locations: Int,
+  claims: Int,
+  effort: Int,
+}
+
+data ShownSeed is Json {
+  id: Text,
+  status: Text,
+  turns: Int?,
+  fruitless_effort: Int?,
+  operations: List<Text>,
+  branches: List<Int>?,
+  parent: Text?,
+  first_worker: Text,
+  second_worker: Text,
+}
+
+data ShownCandidate is Json { id: Text, operations: List<Text>, first_worker: Text? }
+data ShownBranch is Json { branch: Int, seed_count: Int }
+data ShownPoint is Json { covered_branches: Int, seed: Text, seeds: Int, claims: Int, effort: Int }
+data ShownSighting is Json { operations: List<Text>, worker: Text }
+
+data ShownGroup is Json {
+  location: Text,
+  count: Int,
+  first: ShownSighting,
+  shortest: ShownSighting,
+}
+
+fn Model.get(self, path: Str) -> Reply { maintainer().get("/builds/{@name}{path}") }
+
+fn Model.listed<T: Json + Owned>(self, path: Str) -> List<T> {
+  json.decode<List<T>>(@get(path).json_at("items"))
+}
+
+fn Model.shown_seed(self, i: Int) -> ShownSeed {
+  (seed, is_retired) = (@seeds[i], @is_retired(i))
+  ShownSeed {
+    id: seed.id,
+    status: if is_retired { "retired" } else if seed.is_resting { "resting" } else { "active" },
+    turns: if is_retired { none } else { seed.turns },
+    fruitless_effort: if is_retired { none } else { seed.fruitless_effort },
+    operations: seed.operations,
+    branches: seed.branches.keys().sorted(),
+    parent: seed.parent.map(parent => copy @seeds[parent].id),
+    first_worker: seed.workers.0,
+    second_worker: seed.workers.1,
+  }
+}
+
+fn Model.shown_group(self, location: Str) -> ShownGroup? {
+  seen = @failures
+    .filter(failure => failure.location == location)
+    .map(failure => ShownSighting { operations: failure.operations, worker: failure.worker })
+  shortest = try seen.min_by(sighting => sighting.operations.size)
+  ShownGroup { location, count: seen.size, first: seen[0], shortest }
+}
+
+fn Model.expect_same(self) {
+  collection = @collection()
+  groups = Location.all.filter_map(location => @shown_group(location.name))
+  expect json.decode<ShownBuild>(@get("").body) == ShownBuild {
+    covered_branches: @covered().size,
+    seeds: collection.size,
+    retired_seeds: @seeds.size - collection.size,
+    waiting_candidates: @waiting.size,
+    failure_locations: groups.size,
+    claims: @claims.size,
+    effort: @effort,
+  }
+
+  expect @listed<ShownGroup>("/failures") == groups
+  expect @listed<ShownPoint>("/coverage") == @points
+  expect @listed<ShownBranch>("/branches") == @covered().keys().sorted().map(branch => {
+    ShownBranch { branch, seed_count: @seeds.count(seed => seed.branches.has(branch)) }
+  })
+
+  expect @listed<ShownCandidate>("/candidates") == @waiting.sorted_by(it => it.id[..]).map(it => {
+    ShownCandidate { id: it.id, operations: it.operations, first_worker: it.first?.worker }
+  })
+
+  in_collection = collection.map(i => ShownSeed { ..@shown_seed(i), branches: none })
+  expect @listed<ShownSeed>("/seeds") == in_collection.sorted_by(seed => seed.id[..])
+  for i, seed in @seeds {
+    expect json.decode<ShownSeed>(@get("/seeds/{seed.id}").body) == @shown_seed(i)
+  }
+
+  expect Set.of(collection.flat_map(i => @seeds[i].branches.keys())) == @covered()
+}
+
+fn act(edit builds: List<Model>, action: Action) {
+  match action {
+    :add_starter(which, sample) => builds[which].add_starter(sample)
+    :claim(which, who) => _ = builds[which].claim_seed(who)
+    :report(which, age, sender, work) => builds[which].report(age, sender, work)
+    :vary(which, who, work) => if builds[which].claim_seed(who) {
+      builds[which].report(0, none, work)
+    }
+    :check(which, who, flaky) => builds[which].check(who, flaky)
+    :settle(which) => for who in 0..4 { builds[which].check(who, none) }
+    :set_rest_after(which, effort) => {
+      builds[which].rest_after = effort.runs * 2
+      body = json.object().put("rest_after", builds[which].rest_after).finish()
+      expect maintainer().patch("/builds/{builds[which].name}", body).status() == 200
+    }
+    :wait(delay) => {
+      move_clock(1m * delay.minutes)
+      for edit build in builds { build.now += delay.minutes }
+    }
+    :crash => {
+      power_loss()
+      start([])
+    }
+  }
+}
+
+// Gives each build a long seed, so that there's something to vary and to retire, and then takes
+// these actions. Returns the situations that the model met.
+fn play(actions: [Action]) -> Set<Situation> {
+  workers = ["ann", "bo", "cy", "di"].map(name => {
+    client = new_worker(name)
+    Volunteer { id: worker_id(name), client }
+  })
+
+  var builds: List<Model> = [Model { name: "v1", workers }, Model { name: "v10", workers }]
+  for which in 0..2 {
+    add_build(builds[which].name, builds[which].turn_within, builds[which].rest_after)
+    act(edit builds, :add_starter(which, Sample { length: 3, always: [0] }))
+    act(edit builds, :settle(which))
+  }
+
+  for action in actions {
+    act(edit builds, action)
+    for build in builds { build.expect_same() }
+  }
+
+  builds[0].met.union(builds[1].met)
+}
+
+test "the server agrees with a plain model of two builds" (actions: Actions) {
+  set_time_limit(120s)
+  with_server(() => _ = play(actions))
+}
+
+// Generated actions seldom line up for the rarer situations, so these stories do.
+fn expect_to_meet(situations: [Situation], story: [Action]) {
+  with_server(() => {
+    met = play(story)
+    expect situations.filter(situation => not met.has(situation)) == []
+  })
+}
+
+fn finding(length: Length, take always: List<Branch>) -> Work {
+  Work { finds: [Sample { length, always }] }
+}
+
+test "they agree on reports that are late, repeated, someone else's or over the budget" {
+  work = Work { ..finding(1, [0, 1]), failures: [(:inode, 3), (:inode, 2)] }
+  expect_to_meet(
+    [
+      :over_budget,
+      :report_by_another,
+      :second_report,
+      :late_report,
+      :repeated_failure,
+      :retirement,
+      :report_on_retired_seed,
+    ],
+    [
+      :claim(0, 0),
+      :claim(0, 0),
+      :claim(0, 0),
+      :claim(1, 0),
+      :report(0, 0, none, Work { ..work, effort: :too_much }),
+      :report(0, 0, 1, work),
+      :report(0, 0, none, work),
+      :crash,
+      :report(0, 0, none, work),
+      :settle(0),
+      :wait(:long),
+      :report(0, 1, none, work),
+      :wait(:long),
+      :report(0, 2, none, work),
+    ],
+  )
+}
+
+test "they agree on resting and waking" {
+  tiring: List<Action> = [
+    :vary(0, 0, Work {}),
+    :vary(0, 0, Work { effort: :half }),
+    :claim(0, 0),
+    :add_starter(0, Sample { length: 3, always: [1] }),
+    :settle(0),
+    :report(0, 0, none, finding(3, [2])),
+    :crash,
+  ]
+
+  claims = List<Action>.filled(6, :claim(0, 1))
+  waking: List<Action> = [:settle(0), :set_rest_after(0, :half), :vary(0, 0, Work {})]
+  expect_to_meet([:reserved_turn_while_resting, :waking], tiring + claims + waking)
 }
