@@ -3,14 +3,12 @@
 import json { Json }
 import server/scenarios { Reply, TestClient, move_clock, power_loss, start }
 import ./scenes {
-  add_build, add_starter, finish_check, maintainer, new_claim, new_worker, start_check, with_server,
-  worker_id,
+  add_build, maintainer, new_claim, new_worker, start_check, with_server, worker_id,
 }
 
 with scenarios
 
-// With five branches there are at most five seeds, so a build is never too full to admit one.
-type Branch = Int where 0 <= it <= 4
+type Branch = Int where 0 <= it <= 5
 type Length = Int where 1 <= it <= 3
 type Which = Int where 0 <= it <= 1
 type Someone = Int where 0 <= it <= 3
@@ -40,13 +38,22 @@ type Crashes = List<(Location, Length)> where it.size <= 2
 // What a worker reports on a claim.
 data Work { effort: Effort = :all, finds: Samples = [], failures: Crashes = [] }
 
+// How a worker's run of a check goes.
+type Ending = steady | flaky(Branch) | failed(Location)
+
 type Action =
   | add_starter(Which, Sample)
   | claim(Which, Someone)
   | report(Which, Age, Someone?, Work)  // by the claim's own worker, unless another is named
   | vary(Which, Someone, Work)          // a claim and its report
-  | check(Which, Someone, Branch?)
-  | settle(Which)  // a check by each worker
+  | start_check(Which, Someone)
+  | finish_check(Which, Age, Ending)  // by the worker that was given it
+  | check(Which, Someone, Ending)     // both of those
+  | settle(Which)                     // a check by each worker
+  | discard(Which)
+  | revoke(Which)  // one of the first two workers, so that two are always left
+  | open_or_close(Which)
+  | raise_turn_within(Which)
   | set_rest_after(Which, Effort)
   | wait(Delay)
   | crash
@@ -64,8 +71,20 @@ type Situation =
   | repeated_failure
   | reserved_turn_while_resting
   | waking
+  | check_passed_on
+  | result_after_passing_on
+  | late_result
+  | second_result
+  | failed_check
+  | overtaken_candidate
+  | no_check_while_full
+  | result_while_full
+  | refused_while_closed
+  | refused_after_revoking
+  | find_revoked
 
-data Volunteer { id: Text, client: TestClient }
+data Volunteer { id: Text, client: TestClient, is_revoked: Bool = false }
+data ModelCheck { who: Int, id: Text, always: Set<Int>, is_finished: Bool = false }
 data ModelRun { worker: Text, reached: Set<Int> }
 data ModelClaim { who: Int, seed: Int, made_at: Int, is_reported: Bool = false }
 data ModelFailure { location: Text, operations: List<Text>, worker: Text }
@@ -76,6 +95,8 @@ data Waiting {
   always: Set<Int>,
   parent: Int? = none,
   first: ModelRun? = none,
+  checker: Int? = none,
+  ready_at: Int,
 }
 
 data ModelSeed {
@@ -85,7 +106,8 @@ data ModelSeed {
   parent: Int?,
   workers: (Text, Text),
   turns: Int = 0,
-  waited: Int = 0,  // claims since its last turn
+  waited: Int = 0,           // claims since its last turn
+  promised_within: Int = 0,  // what turn_within was then
   fruitless_effort: Int = 0,
   is_resting: Bool = false,
 }
@@ -95,7 +117,8 @@ data ModelSeed {
 data Model {
   name: Text,
   workers: List<Volunteer>,
-  turn_within: Int = 5,
+  turn_within: Int,
+  is_open: Bool = true,
   rest_after: Int = 150,
   now: Int = 0,
   sequences_made: Int = 0,
@@ -103,6 +126,7 @@ data Model {
   waiting: List<Waiting> = [],
   seeds: List<ModelSeed> = [],
   claims: List<ModelClaim> = [],
+  checks: List<ModelCheck> = [],  // one for each time that a candidate was handed out
   failures: List<ModelFailure> = [],
   points: List<ShownPoint> = [],
   met: Set<Situation> = Set(),
@@ -122,6 +146,21 @@ fn Model.collection(self) -> List<Int> {
   List.filled_by(@seeds.size, i => i).filter(i => not @is_retired(i))
 }
 
+fn Model.is_full(self) -> Bool { @collection().size == @turn_within }
+
+// Returns true if a worker's request had to be refused, whatever it asked for.
+fn Model.turns_away(edit self, who: Int, reply: Reply) -> Bool {
+  if @workers[who].is_revoked {
+    expect reply.status() == 401
+    @met.add(:refused_after_revoking)
+  } else if not @is_open {
+    expect reply.text_at("error") == "build_closed"
+    @met.add(:refused_while_closed)
+  }
+
+  @workers[who].is_revoked or not @is_open
+}
+
 // No two are alike, so one can't be taken for another.
 fn Model.new_sequence(edit self, length: Length) -> List<Text> {
   @sequences_made += 1
@@ -136,13 +175,37 @@ fn Sample.branches(self) -> Set<Int> { Set.of(@always.map(branch => Int(branch))
 
 fn Model.add_starter(edit self, sample: Sample) {
   operations = @new_sequence(sample.length)
-  id = add_starter(@name, operations)
-  @waiting.push(Waiting { id, operations, always: sample.branches() })
+  batch: List<List<Text>> = [operations]
+  body = json.object().put("sequences", batch).finish()
+  reply = maintainer().post("/builds/{@name}/candidates", body)
+  expect reply.status() == if @is_open { 202 } else { 409 }
+  if not @is_open { return }
+  id = reply.text_at("ids.0")
+  @waiting.push(Waiting { id, operations, always: sample.branches(), ready_at: @now })
+}
+
+fn Model.discard(edit self) {
+  latest = @waiting.pop() else return
+  expect maintainer().delete("/builds/{@name}/candidates/{latest.id}").status() == 204
+}
+
+fn Model.send_settings(self) {
+  limits = json.object().put("turn_within", @turn_within).put("rest_after", @rest_after)
+  body = limits.put("is_open", @is_open).finish()
+  expect maintainer().patch("/builds/{@name}", body).status() == 200
+}
+
+fn Model.note_revoked(edit self, who: Int) {
+  @workers[who].is_revoked = true
+  (worker, count) = (copy @workers[who].id, @waiting.size)
+  @waiting.retain(candidate => candidate.parent is none or candidate.first?.worker != worker)
+  if @waiting.size < count { @met.add(:find_revoked) }
 }
 
 // The model doesn't say which seed gets a claim, only which mustn't, and which can't wait longer.
 fn Model.claim_seed(edit self, who: Int) -> Bool {
   reply = new_claim(@workers[who].client, @name, budget)
+  if @turns_away(who, reply) { return false }
   expect reply.status() == if @seeds.is_empty() { 204 } else { 201 }
   if @seeds.is_empty() { return false }
 
@@ -150,11 +213,12 @@ fn Model.claim_seed(edit self, who: Int) -> Bool {
   expect not @is_retired(given)
     and reply.json_at("operations") == json.encode(@seeds[given].operations)
   if @seeds[given].is_resting and @collection().any(i => not @seeds[i].is_resting) {
-    expect @seeds[given].waited + 1 == @turn_within
+    expect @seeds[given].waited + 1 == @seeds[given].promised_within
     @met.add(:reserved_turn_while_resting)
   }
 
   @seeds[given].turns += 1
+  @seeds[given].promised_within = @turn_within
   for i in @collection() {
     @seeds[i].waited = if i == given { 0 } else { @seeds[i].waited + 1 }
     expect @seeds[i].waited < @turn_within
@@ -201,6 +265,7 @@ fn Model.report(edit self, age: Age, sender: Someone?, work: Work) {
   who: Int = if sender is some(other) { other } else { claimed.who }
   sent = @write_report(work)
   reply = @workers[who].client.post("/builds/{@name}/claims/{number}", json.encode(sent))
+  if @turns_away(who, reply) { return }
   if @why_refuse_report(claimed, who, sent.effort) is some(reason) {
     expect reply.status() == if reason is :over_budget { 400 } else { 404 }
     @met.add(reason)
@@ -221,7 +286,14 @@ fn Model.report(edit self, age: Age, sender: Someone?, work: Work) {
     expect reply.text_at("finds.{i}.outcome") == if is_new { "queued" } else { "nothing_new" }
     if not is_new { continue }
     (id, always) = (reply.text_at("finds.{i}.id"), work.finds[i].branches())
-    @waiting.push(Waiting { id, operations: find.operations, always, parent: claimed.seed, first })
+    @waiting.push(Waiting {
+      id,
+      operations: find.operations,
+      always,
+      parent: claimed.seed,
+      first,
+      ready_at: @now,
+    })
   }
 }
 
@@ -231,27 +303,95 @@ fn Model.note_failure(edit self, who: Int, location: Str, operations: List<Text>
 }
 
 // Returns the position of the candidate that has waited longest, of those that this worker may run.
-fn Model.next_for(self, worker: Str) -> Int? {
-  @waiting.find_where(candidate => candidate.first?.worker != worker)
+fn Model.next_for(self, who: Int) -> Int? {
+  List
+    .filled_by(@waiting.size, i => i)
+    .filter(i => @waiting[i].ready_at <= @now and @waiting[i].first?.worker != @workers[who].id)
+    .min_by(i => @waiting[i].ready_at)
 }
 
-fn Model.check(edit self, who: Int, flaky: Branch?) {
-  Volunteer { id: worker, client } = @workers[who]
-  given = start_check(client, @name)
+fn Model.drop_overtaken(edit self, who: Int) {
   for _ in 0..10 {
-    next = @next_for(worker) else break
-    if not @covered().has_all(@waiting[next].first?.reached else break) { break }
+    next = @next_for(who) else return
+    if not @covered().has_all(@waiting[next].first?.reached else return) { return }
     _ = @waiting.remove(next)
+    @met.add(:overtaken_candidate)
+  }
+}
+
+// Returns true if the worker was given a check.
+fn Model.start_check(edit self, who: Int) -> Bool {
+  reply = start_check(@workers[who].client, @name)
+  if @turns_away(who, reply) { return false }
+  if @is_full() {
+    expect reply.status() == 204
+    if @next_for(who) is not none { @met.add(:no_check_while_full) }
+    return false
   }
 
-  expect given.status() == if @next_for(worker) is none { 204 } else { 201 }
-  candidate = @waiting.remove(@next_for(worker) else return)
-  expect given.text_at("id") == candidate.id
-  expect given.json_at("operations") == json.encode(candidate.operations)
+  @drop_overtaken(who)
+  expect reply.status() == if @next_for(who) is none { 204 } else { 201 }
+  candidate = @waiting.remove(@next_for(who) else return false)
+  expect reply.text_at("id") == candidate.id
+  expect reply.json_at("operations") == json.encode(candidate.operations)
+  if candidate.checker is some(other) and other != who { @met.add(:check_passed_on) }
+  @checks.push(ModelCheck { who, id: candidate.id, always: candidate.always })
+  @waiting.push(Waiting { ..candidate, checker: who, ready_at: @now + 10 })
+  true
+}
 
-  run = ModelRun { worker, reached: reached_by(candidate.always, flaky) }
-  reply = finish_check(client, @name, candidate.id, run.reached.keys())
-  expect reply.text_at("outcome") == @take_run(candidate, run)
+data SentLocation is Json { location: Text }
+data SentResult is Json { branches: List<Int>, failure: SentLocation? = none }
+
+fn write_result(always: Set<Int>, ending: Ending) -> SentResult {
+  match ending {
+    :steady => SentResult { branches: always.keys() }
+    :flaky(branch) => SentResult { branches: reached_by(always, branch).keys() }
+    :failed(at) => SentResult {
+      branches: always.keys(),
+      failure: SentLocation { location: at.name },
+    }
+  }
+}
+
+fn Model.finish_check(edit self, age: Age, ending: Ending) {
+  position = @checks.size - 1 - age
+  ModelCheck { who, id, always, is_finished } = copy @checks.get(position) else return
+  sent = write_result(always, ending)
+  reply = @workers[who].client.post("/builds/{@name}/checks/{id}", json.encode(sent))
+  if @turns_away(who, reply) { return }
+  held = @waiting.find_where(candidate => candidate.id == id and candidate.checker == who) else {
+    expect reply.status() == 404
+    if is_finished {
+      @met.add(:second_result)
+    } else if @waiting.any(candidate => candidate.id == id) {
+      @met.add(:result_after_passing_on)
+    }
+
+    return
+  }
+
+  if @is_full() and @waiting[held].first is not none and sent.failure is none {
+    expect reply.text_at("error") == "build_full"
+    @met.add(:result_while_full)
+    return
+  }
+
+  candidate = @waiting.remove(held)
+  @checks[position].is_finished = true
+  if candidate.ready_at <= @now { @met.add(:late_result) }
+  if sent.failure is some(failure) {
+    expect reply.text_at("outcome") == "failed"
+    @note_failure(who, failure.location, candidate.operations)
+    @met.add(:failed_check)
+  } else {
+    run = ModelRun { worker: @workers[who].id, reached: Set.of(sent.branches) }
+    expect reply.text_at("outcome") == @take_run(candidate, run)
+  }
+}
+
+fn Model.check(edit self, who: Int, ending: Ending) {
+  if @start_check(who) { @finish_check(0, ending) }
 }
 
 // Returns the outcome.
@@ -259,7 +399,7 @@ fn Model.take_run(edit self, candidate: Waiting, run: ModelRun) -> Text {
   branches = run.reached.intersection(candidate.first?.reached else run.reached)
   if @covered().has_all(branches) { return "nothing_new" }
   first = candidate.first else {
-    @waiting.push(Waiting { ..candidate, first: run })
+    @waiting.push(Waiting { ..candidate, first: run, checker: none, ready_at: @now })
     return "awaiting_second_run"
   }
 
@@ -284,6 +424,8 @@ fn Model.take_run(edit self, candidate: Waiting, run: ModelRun) -> Text {
 }
 
 data ShownBuild is Json {
+  is_open: Bool,
+  is_full: Bool,
   covered_branches: Int,
   seeds: Int,
   retired_seeds: Int,
@@ -350,6 +492,8 @@ fn Model.expect_same(self) {
   collection = @collection()
   groups = Location.all.filter_map(location => @shown_group(location.name))
   expect json.decode<ShownBuild>(@get("").body) == ShownBuild {
+    is_open: @is_open,
+    is_full: @is_full(),
     covered_branches: @covered().size,
     seeds: collection.size,
     retired_seeds: @seeds.size - collection.size,
@@ -386,12 +530,26 @@ fn act(edit builds: List<Model>, action: Action) {
     :vary(which, who, work) => if builds[which].claim_seed(who) {
       builds[which].report(0, none, work)
     }
-    :check(which, who, flaky) => builds[which].check(who, flaky)
-    :settle(which) => for who in 0..4 { builds[which].check(who, none) }
+    :start_check(which, who) => _ = builds[which].start_check(who)
+    :finish_check(which, age, ending) => builds[which].finish_check(age, ending)
+    :check(which, who, ending) => builds[which].check(who, ending)
+    :settle(which) => for who in 0..4 { builds[which].check(who, :steady) }
+    :discard(which) => builds[which].discard()
+    :revoke(who) => {
+      expect maintainer().delete("/workers/{builds[0].workers[who].id}").status() == 204
+      for edit build in builds { build.note_revoked(who) }
+    }
+    :open_or_close(which) => {
+      builds[which].is_open = not builds[which].is_open
+      builds[which].send_settings()
+    }
+    :raise_turn_within(which) => {
+      builds[which].turn_within += 1
+      builds[which].send_settings()
+    }
     :set_rest_after(which, effort) => {
       builds[which].rest_after = effort.runs * 2
-      body = json.object().put("rest_after", builds[which].rest_after).finish()
-      expect maintainer().patch("/builds/{builds[which].name}", body).status() == 200
+      builds[which].send_settings()
     }
     :wait(delay) => {
       move_clock(1m * delay.minutes)
@@ -412,7 +570,10 @@ fn play(actions: [Action]) -> Set<Situation> {
     Volunteer { id: worker_id(name), client }
   })
 
-  var builds: List<Model> = [Model { name: "v1", workers }, Model { name: "v10", workers }]
+  var builds: List<Model> = [
+    Model { name: "v1", workers, turn_within: 5 },
+    Model { name: "v10", workers, turn_within: 2 },  // This one is soon full.
+  ]
   for which in 0..2 {
     add_build(builds[which].name, builds[which].turn_within, builds[which].rest_after)
     act(edit builds, :add_starter(which, Sample { length: 3, always: [0] }))
@@ -430,6 +591,24 @@ fn play(actions: [Action]) -> Set<Situation> {
 test "the server agrees with a plain model of two builds" (actions: Actions) {
   set_time_limit(120s)
   with_server(() => _ = play(actions))
+}
+
+// Leaves finds waiting in both builds, and claims and checks that the next wait may end.
+fn busy_start() -> List<Action> {
+  finds: Samples = [Sample { length: 2, always: [0, 1] }, Sample { length: 3, always: [2] }]
+  var actions: List<Action> = [:claim(0, 1), :claim(1, 1), :wait(:long)]
+  for which in 0..2 {
+    actions.push(:vary(which, 0, Work { finds }))
+    actions.push(:vary(which, 2, finding(1, [1, 3])))
+    for who in [1, 3] { actions.push(:start_check(which, who)) }
+  }
+
+  actions + [:wait(:short)]
+}
+
+test "it also agrees when the actions start in the middle of things" (actions: Actions) {
+  set_time_limit(120s)
+  with_server(() => _ = play(busy_start() + actions))
 }
 
 // Generated actions seldom line up for the rarer situations, so these stories do.
@@ -489,4 +668,80 @@ test "they agree on resting and waking" {
   claims = List<Action>.filled(6, :claim(0, 1))
   waking: List<Action> = [:settle(0), :set_rest_after(0, :half), :vary(0, 0, Work {})]
   expect_to_meet([:reserved_turn_while_resting, :waking], tiring + claims + waking)
+}
+
+test "they agree on checks that pass to another worker, end late or twice, or fail" {
+  expect_to_meet(
+    [:check_passed_on, :result_after_passing_on, :late_result, :second_result, :failed_check],
+    [
+      :vary(0, 0, finding(2, [1])),
+      :start_check(0, 1),
+      :wait(:short),
+      :start_check(0, 2),
+      :wait(:short),
+      :start_check(0, 2),
+      :finish_check(0, 1, :steady),
+      :wait(:long),
+      :finish_check(0, 0, :flaky(2)),
+      :finish_check(0, 0, :steady),
+      :vary(0, 0, finding(2, [2])),
+      :check(0, 1, :failed(:journal)),
+    ],
+  )
+}
+
+test "they agree on a build that's full, and then has room again" {
+  expect_to_meet(
+    [:result_while_full, :no_check_while_full, :overtaken_candidate],
+    [
+      :vary(1, 0, finding(3, [1])),
+      :vary(1, 0, finding(3, [2])),
+      :vary(1, 0, finding(1, [1])),
+      :start_check(1, 1),
+      :start_check(1, 2),
+      :finish_check(1, 1, :steady),
+      :finish_check(1, 0, :steady),
+      :start_check(1, 3),
+      :raise_turn_within(1),
+      :start_check(1, 3),
+      :finish_check(1, 0, :steady),
+    ],
+  )
+}
+
+test "they agree on a closed build, and on the work that it takes once it's reopened" {
+  work: List<Action> = [
+    :add_starter(0, Sample { length: 1, always: [4] }),
+    :report(0, 0, none, finding(1, [5])),
+    :finish_check(0, 0, :steady),
+    :start_check(0, 1),
+    :claim(0, 1),
+  ]
+
+  closing: List<Action> = [:claim(0, 1), :open_or_close(0)]
+  story = busy_start() + closing + work + [:open_or_close(0)] + work
+  expect_to_meet([:refused_while_closed], story)
+}
+
+test "they agree on what a revoked worker leaves behind" {
+  expect_to_meet(
+    [:find_revoked, :refused_after_revoking],
+    [
+      :add_starter(0, Sample { length: 1, always: [4] }),
+      :check(0, 0, :steady),
+      :vary(0, 0, Work { ..finding(1, [1]), failures: [(:inode, 1)] }),
+      :vary(1, 0, finding(1, [1])),
+      :vary(1, 1, finding(1, [2])),
+      :start_check(1, 2),
+      :start_check(1, 0),
+      :claim(0, 0),
+      :revoke(0),
+      :report(0, 0, none, finding(1, [3])),
+      :finish_check(1, 0, :steady),
+      :finish_check(1, 1, :steady),
+      :wait(:long),
+      :settle(0),
+      :settle(1),
+    ],
+  )
 }
