@@ -1,6 +1,7 @@
-import server/scenarios { as_user, kill, start }
+import tasks
+import server/scenarios { as_user, kill, start, stored_rows }
 import ./scenes {
-  add_build, add_seed, maintainer, new_claim, new_worker, report_finds, with_server,
+  add_build, add_seed, maintainer, new_claim, new_worker, report_finds, with_server, worker_id,
 }
 
 with scenarios
@@ -42,5 +43,24 @@ test "a revoked worker's finds are dropped, and nobody else's are" {
     _ = maintainer().delete("/workers/{maintainer().get("/workers").text_at("items.0.id")}")
     waiting = maintainer().get("/builds/v1/candidates")
     expect waiting.int_at("items.size") == 1 and waiting.text_at("items.0.id") == kept
+  })
+}
+
+test "a worker that's revoked in the middle of its requests leaves no claim or find behind" {
+  with_server(() => {
+    add_build("v1")
+    (ann, _) = (new_worker("ann"), add_seed("v1", 1, [1]))
+    (claimed, path) = (new_claim(ann, "v1").int_at("id"), "/workers/{worker_id("ann")}")
+    statuses = simulate(only: [], () => tasks.map_index(3, i => match i {
+      0 => maintainer().delete(path).status()
+      1 => report_finds(ann, "v1", claimed, [(1, [2])]).status()
+      else => new_claim(ann, "v1").status()
+    }))
+
+    expect statuses is [204, 200 | 401, 201 | 401]
+    build = maintainer().get("/builds/v1")
+    expect build.int_at("effort") == if statuses[1] == 200 { 100 } else { 0 }
+    expect build.int_at("claims") == if statuses[2] == 201 { 2 } else { 1 }
+    expect build.int_at("waiting_candidates") == 0 and stored_rows("claims").is_empty()
   })
 }
