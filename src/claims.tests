@@ -18,9 +18,12 @@ test "a claim gets a seed, and the budget that it asks for up to the build's lim
     claimed = new_claim(ann, "v1", budget: 40)
     expect claimed.text_at("seed") == seed and claimed.json_at("operations") == `["sync","sync"]`
     expect claimed.int_at("id") == 1 and claimed.int_at("budget") == 40
+    expect claimed.is_time_near("expires_at", 24h)
     expect new_claim(ann, "v1", budget: 10_001).int_at("budget") == 10_000
     expect report_finds(ann, "v1", 1, [], effort: 41).text_at("error") == "over_budget"
     expect report_finds(ann, "v1", 1, [], effort: 40).status() == 200
+    _ = maintainer().patch("/builds/v1", `{"max_budget":30}`)
+    expect new_claim(ann, "v1", budget: 40).int_at("budget") == 30
 
     _ = maintainer().patch("/builds/v1", `{"is_open":false}`)
     expect new_claim(ann, "v1").status() == 409 and report_finds(ann, "v1", 2, []).status() == 409

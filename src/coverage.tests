@@ -15,6 +15,7 @@ test "a retired seed leaves the collection, but can still be looked up" {
     short = add_seed("v1", 2, [1, 2, 3])
     listed = maintainer().get("/builds/v1/seeds")
     expect listed.int_at("items.size") == 1 and listed.text_at("items.0.id") == short
+    expect listed.int_at("items.0.branch_count") == 3
     expect maintainer().get("/builds/v1/seeds/{long}").text_at("status") == "retired"
     build = maintainer().get("/builds/v1")
     expect build.int_at("seeds") == 1 and build.int_at("retired_seeds") == 1

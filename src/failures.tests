@@ -1,4 +1,4 @@
-import server/scenarios { TestClient }
+import server/scenarios { TestClient, wait }
 import ./scenes {
   add_build, add_seed, add_starter, covered_branches, maintainer, new_claim, new_worker, run_check,
   start_check, with_server,
@@ -20,6 +20,7 @@ test "failures are grouped by location, with the first and the shortest of each"
     for name in ["v1", "v2"] { add_build(name) }
     (ann, bo, _) = (new_worker("ann"), new_worker("bo"), add_seed("v1", 1, [1]))
     report_failures(ann, [failure_at("inode.c:9", 5, "first"), failure_at("dir.c:4", 1)])
+    wait(2h)
     report_failures(bo, [failure_at("inode.c:9", 2, "short"), failure_at("inode.c:9", 2, "tie")])
 
     groups = maintainer().get("/builds/v1/failures")
@@ -27,6 +28,9 @@ test "failures are grouped by location, with the first and the shortest of each"
     expect groups.int_at("items.0.count") == 1 and groups.int_at("items.1.count") == 3
     expect groups.text_at("items.1.first.message") == "first"
     expect groups.text_at("items.1.shortest.message") == "short"
+    expect groups.is_time_near("items.1.first.at", -2h)
+    expect groups.is_time_near("items.0.last_seen", -2h)
+    expect groups.is_time_near("items.1.last_seen", 0s)
     expect maintainer().get("/builds/v2/failures").int_at("items.size") == 0
     expect ann.get("/builds/v1/failures").status() == 403
   })
@@ -46,6 +50,7 @@ test "a candidate that fails its check is recorded as a failure, and isn't admit
     expect maintainer().get("/builds/v1").int_at("waiting_candidates") == 0
     expect maintainer().get("/builds/v1/failures").json_at("items.0.first.operations")
       == `["mount"]`
+    expect maintainer().get("/builds/v1/failures").text_at("items.0.first.message") == "oops"
   })
 }
 

@@ -42,6 +42,17 @@ test "an unfavored seed still gets its turn within the set number of claims" {
   }
 }
 
+test "a new seed gets the first claim that isn't reserved for another" {
+  var state = new_state(3)
+  admit_seed(edit state, "old", 1, [1])
+  admit_seed(edit state, "tired", 1, [2])
+  expect take_turns(edit state, 2) == ["old", "tired"]
+  record_effort(edit state, "v1", "tired", 1_000)
+  expect take_turns(edit state, 2) == ["old", "old"]
+  admit_seed(edit state, "new", 1, [3])
+  expect take_turns(edit state, 2) == ["tired", "new"]
+}
+
 test "a full build admits nothing" {
   var state = state_with_a_common_seed(4)
   expect is_full(state, "v1") and not is_full(state_with_a_common_seed(5), "v1")
