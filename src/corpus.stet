@@ -122,10 +122,5 @@ fn keeps_a_branch(branches: BranchTable, build: Str, id: Str) -> Bool {
   claim result == (branches.count_by(it => it.keeper, (build, id)) != 0)
   claim if result { is_keeper(branches, build, id) }
 
-  spec kept = branches.rows_with(it => it.keeper, (build, id))
-  prove if kept.size() > 0 {
-    kept.has(kept.keys()[0]) and branches.row((build, kept.keys()[0].1))?.keeper == id
-  }
-
   branches.count_by(it => it.keeper, (build, id)) > 0
 }
