@@ -1,6 +1,13 @@
 # Notes
 
 ## Open questions
+- **What if a worker lists branches that it never reached?** A check is blind, but a result may list
+  20,000 branches. One that lists every uncovered branch confirms any first run, without running it.
+  Nothing refuses that, since the spec doesn't say how far two runs may differ. A seed names both of
+  its workers, so a maintainer can trace one.
+- **May a store that's nearly full give a hint about a check?** It refuses a result that would admit
+  a seed with 507, which leaves the check open, but may take one that wouldn't. So a worker could
+  test guesses then. That's accepted, since the alternative is to admit seeds with no room for them.
 - **What if there are more seeds than the set number of claims?** They can't all get a turn then.
   The promise wins: a build holds at most `turn_within` seeds that aren't retired. Further
   candidates wait until a maintainer raises it, and the build shows `is_full` meanwhile.
@@ -17,14 +24,15 @@
 
 ## Rules that must always hold
 1. No seed gets in on one worker's word. A second worker has reached each of its branches too, and
-   at least one of them was new.
-2. Retiring seeds never loses a covered branch.
-3. What is reached in one build never counts in another.
+   at least one of them was new. The seed names both workers.
+2. Retiring seeds never loses a covered branch. A seed is retired when shorter ones cover it, not
+   before, and for good.
+3. What is reached, found or spent in one build never counts in another, and nor do its failures.
 4. No seed is forgotten. Until it's retired, it gets a turn within its build's set number of claims.
 5. A claim is reported once, by the worker that made it, and a result that was acknowledged is kept.
 6. Only maintainers set up builds, enroll workers and read failures.
-7. A check is blind. Until its result is taken, a worker can learn nothing of the first run's
-   branches, except whether any of them is still uncovered.
+7. A check is blind. While a candidate waits, no other worker learns anything of its first run's
+   branches, except whether any is still uncovered (but see the open question about a full store).
 
 ## Other rules
 - A maintainer's sequence needs runs by two workers, as any other does. A maintainer can't be one.
@@ -37,7 +45,8 @@
 - A claim is a turn even if it's never reported. It expires after a day.
 - A seed rests once `rest_after` runs have been reported since it was admitted, or since a variation
   of it last was. Only such an admission wakes it, or a report after `rest_after` has been raised.
-  If every seed is resting, they share the claims.
+  A lowered `rest_after` also waits for its next report. If every seed is resting, they share the
+  claims.
 - `turn_within` can be raised, up to 100,000, but not lowered.
 - A full build hands out no checks, and refuses every second run with `build_full`, whatever it
   reached. The check stays open. It still takes a first run, or a result that reports a failure.
