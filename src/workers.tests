@@ -64,3 +64,27 @@ test "a worker that's revoked in the middle of its requests leaves no claim or f
     expect build.int_at("waiting_candidates") == 0 and stored_rows("claims").is_empty()
   })
 }
+
+test "a worker can be revoked however many builds its finds are waiting in" {
+  set_time_limit(120s)
+  with_server(() => {
+    ann = new_worker("ann")
+    builds = List.filled_by(40, i => "v{i}")
+    finds = List<(Size, List<Int>)>.filled(100, (1, [2]))
+    for build in builds {
+      add_build(build)
+      _ = add_seed(build, 1, [1])
+      for _ in 0..5 {
+        _ = report_finds(ann, build, new_claim(ann, build).int_at("id"), finds)
+      }
+
+      expect maintainer().get("/builds/{build}").int_at("waiting_candidates") == 500
+    }
+
+    expect maintainer().delete("/workers/{worker_id("ann")}").status() == 204
+    expect ann.get("/builds").status() == 401
+    for build in builds {
+      expect maintainer().get("/builds/{build}").int_at("waiting_candidates") == 0
+    }
+  })
+}
