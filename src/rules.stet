@@ -72,6 +72,12 @@ pub State is saved_state.Stored {
     )
     proved require counted
 
+    revocable = tx.keeps_rule(
+      "a change to a worker touches no candidate and no claim",
+      workers_change_alone(before, after),
+    )
+    proved require revocable
+
     if tx.role < access.maintainer_role {
       set_up = tx.keeps_rule(
         "only a maintainer changes workers and builds' settings",
@@ -267,6 +273,14 @@ fn claims_are_counted(before: State, after: State, user: Str) -> Bool {
       and was.claims < number
       and after.builds.get(build)?.claims == number
   })
+}
+
+// A change that takes too long is refused, so a worker mustn't be able to slow down the one that
+// ends its key.
+fn workers_change_alone(before: State, after: State) -> Bool {
+  after.workers.all_old_rows(before.workers, _ => false)
+    or (after.candidates.all_changes(before.candidates, (_, _, _) => false)
+      and after.claims.all_changes(before.claims, (_, _, _) => false))
 }
 
 fn set_up_is_unchanged(before: State, after: State) -> Bool {

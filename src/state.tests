@@ -241,3 +241,14 @@ test "a claim is ended only by its worker or a maintainer" {
   claim_as_ann(edit before, "s")
   expect (broken_by(user, state => state.claims.remove(("v1", 1)), before) == "") == is_allowed
 }
+
+test "the change that revokes a key leaves candidates and claims for a later one" {
+  dropped = each("nothing", "candidate", "claim")
+  broken = broken_by("mia", state => {
+    _ = state.workers.update("ann", worker => worker.key_hash = none)
+    if dropped == "candidate" { state.candidates.remove(("v1", "c")) }
+    if dropped == "claim" { state.claims.remove(("v1", 1)) }
+  }, state_with_claims())
+
+  expect if dropped == "nothing" { broken == "" } else { broken.contains("a change to a worker") }
+}
