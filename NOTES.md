@@ -30,7 +30,8 @@
 3. What is reached, found or spent in one build never counts in another, and nor do its failures.
 4. No seed is forgotten. Until it's retired, it gets a turn within its build's set number of claims.
 5. A claim is reported once, by the worker that made it, and a result that was acknowledged is kept.
-6. Only maintainers set up builds, enroll workers and read failures.
+6. Only maintainers set up builds, enroll workers and read failures. A worker can be revoked however
+   much it has sent, and none of its finds is admitted after that.
 7. A check is blind. While a candidate waits, no other worker learns anything of its first run's
    branches, except whether any is still uncovered (but see the open question about a full store).
 
@@ -56,4 +57,5 @@
 - A worker may have 1,000 unreported claims. In each build it may have 500 finds waiting, and be the
   first to report 1,000 locations. A report that would pass that last limit is refused whole.
 - Revoking a worker drops its claims and waiting finds. Its seeds, its failures and its runs of
-  maintainers' sequences stay.
+  maintainers' sequences stay. The key ends first. If the rest is cut off, revoking it again finishes
+  the job, and until then its finds may be listed or handed out, but a result for one gets 404.

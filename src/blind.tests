@@ -4,8 +4,8 @@ import json
 import server/scenarios { Reply, TestClient, anonymous, wait }
 import server/two_worlds
 import ./scenes {
-  add_build, add_seed, add_starter, finish_check, maintainer, new_claim, new_worker, report_finds,
-  run_check, start_check, with_server,
+  add_build, add_seed, add_starter, cut_off_revocation, finish_check, maintainer, new_claim,
+  new_worker, report_finds, run_check, start_check, with_server,
 }
 
 with scenarios
@@ -84,5 +84,15 @@ test "nor does a result that's refused because the build is full or closed" {
     for id in ids {
       expect finish_check(bo, "v1", id, [2]).text_at("error") == "build_closed"
     }
+  }, except: meant_to_tell)
+}
+
+test "nor does a result that's refused because its finder has been revoked" {
+  two_worlds.run(with_server, worlds => {
+    bo = new_worker("bo")
+    keep_runs_from(edit worlds, bo)
+    ids = [0, 1].map(_ => start_check(bo, "v1").text_at("id"))
+    cut_off_revocation(maintainer(), "ann")
+    expect finish_check(bo, "v1", ids[1], [2]).status() == 404
   }, except: meant_to_tell)
 }

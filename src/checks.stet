@@ -55,12 +55,13 @@ fn next_candidate(state: State, build: Str, worker: Str, now: Moment) -> Text? {
 }
 
 // Many workers may find the same branch at about the same time. Once one find is admitted, the
-// others aren't worth a second run.
+// others aren't worth a second run. Nor is a find that a revocation has left behind.
 fn drop_overtaken(edit state: State, build: Str, worker: Str, now: Moment) {
   for _ in 0..max_dropped {
     id = next_candidate(state, build, worker, now) else return
-    first = state.candidates.get((build, id))?.first_run else return
-    if not first.is_overtaken(state, build) { return }
+    candidate = state.candidates.get((build, id)) else panic("it was just found")
+    first = candidate.first_run else return
+    if not state.is_withdrawn(candidate) and not first.is_overtaken(state, build) { return }
     state.candidates.remove((build, id))
   }
 }
@@ -98,9 +99,8 @@ fn finish(
     run = Run(access.worker_for(state, tx), branches)
     _ = state.open_build(build)
     candidate = error.found(state.candidates.get((build, id)))
-    if candidate.checker != run.worker or candidate.was_run_by(run.worker) {
-      fail error.not_found()
-    }
+    is_theirs = candidate.checker == run.worker and not candidate.was_run_by(run.worker)
+    if not is_theirs or state.is_withdrawn(candidate) { fail error.not_found() }
 
     state.candidates.remove((build, id))
     outcome: Outcome = if sent.failure is some(CheckFailure { location, message }) {

@@ -16,6 +16,12 @@ pub State is saved_state.Stored {
     )
     proved require traceable
 
+    from_enrolled = tx.keeps_rule(
+      "a revoked worker's find is never admitted",
+      finders_are_enrolled(before, after),
+    )
+    proved require from_enrolled
+
     own_runs = tx.keeps_rule(
       "a first run is recorded only by the worker that made it",
       runs_are_first_hand(before, after, tx.user_id),
@@ -135,6 +141,13 @@ fn seeds_are_traceable(before: State, after: State, user: Str) -> Bool {
     candidate.first_run?.worker == seed.first_worker
       and seed.second_worker == user
       and seed.parent == candidate.parent
+  })
+}
+
+fn finders_are_enrolled(before: State, after: State) -> Bool {
+  after.seeds.all_changes(before.seeds, (_, _, new_seed) => {
+    seed = new_seed else return true
+    seed.parent is none or before.workers.get(seed.first_worker)?.key_hash is not none
   })
 }
 

@@ -1,6 +1,6 @@
 // Helpers for the tests that run the real server on a simulated network, disk and clock.
 import json { Json }
-import server/scenarios { Reply, TestClient, as_user }
+import server/scenarios { Reply, TestClient, as_user, power_loss, set_disk_fault, start }
 import ./main
 
 const maintainer_token = "a-token-for-the-tests-only"
@@ -27,6 +27,16 @@ pub fn worker_id(name: Str) -> Text {
   }
 
   panic("no worker is called {name}")
+}
+
+// Has the disk and then the power fail, just after this worker's key has been revoked.
+pub fn cut_off_revocation(sender: TestClient, name: Str) {
+  path = "/workers/{worker_id(name)}"
+  set_disk_fault(:error_after(1))
+  expect sender.delete(path).status() >= 500
+  power_loss()
+  set_disk_fault(:ok)
+  start([])
 }
 
 pub fn add_build(name: Str, turn_within: Int = 1_000, rest_after: Int = 1_000) {

@@ -200,6 +200,12 @@ pub fn State.standing(self, build: Str, id: Str) -> Standing {
   @rotation.get((build, id)) else panic("the caller knows that this seed isn't retired")
 }
 
+// A revoked worker's finds are dropped after its key is ended, and count for nothing meanwhile.
+pub fn State.is_withdrawn(self, candidate: Candidate) -> Bool {
+  run = candidate.first_run else return false
+  candidate.parent is not none and @workers.get(run.worker)?.key_hash is none
+}
+
 // Returns the worker's id.
 pub fn State.worker_with_key(self, hash: Str) -> Text? {
   (id, _) = try @workers.find(it => it.key_hash, hash)

@@ -60,6 +60,19 @@ test "a seed can't name other workers or another parent" {
     .contains("a seed names the two workers")
 }
 
+test "a find can't be admitted once its worker has been revoked" {
+  is_revoked = each(true, false)
+  var before = starting_state()
+  before.candidates.put(("v1", "c"), Candidate { ..candidate_run_by("ann"), parent: "s" })
+  if is_revoked {
+    before.workers.put("ann", Worker { name: "ann", key_hash: none })
+  }
+
+  seed = Seed { ..seed_of(1, [1, 2]), parent: "s" }
+  broken = broken_by("bo", state => corpus.admit(edit state, "v1", "c", seed), before)
+  expect if is_revoked { broken.contains("a revoked worker's find") } else { broken == "" }
+}
+
 test "nobody records a run in another worker's name" {
   rule = "a first run"
   var with_cy = starting_state()

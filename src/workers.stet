@@ -7,12 +7,16 @@ import server/http { Request, Response }
 import server/verbs { Verbs }
 import ./access { Maintainer }
 import ./pages { Listing, Wanted }
-import ./state { Worker, WorkerName, database }
+import ./state { State, Worker, WorkerName, database }
+
+const finds_per_change = 500
 
 pub fn add_routes(edit router: http.Router<Text>) {
   router.write("POST /workers", enroll)
   router.read("GET /workers", list)
-  router.write("DELETE /workers/:id", revoke)
+
+  // With a time limit, the CPU limit is on each batch and not on their total.
+  router.with(http.Options { time_limit: 10m }, group => group.write("DELETE /workers/:id", revoke))
 }
 
 data WorkerView is Json { id: Text, name: Text, is_revoked: Bool }
@@ -43,16 +47,23 @@ fn list(_: Maintainer, request: Request, wanted: Wanted) -> Listing<WorkerView> 
 }
 
 // The row stays, since seeds and failures name the worker. Its finds and claims go, since its word
-// no longer counts.
+// no longer counts. There may be too many for one change, so the key is ended first.
 fn revoke(caller: Maintainer, request: Request, id: Str) -> Response {
-  database.write(request, caller, (state, _) => {
+  response = database.write(request, caller, (state, _) => {
     worker = error.found(state.workers.get(id))
     state.workers.put(id, Worker { ..worker, key_hash: none })
-    for key in state.claims.all_with_key(it => it.worker, id).keys() { state.claims.remove(key) }
-    for key in state.candidates.all_by(it => it.finder).under(id).keys() {
-      state.candidates.remove(key)
-    }
-
     http.empty(204)
   })
+
+  // This runs for a repeat too, which so finishes a revocation that was cut off.
+  while database.change(caller, (state, _) => drop_some_work(edit state, id)) {}
+  response
+}
+
+// Drops a worker's claims and a batch of its finds. Returns true if there may be more.
+fn drop_some_work(edit state: State, id: Str) -> Bool {
+  for key in state.claims.all_with_key(it => it.worker, id).keys() { state.claims.remove(key) }
+  batch = state.candidates.all_by(it => it.finder).under(id).limit(finds_per_change).keys()
+  for key in batch { state.candidates.remove(key) }
+  batch.size == finds_per_change
 }

@@ -1,7 +1,8 @@
 import tasks
-import server/scenarios { as_user, kill, start, stored_rows }
+import server/scenarios { TestClient, as_user, kill, start, stored_rows, wait }
 import ./scenes {
-  add_build, add_seed, maintainer, new_claim, new_worker, report_finds, with_server, worker_id,
+  add_build, add_seed, cut_off_revocation, finish_check, maintainer, new_claim, new_worker,
+  report_finds, start_check, with_server, worker_id,
 }
 
 with scenarios
@@ -86,5 +87,39 @@ test "a worker can be revoked however many builds its finds are waiting in" {
     for build in builds {
       expect maintainer().get("/builds/{build}").int_at("waiting_candidates") == 0
     }
+  })
+}
+
+// Gives Ann a claim and two waiting finds. Bo is given the first one's check, whose id is returned.
+fn leave_work(ann: TestClient, bo: TestClient) -> Text {
+  add_build("v1")
+  _ = add_seed("v1", 1, [1])
+  _ = report_finds(ann, "v1", new_claim(ann, "v1").int_at("id"), [(1, [2]), (1, [3])])
+  _ = new_claim(ann, "v1")
+  start_check(bo, "v1").text_at("id")
+}
+
+test "finds that a cut-off revocation left behind are neither admitted nor handed out" {
+  with_server(() => {
+    (ann, bo) = (new_worker("ann"), new_worker("bo"))
+    id = leave_work(ann, bo)
+    cut_off_revocation(maintainer(), "ann")
+    expect ann.get("/builds").status() == 401 and stored_rows("candidates").size == 2
+
+    expect finish_check(bo, "v1", id, [2]).status() == 404
+    wait(11m)
+    expect start_check(bo, "v1").status() == 204 and stored_rows("candidates").is_empty()
+  })
+}
+
+test "repeating a cut-off revocation finishes it, with or without an idempotency key" {
+  sender = each(maintainer(), maintainer().with_header("idempotency-key", "k"))
+  with_server(() => {
+    _ = leave_work(new_worker("ann"), new_worker("bo"))
+    cut_off_revocation(sender, "ann")
+    expect stored_rows("candidates").size == 2 and stored_rows("claims").size == 1
+
+    expect sender.delete("/workers/{worker_id("ann")}").status() == 204
+    expect stored_rows("candidates").is_empty() and stored_rows("claims").is_empty()
   })
 }
