@@ -1,7 +1,7 @@
 // Plays each scene twice, with first runs that reached different branches. A worker that didn't
 // make those runs has to be sent the same bytes both times.
 import json
-import server/scenarios { Reply, TestClient, anonymous, wait }
+import server/scenarios { Reply, TestClient, anonymous, set_disk_fault, wait }
 import server/two_worlds
 import ./scenes {
   add_build, add_seed, add_starter, cut_off_revocation, finish_check, maintainer, new_claim,
@@ -94,5 +94,17 @@ test "nor does a result that's refused because its finder has been revoked" {
     ids = [0, 1].map(_ => start_check(bo, "v1").text_at("id"))
     cut_off_revocation(maintainer(), "ann")
     expect finish_check(bo, "v1", ids[1], [2]).status() == 404
+  }, except: meant_to_tell)
+}
+
+// A scene has no limit on its memory, so test/run.stet tries that.
+test "nor does a result that's refused because the disk is full" {
+  two_worlds.run(with_server, worlds => {
+    bo = new_worker("bo")
+    keep_runs_from(edit worlds, bo)
+    ids = [0, 1].map(_ => start_check(bo, "v1").text_at("id"))
+    set_disk_fault(:full)
+    for id in ids { expect finish_check(bo, "v1", id, [2]).status() == 507 }
+    set_disk_fault(:ok)
   }, except: meant_to_tell)
 }

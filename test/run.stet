@@ -1,5 +1,5 @@
 // Tries the built server with real sockets and files: a campaign by several workers at once, the
-// largest requests, and a kill.
+// largest requests, a kill, and running short of memory.
 //
 // It starts in an empty folder, with the program's path in PROGRAM and its address in URL.
 import exec
@@ -20,12 +20,15 @@ fn check(holds: Bool, what: Str) {
 }
 
 // Starts the server, and waits until it says that it's ready.
-fn start() -> exec.Child {
+fn start(memory: Setting = "2G") -> exec.Child {
   program = settings.program("PROGRAM") else panic("PROGRAM isn't set")
   options = exec.Start {
     output: :pipe,
     error: :inherit,
-    settings: [exec.EnvVar { name: "MAINTAINER_TOKENS", value: "mia:{maintainer_token}" }],
+    settings: [
+      exec.EnvVar { name: "MAINTAINER_TOKENS", value: "mia:{maintainer_token}" },
+      exec.EnvVar { name: "STET_MEMORY", value: memory },
+    ],
     overrides: exec.any_environment(),
   }
 
@@ -41,6 +44,12 @@ fn client(token: Str) -> web.Client {
 
 fn send(from: web.Client, path: Url, body: json.Whole) -> web.Response {
   from.post(path, :json(body))
+}
+
+// Claims a seed, and sends this report on it.
+fn report_on(worker: web.Client, build: Str, report: json.Whole) {
+  id = send(worker, "/builds/{build}/claims", `{"budget":1}`).json().at("id").int()
+  _ = send(worker, "/builds/{build}/claims/{id}", report)
 }
 
 // The toy file system has eight operations, and a branch for each two that come in a row.
@@ -127,14 +136,68 @@ fn send_the_largest(maintainer: web.Client, workers: [web.Client]) {
     message: "m".repeat(10_000),
   })
 
-  id = send(workers[0], "/builds/large/claims", `{"budget":1}`).json().at("id").int()
   report = json.object().put("effort", 1).put("finds", finds).put("failures", failures).finish()
-  _ = send(workers[0], "/builds/large/claims/{id}", report)
+  report_on(workers[0], "large", report)
   run_checks(workers[1], "large", _ => most[10..] + List.filled_by(10, i => i))
 
   build = maintainer.get("/builds/large").json()
   check(build.at("covered_branches").int() == 20_010, "every large find is admitted")
   check(build.at("failure_locations").int() == 100, "every failure is kept")
+}
+
+// Sets up a build with one seed, which reaches branch 0.
+fn add_build(maintainer: web.Client, workers: [web.Client], name: Str) {
+  _ = send(maintainer, "/builds", json.object().put("name", name).finish())
+  _ = send(maintainer, "/builds/{name}/candidates", `{"sequences":[["sync"]]}`)
+  for worker in workers { run_checks(worker, name, _ => [0]) }
+}
+
+// Like `send`, but returns none if there's no room for the request.
+fn send_if_room(from: web.Client, path: Url, body: json.Whole) -> web.Response? {
+  request = web.Request { method: "POST", body: :json(body) }
+  sent = from.send(path, request)
+  if sent.status() is some(503 | 507) { none } else { sent.require_success(request) }
+}
+
+// Reports large failures until there's no room even for a claim.
+fn fill_memory(worker: web.Client, build: Str) {
+  operations = List.filled(8, "x".repeat(8_192))
+  for line in 0..1_000 {
+    claimed = send_if_room(worker, "/builds/{build}/claims", `{"budget":1}`) else return
+    failure = Failure { operations, location: "a.c:{line}", message: "m".repeat(16_384) }
+    report = json.object().put("effort", 1).put("failures", [failure]).finish()
+    _ = send_if_room(worker, "/builds/{build}/claims/{claimed.json().at("id").int()}", report)
+  }
+
+  panic("expected that the store fills up")
+}
+
+// Sends the same result for each of these checks, and returns their outcomes.
+fn guess(worker: web.Client, build: Str, ids: [Text], branches: [Int]) -> List<Text> {
+  body = json.object().put("branches", branches).finish()
+  ids.map(id => {
+    reply = send_if_room(worker, "/builds/{build}/checks/{id}", body) else return Text("no_room")
+    reply.json().at("outcome").text()
+  })
+}
+
+// A refusal leaves a check open, so it has to be the same for a right guess as for a wrong one.
+fn guess_while_short_of_memory(maintainer: web.Client, workers: [web.Client]) {
+  var server = start(memory: "160M")
+  add_build(maintainer, workers, "tight")
+  (right, wrong) = (List.filled_by(1_000, i => i), List.filled_by(1_000, i => i + 1_000))
+  finds = [right, wrong].map(branches => Run { operations: ["fsync"], branches })
+  report_on(workers[0], "tight", json.object().put("effort", 1).put("finds", finds).finish())
+  ids = finds.map(_ => workers[1].post("/builds/tight/checks", :empty).json().at("id").text())
+
+  fill_memory(workers[1], "tight")
+  outcomes = guess(workers[1], "tight", ids, right)
+  check(outcomes == ["no_room", "no_room"], "both guesses are refused, and not {outcomes}")
+
+  _ = exec.stop(server, :kill, 0s)
+  server = start()
+  check(guess(workers[1], "tight", ids, right) == ["admitted", "nothing_new"], "both checks waited")
+  _ = exec.stop(server, :kill, 0s)
 }
 
 fn main() {
@@ -156,4 +219,6 @@ fn main() {
   check(maintainer.get("/builds").body == builds, "the builds outlast a kill")
   check_collection(maintainer)
   check(exec.stop(server, :term, 10s) is :exited(0), "the server stops cleanly")
+
+  guess_while_short_of_memory(maintainer, workers)
 }
