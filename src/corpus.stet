@@ -6,6 +6,9 @@ import ./schedule
 import ./sequences { BranchId }
 import ./state { Branch, BranchTable, Build, Key, Milestone, Rotation, Seed, State, is_keeper }
 
+// More than the memory that one admission takes, even with 20,000 new branches.
+pub const max_admission_bytes = 8 << 20
+
 pub fn has_new_branch(state: State, build: Str, branches: [BranchId]) -> Bool {
   branches.any(branch => not state.branches.has((build, branch)))
 }

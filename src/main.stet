@@ -11,6 +11,7 @@ import ./builds
 import ./candidates
 import ./checks
 import ./claims
+import ./corpus
 import ./coverage
 import ./failures
 import ./sequences { are_same }
@@ -38,6 +39,12 @@ claim before Run.new(_, branches) inside http.run_route {
 // No route reads a run's branches, except to drop what's overtaken and to judge a second run.
 claim never uses Run.is_overtaken except [checks.drop_overtaken, checks.take_first_run]
 claim never uses Run.confirmed_by except [checks.take_second_run]
+
+// The store refuses a change by what it adds, so no route compares two runs until it knows that
+// there's room for any outcome.
+claim before Run.confirmed_by(_, _) inside http.run_route {
+  any config.has_memory_for_growth(bytes) returned true { bytes >= corpus.max_admission_bytes }
+}
 
 spec fn is_in_path(name: Str, value: Str) -> Bool {
   any http.has_read<Text>(_, read_name, read_value) returned _ {
