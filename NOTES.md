@@ -5,9 +5,6 @@
   20,000 branches. One that lists every uncovered branch confirms any first run, without running it.
   Nothing refuses that, since the spec doesn't say how far two runs may differ. A seed names both of
   its workers, so a maintainer can trace one.
-- **May a store that's nearly full give a hint about a check?** It refuses a result that would admit
-  a seed with 507, which leaves the check open, but may take one that wouldn't. So a worker could
-  test guesses then. That's accepted, since the alternative is to admit seeds with no room for them.
 - **What if there are more seeds than the set number of claims?** They can't all get a turn then.
   The promise wins: a build holds at most `turn_within` seeds that aren't retired. Further
   candidates wait until a maintainer raises it, and the build shows `is_full` meanwhile.
@@ -33,7 +30,7 @@
 6. Only maintainers set up builds, enroll workers and read failures. A worker can be revoked however
    much it has sent, and none of its finds is admitted after that.
 7. A check is blind. While a candidate waits, no other worker learns anything of its first run's
-   branches, except whether any is still uncovered (but see the open question about a full store).
+   branches, except whether any is still uncovered.
 
 ## Other rules
 - A maintainer's sequence needs runs by two workers, as any other does. A maintainer can't be one.
@@ -51,6 +48,8 @@
 - `turn_within` can be raised, up to 100,000, but not lowered.
 - A full build hands out no checks, and refuses every second run with `build_full`, whatever it
   reached. The check stays open. It still takes a first run, or a result that reports a failure.
+- Once memory is about 70% full, every second run is refused with 507, whatever it reached, and its
+  check stays open. Other writes go on until 75%.
 - A closed build can be read and reopened, but takes no claims, checks, results or sequences.
   Builds and seeds are never deleted.
 - Failures aren't confirmed. They're grouped within a build, by the exact text of their location.

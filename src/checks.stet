@@ -2,6 +2,7 @@
 // reached, so it has nothing to copy.
 import error
 import json { Json }
+import server/config
 import server/http { Created, Reply, Request, Response, SignedIn }
 import server/verbs { Verbs }
 import ./access
@@ -89,10 +90,18 @@ fn finish(
 
   claim before Run.new(_, reached) { are_same(reached, sent.branches) }
 
+  claim before take_second_run {
+    any config.has_memory_for_growth(bytes) returned true { bytes >= corpus.max_admission_bytes }
+  }
+
   // Nothing that the worker reached is left out, either.
   claim before take_second_run(second: run) {
     every branch: BranchId { run.reached(branch) == sent.branches.has(branch) }
   }
+
+  // This turns false a while before the store refuses anything. Left to itself, the store would
+  // refuse an admission but take a wrong guess, and so tell the worker which it had sent.
+  has_room = config.has_memory_for_growth(corpus.max_admission_bytes)
 
   branches = sequences.distinct(sent.branches)
   database.write(request, caller, (state, tx) => {
@@ -108,6 +117,10 @@ fn finish(
       failures.record(edit state, build, run.worker, failure, tx.now)
       :failed
     } else if candidate.first_run is some(first) {
+      if not has_room {
+        fail error.new(507, "there's no room for another seed", code: "memory")
+      }
+
       take_second_run(edit state, build, id, candidate, first, run, tx.now)
     } else {
       take_first_run(edit state, build, id, candidate, run, tx.now)

@@ -42,7 +42,7 @@ claim never uses Run.confirmed_by except [checks.take_second_run]
 
 // The store refuses a change by what it adds, so no route compares two runs until it knows that
 // there's room for any outcome.
-claim before Run.confirmed_by(_, _) inside http.run_route {
+claim before checks.take_second_run inside http.run_route {
   any config.has_memory_for_growth(bytes) returned true { bytes >= corpus.max_admission_bytes }
 }
 
