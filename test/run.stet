@@ -152,6 +152,31 @@ fn add_build(maintainer: web.Client, workers: [web.Client], name: Str) {
   for worker in workers { run_checks(worker, name, _ => [0]) }
 }
 
+// Leaves as many finds waiting as one worker may. Returns the least time that it then takes to be
+// told that there's no check for it.
+fn time_to_pass_over(worker: web.Client, build: Str, operations: List<Text>) -> Duration {
+  finds = List.filled(50, Run { operations, branches: [1] })
+  report = json.object().put("effort", 1).put("finds", finds).finish()
+  for _ in 0..10 { report_on(worker, build, report) }
+
+  var least = 1h
+  for _ in 0..50 {
+    began = Clock.monotonic()
+    check(worker.post("/builds/{build}/checks", :empty).status == 204, "its finds are passed over")
+    least = min(least, Clock.monotonic() - began)
+  }
+
+  least
+}
+
+// Every other writer waits while a check is found for a worker.
+fn pass_over_own_finds(maintainer: web.Client, workers: [web.Client]) {
+  for name in ["short", "long"] { add_build(maintainer, workers, name) }
+  short = time_to_pass_over(workers[0], "short", ["sync"])
+  long = time_to_pass_over(workers[0], "long", List.filled(256, "x".repeat(256)))
+  check(long < short * 3 + 1ms, "long finds cost no more than short ones: {long} against {short}")
+}
+
 // Like `send`, but returns none if there's no room for the request.
 fn send_if_room(from: web.Client, path: Url, body: json.Whole) -> web.Response? {
   request = web.Request { method: "POST", body: :json(body) }
@@ -212,6 +237,7 @@ fn main() {
 
   run_campaign(maintainer, workers)
   send_the_largest(maintainer, workers)
+  pass_over_own_finds(maintainer, workers)
   builds = maintainer.get("/builds").body
 
   _ = exec.stop(server, :kill, 0s)
