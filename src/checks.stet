@@ -49,7 +49,9 @@ fn start(caller: SignedIn<Text>, request: Request, build: Str) -> Response {
 // Returns the id of the candidate that has waited longest, of those that this worker may run.
 fn next_candidate(state: State, build: Str, worker: Str, now: Moment) -> Text? {
   for row in state.candidates.all_by(it => it.ready_at).under(build).through((build, now)) {
-    if not row.value().was_run_by(worker) { return row.key().1 }
+    // This may pass over hundreds of large rows, so it reads each without copying it.
+    is_own = state.candidates.read(row.key(), candidate => candidate.was_run_by(worker)) == true
+    if not is_own { return row.key().1 }
   }
 
   none

@@ -152,28 +152,31 @@ fn add_build(maintainer: web.Client, workers: [web.Client], name: Str) {
   for worker in workers { run_checks(worker, name, _ => [0]) }
 }
 
-// Leaves as many finds waiting as one worker may. Returns the least time that it then takes to be
-// told that there's no check for it.
-fn time_to_pass_over(worker: web.Client, build: Str, operations: List<Text>) -> Duration {
+// Leaves as many finds waiting as one worker may.
+fn leave_finds(worker: web.Client, build: Str, operations: List<Text>) {
   finds = List.filled(50, Run { operations, branches: [1] })
   report = json.object().put("effort", 1).put("finds", finds).finish()
   for _ in 0..10 { report_on(worker, build, report) }
-
-  var least = 1h
-  for _ in 0..50 {
-    began = Clock.monotonic()
-    check(worker.post("/builds/{build}/checks", :empty).status == 204, "its finds are passed over")
-    least = min(least, Clock.monotonic() - began)
-  }
-
-  least
 }
 
-// Every other writer waits while a check is found for a worker.
+fn time_to_get_no_check(worker: web.Client, build: Str) -> Duration {
+  began = Clock.monotonic()
+  check(worker.post("/builds/{build}/checks", :empty).status == 204, "its finds are passed over")
+  Clock.monotonic() - began
+}
+
+// Every other writer waits while a check is found for a worker. The two builds take turns, and only
+// their best times count, so that a busy machine doesn't matter.
 fn pass_over_own_finds(maintainer: web.Client, workers: [web.Client]) {
   for name in ["short", "long"] { add_build(maintainer, workers, name) }
-  short = time_to_pass_over(workers[0], "short", ["sync"])
-  long = time_to_pass_over(workers[0], "long", List.filled(256, "x".repeat(256)))
+  leave_finds(workers[0], "short", ["sync"])
+  leave_finds(workers[0], "long", List.filled(256, "x".repeat(256)))
+  var short = 1h, long = 1h
+  for _ in 0..300 {
+    short = min(short, time_to_get_no_check(workers[0], "short"))
+    long = min(long, time_to_get_no_check(workers[0], "long"))
+  }
+
   check(long < short * 3 + 1ms, "long finds cost no more than short ones: {long} against {short}")
 }
 
