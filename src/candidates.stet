@@ -2,11 +2,12 @@
 import error
 import json { Json }
 import server/http { Accepted, Reply, Request, Response }
+import server/saved_state { Tx }
 import server/verbs { Verbs }
 import ./access { Maintainer }
 import ./pages { Listing, Wanted }
 import ./sequences { Sequence }
-import ./state { Candidate, database }
+import ./state { Candidate, Key, State, database }
 
 pub fn add_routes(edit router: http.Router<Text>) {
   router.with(http.Options { max_body: sequences.max_upload }, group => {
@@ -25,15 +26,24 @@ data Queued is Json { ids: List<Text> }
 fn add_starters(caller: Maintainer, request: Request, build: Str, new: Starters) -> Response {
   database.write(request, caller, (state, tx) => {
     _ = state.open_build(build)
-    var ids = List<Text>()
-    for operations in new.sequences {
-      id = tx.new_id()
-      state.candidates.insert((build, id), Candidate { operations, ready_at: tx.now })
-      ids.push(id)
-    }
-
-    Accepted(Queued { ids }).respond()
+    Accepted(queue_starters(edit state, edit tx, build, new.sequences)).respond()
   })
+}
+
+fn queue_starters(edit state: State, edit tx: Tx, build: Str, batch: [Sequence]) -> Queued {
+  claim every key: Key {
+    (old state).candidates.row(key) is none
+      or state.candidates.row(key) == (old state).candidates.row(key)
+  }
+
+  var ids = List<Text>()
+  for operations in batch {
+    id = tx.new_id()
+    state.candidates.insert((build, id), Candidate { operations, ready_at: tx.now })
+    ids.push(id)
+  }
+
+  Queued { ids }
 }
 
 data CandidateView { id: Text, operations: List<Text>, first_worker: Text? }

@@ -28,6 +28,18 @@ pub State is saved_state.Stored {
     )
     proved require own_runs
 
+    same_sequence = tx.keeps_rule(
+      "a candidate keeps its operations and its parent",
+      candidates_are_fixed(before, after),
+    )
+    proved require same_sequence
+
+    own_checks = tx.keeps_rule(
+      "a check is given only to the worker that asks for it",
+      checks_are_asked_for(before, after, tx.user_id),
+    )
+    proved require own_checks
+
     kept = tx.keeps_rule(
       "a covered branch keeps a seed that isn't retired",
       branches_are_kept(before, after),
@@ -156,6 +168,20 @@ fn runs_are_first_hand(before: State, after: State, user: Str) -> Bool {
     run = candidate?.first_run else return true
     is_unchanged = was?.first_run == run and was?.operations == candidate?.operations
     is_unchanged or (run.worker == user and before.workers.has(user))
+  })
+}
+
+fn candidates_are_fixed(before: State, after: State) -> Bool {
+  after.candidates.all_changes(before.candidates, (_, was, now) => {
+    (earlier, candidate) = (was else return true, now else return true)
+    candidate.operations == earlier.operations and candidate.parent == earlier.parent
+  })
+}
+
+fn checks_are_asked_for(before: State, after: State, user: Str) -> Bool {
+  after.candidates.all_changes(before.candidates, (_, was, now) => {
+    checker = now?.checker else return true
+    was?.checker == checker or (checker == user and before.workers.has(user))
   })
 }
 

@@ -78,7 +78,7 @@ test "nobody records a run in another worker's name" {
   var with_cy = starting_state()
   unrun = Candidate { operations: ["sync"], checker: "cy", ready_at: Moment.epoch() }
   with_cy.candidates.put(("v1", "d"), unrun)
-  by_cy = candidate_run_by("cy")
+  by_cy = Candidate { ..candidate_run_by("cy"), checker: none }
   expect broken_by("cy", state => state.candidates.put(("v1", "d"), by_cy), with_cy) == ""
   expect broken_by("cy", state => state.candidates.put(("v1", "d"), candidate_run_by("ann")))
     .contains(rule)
@@ -86,6 +86,29 @@ test "nobody records a run in another worker's name" {
     .contains(rule)
   swapped = Candidate { ..candidate_run_by("ann"), operations: ["mount"] }
   expect broken_by("cy", state => state.candidates.put(("v1", "c"), swapped)).contains(rule)
+}
+
+test "a candidate's sequence and parent can't change, even with its first run" {
+  var before = starting_state()
+  _ = before.candidates.update(("v1", "c"), candidate => candidate.first_run = none)
+  ran = candidate_run_by("bo")
+  expect broken_by("bo", state => state.candidates.put(("v1", "c"), ran), before) == ""
+  changed = each(
+    Candidate { ..ran, operations: ["mount"] },
+    Candidate { ..ran, first_run: none, operations: ["mount"] },
+    Candidate { ..ran, first_run: none, parent: "s" },
+  )
+
+  expect broken_by("bo", state => state.candidates.put(("v1", "c"), changed), before)
+    .contains("a candidate keeps")
+}
+
+test "a check can't be given in another worker's name, or to a maintainer" {
+  (user, checker, is_allowed) =
+    each(("cy", "cy", true), ("ann", "cy", false), ("mia", "mia", false))
+  given = Candidate { ..candidate_run_by("ann"), checker }
+  broken = broken_by(user, state => state.candidates.put(("v1", "c"), given))
+  expect if is_allowed { broken == "" } else { broken.contains("a check is given only") }
 }
 
 test "a covered branch can't be dropped, and nor can the seed that keeps it" {
@@ -168,8 +191,10 @@ fn Yield.record(self, edit state: State, build: Str, seed: Str) {
   match self {
     :effort => _ = state.builds.update(build, row => row.effort += 5)
     :seed_effort => _ = state.rotation.update((build, seed), row => row.fruitless_effort += 5)
-    :find =>
-      state.candidates.insert((build, "d"), Candidate { ..candidate_run_by("ann"), parent: seed })
+    :find => {
+      find = Candidate { ..candidate_run_by("ann"), parent: seed, checker: none }
+      state.candidates.insert((build, "d"), find)
+    }
     :failure => {
       failure = failures.Failure { operations: ["sync"], location: "a.c:1" }
       failures.record(edit state, build, "ann", failure, Moment.epoch())
