@@ -244,6 +244,11 @@ fn ends_claim_on(before: State, after: State, build: Str, seed: Str) -> Bool {
     and after.claims.all_old_rows(before.claims, open => open.seed == seed)
 }
 
+fn gains_a_variation(before: State, after: State, build: Str, parent: Str) -> Bool {
+  gains_a_seed(before, after, build)
+    and after.seeds.all_changes(before.seeds, (_, _, seed) => seed?.parent == parent)
+}
+
 fn effort_has_a_source(before: State, after: State, user: Str, now: Moment) -> Bool {
   reports = is_report(before, after, user, now)
   in_builds = after.builds.all_changes(before.builds, (name, was, build) => {
@@ -254,7 +259,7 @@ fn effort_has_a_source(before: State, after: State, user: Str, now: Moment) -> B
   in_builds and after.rotation.all_changes(before.rotation, ((build, id), was, standing) => {
     effort = standing?.fruitless_effort else return true
     effort == (was?.fruitless_effort else 0)
-      or (effort == 0 and gains_a_seed(before, after, build))
+      or (effort == 0 and gains_a_variation(before, after, build, id))
       or (reports and ends_claim_on(before, after, build, id))
   })
 }

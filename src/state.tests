@@ -224,6 +224,19 @@ test "a seed is credited only with the effort and finds of its own claim" {
   expect broken_by_report([("v1", 1)], kind, "v1", seed: "t").contains(kind.rule)
 }
 
+test "an admission clears the effort of no seed but its parent" {
+  (woken, is_allowed) = each(("s", true), ("t", false))
+  var before = state_with_claims()
+  for id in ["s", "t"] { schedule.record_effort(edit before, "v1", id, 5) }
+  before.candidates.put(("v1", "c"), Candidate { ..candidate_run_by("ann"), parent: "s" })
+  broken = broken_by("bo", state => {
+    corpus.admit(edit state, "v1", "c", Seed { ..seed_of(1, [2]), parent: "s" })
+    schedule.record_yield(edit state, "v1", woken)
+  }, before)
+
+  expect if is_allowed { broken == "" } else { broken.contains("effort comes only") }
+}
+
 test "a check's run or failure goes only to its own build, and from the worker that has it" {
   (user, build, is_allowed) = each(("bo", "v1", true), ("bo", "v2", false), ("cy", "v1", false))
   failed = broken_by(user, state => {
