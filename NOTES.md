@@ -5,9 +5,19 @@
   20,000 branches. One that lists every uncovered branch confirms any first run, without running it.
   Nothing refuses that, since the spec doesn't say how far two runs may differ. A seed names both of
   its workers, so a maintainer can trace one.
+- **May one worker's word throw a candidate away?** It does: a check that confirms nothing new drops
+  its candidate. So one broken machine that answers every check with no branches empties the queue,
+  and nothing records who did it. The alternative is a third run before a candidate is dropped.
+- **Should a revoked worker's run of a maintainer's sequence still count?** It does, though its finds
+  don't. So a made-up first run still gets that sequence dropped, and a volunteer who's given a new
+  key can confirm their own run. The alternative is to have those sequences run twice afresh.
+- **Should old builds or junk failures be removable?** They aren't. One worker may store about 160 MB
+  of failures in each build, which stay when it's revoked. Once memory is full, workers' writes get
+  507 until the server is given more. Nor is there any limit on the rate of a worker's requests.
 - **What if there are more seeds than the set number of claims?** They can't all get a turn then.
   The promise wins: a build holds at most `turn_within` seeds that aren't retired. Further
-  candidates wait until a maintainer raises it, and the build shows `is_full` meanwhile.
+  candidates wait until a maintainer raises it, and the build shows `is_full` meanwhile. Even one
+  that would retire other seeds waits, so a full build never shrinks by itself.
 - **Is a resting seed "active"?** Here it keeps its promised turn, and gets no others while any seed
   is awake. So the promise holds on either reading.
 - **Is a shorter sequence worth keeping if it reaches nothing new?** The spec keeps "only results
@@ -55,6 +65,7 @@
 - Failures aren't confirmed. They're grouped within a build, by the exact text of their location.
 - A worker may have 1,000 unreported claims. In each build it may have 500 finds waiting, and be the
   first to report 1,000 locations. A report that would pass that last limit is refused whole.
+- A caller may use 100,000 idempotency keys in a day. A write with another then gets 429.
 - Revoking a worker drops its claims and waiting finds. Its seeds, its failures and its runs of
   maintainers' sequences stay. The key ends first. If the rest is cut off, revoking it again finishes
   the job, and until then its finds may be listed or handed out, but a result for one gets 404.
