@@ -1,7 +1,7 @@
 // The failures that workers have seen, grouped by where in the code they happened.
 import error
 import json { Json }
-import server/http { Request }
+import server/http { Request, Response }
 import server/verbs { Verbs }
 import ./access { Maintainer }
 import ./pages { Listing, Wanted }
@@ -12,6 +12,7 @@ const max_locations = 1_000  // that one worker may be the first to report in on
 
 pub fn add_routes(edit router: http.Router<Text>) {
   router.read("GET /builds/:build/failures", list)
+  router.write("DELETE /builds/:build/failures", discard)
 }
 
 // A failure, as a worker sends it.
@@ -49,5 +50,17 @@ fn list(_: Maintainer, request: Request, build: Str, wanted: Wanted) -> Listing<
       FailureGroup { count, last_seen, first, shortest } = group
       GroupView { location, count, last_seen, first, shortest }
     }))
+  })
+}
+
+data Unwanted is http.Query { location: Text }
+
+// This is how a maintainer gets back the room that junk has taken, so it has to work without any.
+fn discard(caller: Maintainer, request: Request, build: Str, unwanted: Unwanted) -> Response {
+  database.write(request, caller, (state, tx) => {
+    tx.allow_when_full()
+    if not state.failures.has((build, unwanted.location)) { fail error.not_found() }
+    state.failures.remove((build, unwanted.location))
+    http.empty(204)
   })
 }

@@ -51,6 +51,7 @@ type Action =
   | check(Which, Someone, Ending)     // both of those
   | settle(Which)                     // a check by each worker
   | discard(Which)
+  | discard_failures(Which, Location)
   | revoke(Which)  // one of the first two workers, so that two are always left
   | open_or_close(Which)
   | raise_turn_within(Which)
@@ -69,6 +70,7 @@ type Situation =
   | report_on_retired_seed
   | over_budget
   | repeated_failure
+  | discarded_failures
   | reserved_turn_while_resting
   | waking
   | check_passed_on
@@ -187,6 +189,14 @@ fn Model.add_starter(edit self, sample: Sample) {
 fn Model.discard(edit self) {
   latest = @waiting.pop() else return
   expect maintainer().delete("/builds/{@name}/candidates/{latest.id}").status() == 204
+}
+
+fn Model.discard_failures(edit self, location: Str) {
+  has_group = @failures.any(failure => failure.location == location)
+  reply = maintainer().delete("/builds/{@name}/failures?location={location}")
+  expect reply.status() == if has_group { 204 } else { 404 }
+  @failures.retain(failure => failure.location != location)
+  if has_group { @met.add(:discarded_failures) }
 }
 
 fn Model.send_settings(self) {
@@ -535,6 +545,7 @@ fn act(edit builds: List<Model>, action: Action) {
     :check(which, who, ending) => builds[which].check(who, ending)
     :settle(which) => for who in 0..4 { builds[which].check(who, :steady) }
     :discard(which) => builds[which].discard()
+    :discard_failures(which, location) => builds[which].discard_failures(location.name)
     :revoke(who) => {
       expect maintainer().delete("/workers/{builds[0].workers[who].id}").status() == 204
       for edit build in builds { build.note_revoked(who) }
@@ -650,6 +661,20 @@ test "they agree on reports that are late, repeated, someone else's or over the 
       :report(0, 1, none, work),
       :wait(:long),
       :report(0, 2, none, work),
+    ],
+  )
+}
+
+test "they agree on failures that are discarded, and then seen again" {
+  expect_to_meet(
+    [:discarded_failures],
+    [
+      :vary(0, 0, Work { failures: [(:inode, 1), (:journal, 1)] }),
+      :vary(1, 0, Work { failures: [(:inode, 1)] }),
+      :discard_failures(0, :inode),
+      :crash,
+      :discard_failures(0, :inode),
+      :vary(0, 1, Work { failures: [(:inode, 3)] }),
     ],
   )
 }

@@ -108,6 +108,12 @@ pub State is saved_state.Stored {
         after.claims.all_old_rows(before.claims, open => open.worker == tx.user_id),
       )
       proved require own_claims
+
+      keeps_failures = tx.keeps_rule(
+        "only a maintainer discards a failure group",
+        after.failures.all_changes(before.failures, (_, _, group) => group is not none),
+      )
+      proved require keeps_failures
     }
 
     // These are about every row, so they're proved and never run.
@@ -288,8 +294,9 @@ fn failures_have_a_source(before: State, after: State, user: Str, now: Moment) -
       left is none and was?.checker == user
     })
 
-  after.failures.all_changes(before.failures, ((build, _), _, _) => {
-    (reports and ends_claim_in(before, after, build))
+  after.failures.all_changes(before.failures, ((build, _), _, group) => {
+    group is none
+      or (reports and ends_claim_in(before, after, build))
       or (ends_check and after.candidates.count_under(build) < before.candidates.count_under(build))
   })
 }

@@ -293,6 +293,18 @@ test "a claim is ended only by its worker or a maintainer" {
   expect (broken_by(user, state => state.claims.remove(("v1", 1)), before) == "") == is_allowed
 }
 
+test "a failure group is discarded only by a maintainer, even in a report" {
+  var before = state_with_claims()
+  Yield.failure.record(edit before, "v1", "s")
+  (user, is_allowed) = each(("mia", true), ("ann", false))
+  broken = broken_by(user, state => {
+    state.claims.remove(("v1", 1))
+    state.failures.remove(("v1", "a.c:1"))
+  }, before)
+
+  expect if is_allowed { broken == "" } else { broken.contains("only a maintainer discards") }
+}
+
 test "the change that revokes a key leaves candidates and claims for a later one" {
   dropped = each("nothing", "candidate", "claim")
   broken = broken_by("mia", state => {

@@ -221,6 +221,9 @@ fn guess_while_short_of_memory(maintainer: web.Client, workers: [web.Client]) {
   fill_memory(workers[1], "tight")
   outcomes = guess(workers[1], "tight", ids, right)
   check(outcomes == ["no_room", "no_room"], "both guesses are refused, and not {outcomes}")
+  discarded =
+    maintainer.request("/builds/tight/failures?location=a.c:0", web.Request { method: "DELETE" })
+  check(discarded.status == 204, "a failure group can be discarded while memory is full")
 
   _ = exec.stop(server, :kill, 0s)
   server = start()
