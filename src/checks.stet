@@ -185,8 +185,7 @@ fn take_second_run(
   schedule.refuse_if_full(state, build)
 
   // Another seed may have covered the candidate's new branches while it waited.
-  branches = first.confirmed_by(second)
-  if not corpus.has_new_branch(state, build, branches) { return :nothing_new }
+  branches = first.agreement(second, state, build) else return :nothing_new
 
   seed = Seed {
     operations: candidate.operations,

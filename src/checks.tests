@@ -109,6 +109,22 @@ test "a candidate is dropped unless both runs reach the same new branch" {
   })
 }
 
+test "two runs agree only if they share at least half of each one's distinct branches" {
+  (first, second, agree) =
+    each((3, 6, true), (3, 7, false), (6, 3, true), (7, 3, false), (3, 10_000, false))
+
+  with_server(() => {
+    add_build("v1")
+    _ = add_starter("v1", ["sync"])
+    for name in ["ann", "bo"] {
+      branches = List.filled_by(if name == "ann" { first } else { second }, i => i)
+      _ = run_check(new_worker(name), "v1", branches + branches[..2])
+    }
+
+    expect covered_branches("v1") == if agree { 3 } else { 0 }
+  })
+}
+
 test "of two candidates that are confirmed at once for the same branch, one is admitted" {
   with_server(() => {
     add_build("v1")

@@ -38,7 +38,7 @@ claim before Run.new(_, branches) inside http.run_route {
 
 // No route reads a run's branches, except to drop what's overtaken and to judge a second run.
 claim never uses Run.is_overtaken except [checks.drop_overtaken, checks.take_first_run]
-claim never uses Run.confirmed_by except [checks.take_second_run]
+claim never uses Run.agreement except [checks.take_second_run]
 
 // The store refuses a change by what it adds, so no route compares two runs until it knows that
 // there's room for any outcome.

@@ -404,6 +404,13 @@ fn Model.check(edit self, who: Int, ending: Ending) {
   if @start_check(who) { @finish_check(0, ending) }
 }
 
+fn Model.agree(self, a: ModelRun, b: ModelRun) -> Bool {
+  shared = a.reached.intersection(b.reached)
+  not @covered().has_all(shared)
+    and shared.size >= a.reached.difference(shared).size
+    and shared.size >= b.reached.difference(shared).size
+}
+
 // Returns the outcome.
 fn Model.take_run(edit self, candidate: Waiting, run: ModelRun) -> Text {
   branches = run.reached.intersection(candidate.first?.reached else run.reached)
@@ -413,6 +420,7 @@ fn Model.take_run(edit self, candidate: Waiting, run: ModelRun) -> Text {
     return "awaiting_second_run"
   }
 
+  if not @agree(first, run) { return "nothing_new" }
   if candidate.parent is some(parent) {
     if @seeds[parent].is_resting and not @is_retired(parent) { @met.add(:waking) }
     @seeds[parent].fruitless_effort = 0

@@ -148,6 +148,7 @@ fn seeds_are_confirmed(before: State, after: State, user: Str) -> Bool {
       and first.worker != user
       and seed.operations == candidate.operations
       and seed.branches.all(branch => reached_first.has(branch))
+      and seed.branches.size * 2 >= first.branches.size
       and seed.branches.any(branch => not before.branches.has((key.0, branch)))
   })
 }

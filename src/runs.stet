@@ -19,13 +19,13 @@ pub fn Run.is_overtaken(self, state: State, build: Str) -> Bool {
   @branches.all(branch => state.branches.has((build, branch)))
 }
 
-// Returns the branches that both runs reached. One that only a single run reached may be flaky, or
-// made up.
-pub fn Run.confirmed_by(self, second: Run) -> List<BranchId> {
-  claim every branch: BranchId {
-    result.has(branch) == (@reached(branch) and second.reached(branch))
-  }
+// Returns the branches that both runs reached, if the runs agree. A branch that only one of them
+// reached may be flaky, or made up.
+pub fn Run.agreement(self, later: Run, state: State, build: Str) -> List<BranchId>? {
+  reached_again = Set.of(later.branches)
+  shared = @branches.filter(branch => reached_again.has(branch))
 
-  reached_again = Set.of(second.branches)
-  @branches.filter(branch => reached_again.has(branch))
+  // Without this, a worker could list every branch, and so confirm a sequence that it never ran.
+  if shared.size * 2 < max(@branches.size, later.branches.size) { return none }
+  if shared.all(branch => state.branches.has((build, branch))) { none } else { shared }
 }

@@ -47,6 +47,15 @@ test "a seed needs a second worker, and a new branch that the first reached" {
   expect broken_by("bo", state => admit_seed(edit state, "c", 1, [2]), found_by_bo).contains(rule)
 }
 
+test "a seed needs at least half of the earlier run's branches" {
+  (reached, is_allowed) = each((4, true), (5, false))
+  var before = starting_state()
+  first_run = Run { worker: "ann", branches: List.filled_by(reached, i => u32(i)) }
+  before.candidates.put(("v1", "c"), Candidate { ..candidate_run_by("ann"), first_run })
+  broken = broken_by("bo", state => admit_seed(edit state, "c", 1, [1, 2]), before)
+  expect if is_allowed { broken == "" } else { broken.contains("a seed is added only") }
+}
+
 test "a seed can't name other workers or another parent" {
   seed = seed_of(1, [1, 2])
   wrong = each(
