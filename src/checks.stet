@@ -15,7 +15,7 @@ import ./state { Candidate, Location, Message, Run, Seed, State, database }
 // A worker has a check to itself for this long. After that, another may be given it.
 const check_lease = 10m
 
-// How many overtaken candidates one request may drop, which keeps its change short. If there are
+// How many hopeless candidates one request may drop, which keeps its change short. If there are
 // more, the next is handed out, and its result drops it.
 const max_dropped = 10
 
@@ -33,7 +33,7 @@ fn start(caller: SignedIn<Text>, request: Request, build: Str) -> Response {
     worker = access.worker_for(state, tx)
     _ = state.open_build(build)
     if schedule.is_full(state, build) { return http.empty(204) }
-    drop_overtaken(edit state, build, worker, tx.now)
+    drop_hopeless(edit state, build, worker, tx.now)
     id = next_candidate(state, build, worker, tx.now) else return http.empty(204)
     candidate = state.candidates.get((build, id)) else panic("it was just found")
     state.candidates.put((build, id), Candidate {
@@ -58,15 +58,22 @@ fn next_candidate(state: State, build: Str, worker: Str, now: Moment) -> Text? {
 }
 
 // Many workers may find the same branch at about the same time. Once one find is admitted, the
-// others aren't worth a second run. Nor is a find that a revocation has left behind.
-fn drop_overtaken(edit state: State, build: Str, worker: Str, now: Moment) {
+// others aren't worth another run. Nor is a find that a revocation has left behind.
+fn drop_hopeless(edit state: State, build: Str, worker: Str, now: Moment) {
   for _ in 0..max_dropped {
     id = next_candidate(state, build, worker, now) else return
     candidate = state.candidates.get((build, id)) else panic("it was just found")
-    first = candidate.first_run else return
-    if not state.is_withdrawn(candidate) and not first.is_overtaken(state, build) { return }
+    if not state.is_withdrawn(candidate) and not is_hopeless(state, build, candidate) { return }
     state.candidates.remove((build, id))
   }
+}
+
+// It takes two runs with nothing new to give up on a candidate, unless one of them is its finder's.
+fn is_hopeless(state: State, build: Str, candidate: Candidate) -> Bool {
+  first = candidate.first_run else return false
+  if not first.is_overtaken(state, build) { return false }
+  candidate.parent is not none
+    or (candidate.second_run is some(second) and second.is_overtaken(state, build))
 }
 
 pub data CheckFailure is Json { location: Location, message: Message = "" }
@@ -76,7 +83,7 @@ pub spec fn CheckResult.confirms(self, seed: Seed) -> Bool {
   @failure is none and every branch in seed.branches { @branches.has(branch) }
 }
 
-type Outcome = awaiting_second_run | admitted | nothing_new | failed
+type Outcome = awaiting_second_run | awaiting_third_run | admitted | nothing_new | failed
 data Verdict is Json { outcome: Outcome }
 
 fn finish(
@@ -92,12 +99,12 @@ fn finish(
 
   claim before Run.new(_, reached) { are_same(reached, sent.branches) }
 
-  claim before take_second_run {
+  claim before admit_if_agreed {
     any config.has_memory_for_growth(bytes) returned true { bytes >= corpus.max_admission_bytes }
   }
 
   // Nothing that the worker reached is left out, either.
-  claim before take_second_run(second: run) {
+  claim before admit_if_agreed(run: run) {
     every branch: BranchId { run.reached(branch) == sent.branches.has(branch) }
   }
 
@@ -117,23 +124,33 @@ fn finish(
     outcome: Outcome = if sent.failure is some(CheckFailure { location, message }) {
       failure = Failure { operations: candidate.operations, location, message }
       failures.record(edit state, build, run.worker, failure, tx.now)
+      _ = requeue_or_drop(edit state, build, id, candidate, Run.failed(run.worker), tx.now)
       :failed
-    } else if candidate.first_run is some(first) {
+    } else if candidate.first_run is none {
+      requeue_or_drop(edit state, build, id, candidate, run, tx.now)
+    } else {
       if not has_room {
         fail error.new(507, "there's no room for another seed", code: "memory")
       }
 
-      take_second_run(edit state, build, id, candidate, first, run, tx.now)
-    } else {
-      take_first_run(edit state, build, id, candidate, run, tx.now)
+      // On a full disk, the store keeps its reserve for changes that remove a row. So left to
+      // itself, it would take an admission but refuse a wrong guess, and leave that check open.
+      tx.allow_when_full()
+      is_admitted = admit_if_agreed(edit state, build, id, candidate, run, tx.now)
+      if is_admitted {
+        :admitted
+      } else {
+        requeue_or_drop(edit state, build, id, candidate, run, tx.now)
+      }
     }
 
     http.json_of(200, Verdict { outcome })
   })
 }
 
-// Puts a maintainer's sequence back in the queue, if it's worth a second run.
-fn take_first_run(
+// Takes a run that hasn't admitted its candidate, and puts that at the back of the queue if it's
+// worth another.
+fn requeue_or_drop(
   edit state: State,
   build: Str,
   id: Str,
@@ -141,41 +158,45 @@ fn take_first_run(
   run: Run,
   now: Moment,
 ) -> Outcome {
-  if run.is_overtaken(state, build) { return :nothing_new }
+  if candidate.second_run is not none { return :nothing_new }
 
-  waiting = Candidate { ..candidate, first_run: run, checker: none, ready_at: now }
+  var waiting = Candidate { ..candidate, checker: none, ready_at: now }
+  if candidate.first_run is none { waiting.first_run = run } else { waiting.second_run = run }
+  if is_hopeless(state, build, waiting) { return :nothing_new }
+
   state.candidates.insert((build, id), waiting)
-  :awaiting_second_run
+  if candidate.first_run is none { :awaiting_second_run } else { :awaiting_third_run }
 }
 
-fn take_second_run(
+// Compares a second or third run with those before it. Returns true if that admits the candidate.
+fn admit_if_agreed(
   edit state: State,
   build: Str,
   id: Str,
   candidate: Candidate,
-  first: Run,
-  second: Run,
+  run: Run,
   now: Moment,
-) -> Outcome {
-  // A candidate is admitted exactly when both runs reached a branch that wasn't covered, and its
-  // seed then has exactly the branches that both reached.
+) -> Bool {
+  // A candidate is admitted exactly when this run agrees with an earlier one.
   claim if succeeds {
-    (result == :admitted) == any branch: BranchId {
-      first.reached(branch)
-        and second.reached(branch)
-        and (old state).branches.row((build, branch)) is none
-    }
+    result
+      == (run.agrees_with(candidate.first_run, old state, build)
+        or run.agrees_with(candidate.second_run, old state, build))
   }
 
-  claim if succeeds and result == :admitted {
-    state.seeds.row((build, id)) is some(added) and every branch: BranchId {
-      added.branches.has(branch) == (first.reached(branch) and second.reached(branch))
-    }
+  // Its seed then comes from the first run that agrees.
+  claim if succeeds and result {
+    state.seeds.row((build, id)) is some(added)
+      and if run.agrees_with(candidate.first_run, old state, build) {
+        is_shared_by(added, candidate.first_run, run)
+      } else {
+        is_shared_by(added, candidate.second_run, run)
+      }
   }
 
-  claim if succeeds and result != :admitted { identical(state, old state) }
+  claim if succeeds and not result { identical(state, old state) }
 
-  // Whether it's refused doesn't depend on what either run reached.
+  // Whether it's refused doesn't depend on what any run reached.
   claim if (old state).builds.row(build) is some(settings) {
     fails == ((old state).rotation.count_under(build) >= settings.turn_within)
   }
@@ -184,18 +205,29 @@ fn take_second_run(
   // on them would let the worker test one guess after another.
   schedule.refuse_if_full(state, build)
 
-  // Another seed may have covered the candidate's new branches while it waited.
-  branches = first.agreement(second, state, build) else return :nothing_new
+  agreement = run.agreement(candidate.first_run, state, build)
+    else run.agreement(candidate.second_run, state, build)
+    else return false
 
   seed = Seed {
     operations: candidate.operations,
-    branches,
+    branches: agreement.branches,
     parent: candidate.parent,
-    first_worker: first.worker,
-    second_worker: second.worker,
+    first_worker: agreement.first_worker,
+    second_worker: run.worker,
     admitted_at: now,
   }
 
   corpus.admit(edit state, build, id, seed)
-  :admitted
+  true
+}
+
+// The seed names these runs' workers, and has exactly the branches that both reached.
+spec fn is_shared_by(seed: Seed, earlier: Run?, later: Run) -> Bool {
+  earlier is some(first)
+    and seed.first_worker == first.worker
+    and seed.second_worker == later.worker
+    and every branch: BranchId {
+      seed.branches.has(branch) == (first.reached(branch) and later.reached(branch))
+    }
 }

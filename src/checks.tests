@@ -96,16 +96,14 @@ test "a seed names the two workers that ran it, and not one that only held its c
   })
 }
 
-test "a candidate is dropped unless both runs reach the same new branch" {
+test "a candidate is dropped unless two of its three runs reach the same new branch" {
   with_server(() => {
     add_build("v1")
-    _ = add_seed("v1", 1, [1])
-    (ann, bo) = (new_worker("ann"), new_worker("bo"))
-    for _ in 0..2 { _ = add_starter("v1", ["fsync"]) }
-    expect run_check(ann, "v1", [1]) == "nothing_new"
-    expect run_check(ann, "v1", [1, 2]) == "awaiting_second_run"
-    expect run_check(bo, "v1", [1, 3]) == "nothing_new"
-    expect covered_branches("v1") == 1 and start_check(bo, "v1").status() == 204
+    _ = (add_seed("v1", 1, [1]), add_starter("v1", ["fsync"]))
+    expect run_check(new_worker("ann"), "v1", [1, 2]) == "awaiting_second_run"
+    expect run_check(new_worker("bo"), "v1", [1, 3]) == "awaiting_third_run"
+    expect run_check(new_worker("cy"), "v1", [1, 4]) == "nothing_new"
+    expect covered_branches("v1") == 1 and start_check(new_worker("di"), "v1").status() == 204
   })
 }
 

@@ -47,7 +47,7 @@ test "a candidate that fails its check is recorded as a failure, and isn't admit
     expect bo.post("/builds/v1/checks/{id}", body).text_at("outcome") == "failed"
 
     expect covered_branches("v1") == 0
-    expect maintainer().get("/builds/v1").int_at("waiting_candidates") == 0
+    expect maintainer().get("/builds/v1").int_at("waiting_candidates") == 1
     expect maintainer().get("/builds/v1/failures").json_at("items.0.first.operations")
       == `["mount"]`
     expect maintainer().get("/builds/v1/failures").text_at("items.0.first.message") == "oops"

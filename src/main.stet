@@ -36,13 +36,13 @@ claim before Run.new(_, branches) inside http.run_route {
     }
 }
 
-// No route reads a run's branches, except to drop what's overtaken and to judge a second run.
-claim never uses Run.is_overtaken except [checks.drop_overtaken, checks.take_first_run]
-claim never uses Run.agreement except [checks.take_second_run]
+// No route reads a run's branches, except to drop what's hopeless and to compare a later run.
+claim never uses Run.is_overtaken except [checks.is_hopeless]
+claim never uses Run.agreement except [checks.admit_if_agreed]
 
 // The store refuses a change by what it adds, so no route compares two runs until it knows that
 // there's room for any outcome.
-claim before checks.take_second_run inside http.run_route {
+claim before checks.admit_if_agreed inside http.run_route {
   any config.has_memory_for_growth(bytes) returned true { bytes >= corpus.max_admission_bytes }
 }
 

@@ -38,8 +38,8 @@ type Crashes = List<(Location, Length)> where it.size <= 2
 // What a worker reports on a claim.
 data Work { effort: Effort = :all, finds: Samples = [], failures: Crashes = [] }
 
-// How a worker's run of a check goes.
-type Ending = steady | flaky(Branch) | failed(Location)
+// How a worker's run of a check goes. A wrong one has nothing to do with the sequence.
+type Ending = steady | flaky(Branch) | wrong(List<Branch>) | failed(Location)
 
 type Action =
   | add_starter(Which, Sample)
@@ -78,7 +78,12 @@ type Situation =
   | late_result
   | second_result
   | failed_check
+  | first_and_third_agree
+  | second_and_third_agree
+  | no_two_of_three_agree
+  | two_runs_with_nothing_new
   | overtaken_candidate
+  | overtaken_starter
   | no_check_while_full
   | result_while_full
   | refused_while_closed
@@ -87,7 +92,7 @@ type Situation =
 
 data Volunteer { id: Text, client: TestClient, is_revoked: Bool = false }
 data ModelCheck { who: Int, id: Text, always: Set<Int>, is_finished: Bool = false }
-data ModelRun { worker: Text, reached: Set<Int> }
+data ModelRun { worker: Text, reached: Set<Int>, has_failed: Bool = false }
 data ModelClaim { who: Int, seed: Int, made_at: Int, is_reported: Bool = false }
 data ModelFailure { location: Text, operations: List<Text>, worker: Text }
 
@@ -96,7 +101,7 @@ data Waiting {
   operations: List<Text>,
   always: Set<Int>,
   parent: Int? = none,
-  first: ModelRun? = none,
+  runs: List<ModelRun> = [],
   checker: Int? = none,
   ready_at: Int,
 }
@@ -208,7 +213,7 @@ fn Model.send_settings(self) {
 fn Model.note_revoked(edit self, who: Int) {
   @workers[who].is_revoked = true
   (worker, count) = (copy @workers[who].id, @waiting.size)
-  @waiting.retain(candidate => candidate.parent is none or candidate.first?.worker != worker)
+  @waiting.retain(candidate => candidate.parent is none or candidate.runs[0].worker != worker)
   if @waiting.size < count { @met.add(:find_revoked) }
 }
 
@@ -301,7 +306,7 @@ fn Model.report(edit self, age: Age, sender: Someone?, work: Work) {
       operations: find.operations,
       always,
       parent: claimed.seed,
-      first,
+      runs: [first],
       ready_at: @now,
     })
   }
@@ -316,16 +321,27 @@ fn Model.note_failure(edit self, who: Int, location: Str, operations: List<Text>
 fn Model.next_for(self, who: Int) -> Int? {
   List
     .filled_by(@waiting.size, i => i)
-    .filter(i => @waiting[i].ready_at <= @now and @waiting[i].first?.worker != @workers[who].id)
+    .filter(i => @waiting[i].ready_at <= @now)
+    .filter(i => @waiting[i].runs.all(run => run.worker != @workers[who].id))
     .min_by(i => @waiting[i].ready_at)
+}
+
+fn Model.has_nothing_new(self, run: ModelRun) -> Bool {
+  run.has_failed or @covered().has_all(run.reached)
+}
+
+fn Model.is_spent(self, candidate: Waiting) -> Bool {
+  candidate.runs.size == 3
+    or candidate.runs.count(run => @has_nothing_new(run)) >= 2
+    or (candidate.parent is not none and @has_nothing_new(candidate.runs[0]))
 }
 
 fn Model.drop_overtaken(edit self, who: Int) {
   for _ in 0..10 {
     next = @next_for(who) else return
-    if not @covered().has_all(@waiting[next].first?.reached else return) { return }
-    _ = @waiting.remove(next)
-    @met.add(:overtaken_candidate)
+    if not @is_spent(@waiting[next]) { return }
+    dropped = @waiting.remove(next)
+    @met.add(if dropped.parent is none { :overtaken_starter } else { :overtaken_candidate })
   }
 }
 
@@ -357,6 +373,7 @@ fn write_result(always: Set<Int>, ending: Ending) -> SentResult {
   match ending {
     :steady => SentResult { branches: always.keys() }
     :flaky(branch) => SentResult { branches: reached_by(always, branch).keys() }
+    :wrong(branches) => SentResult { branches: branches.map(branch => Int(branch)) }
     :failed(at) => SentResult {
       branches: always.keys(),
       failure: SentLocation { location: at.name },
@@ -381,7 +398,7 @@ fn Model.finish_check(edit self, age: Age, ending: Ending) {
     return
   }
 
-  if @is_full() and @waiting[held].first is not none and sent.failure is none {
+  if @is_full() and not @waiting[held].runs.is_empty() and sent.failure is none {
     expect reply.text_at("error") == "build_full"
     @met.add(:result_while_full)
     return
@@ -390,13 +407,18 @@ fn Model.finish_check(edit self, age: Age, ending: Ending) {
   candidate = @waiting.remove(held)
   @checks[position].is_finished = true
   if candidate.ready_at <= @now { @met.add(:late_result) }
+  outcome = @take_run(candidate, ModelRun {
+    worker: @workers[who].id,
+    reached: Set.of(sent.branches),
+    has_failed: sent.failure is not none,
+  })
+
   if sent.failure is some(failure) {
     expect reply.text_at("outcome") == "failed"
     @note_failure(who, failure.location, candidate.operations)
     @met.add(:failed_check)
   } else {
-    run = ModelRun { worker: @workers[who].id, reached: Set.of(sent.branches) }
-    expect reply.text_at("outcome") == @take_run(candidate, run)
+    expect reply.text_at("outcome") == outcome
   }
 }
 
@@ -406,21 +428,41 @@ fn Model.check(edit self, who: Int, ending: Ending) {
 
 fn Model.agree(self, a: ModelRun, b: ModelRun) -> Bool {
   shared = a.reached.intersection(b.reached)
-  not @covered().has_all(shared)
+  not a.has_failed
+    and not b.has_failed
+    and not @covered().has_all(shared)
     and shared.size >= a.reached.difference(shared).size
     and shared.size >= b.reached.difference(shared).size
 }
 
 // Returns the outcome.
 fn Model.take_run(edit self, candidate: Waiting, run: ModelRun) -> Text {
-  branches = run.reached.intersection(candidate.first?.reached else run.reached)
-  if @covered().has_all(branches) { return "nothing_new" }
-  first = candidate.first else {
-    @waiting.push(Waiting { ..candidate, first: run, checker: none, ready_at: @now })
-    return "awaiting_second_run"
+  if candidate.runs.find_where(earlier => @agree(earlier, run)) is some(i) {
+    if candidate.runs.size == 2 {
+      @met.add(if i == 0 { :first_and_third_agree } else { :second_and_third_agree })
+    }
+
+    @admit(candidate, candidate.runs[i], run)
+    return "admitted"
   }
 
-  if not @agree(first, run) { return "nothing_new" }
+  next = Waiting { ..candidate, runs: candidate.runs + [run], checker: none, ready_at: @now }
+  if @is_spent(next) {
+    if next.runs.size == 3 {
+      @met.add(:no_two_of_three_agree)
+    } else if next.parent is none {
+      @met.add(:two_runs_with_nothing_new)
+    }
+
+    return "nothing_new"
+  }
+
+  @waiting.push(next)
+  if candidate.runs.is_empty() { "awaiting_second_run" } else { "awaiting_third_run" }
+}
+
+fn Model.admit(edit self, candidate: Waiting, first: ModelRun, run: ModelRun) {
+  branches = first.reached.intersection(run.reached)
   if candidate.parent is some(parent) {
     if @seeds[parent].is_resting and not @is_retired(parent) { @met.add(:waking) }
     @seeds[parent].fruitless_effort = 0
@@ -437,8 +479,6 @@ fn Model.take_run(edit self, candidate: Waiting, run: ModelRun) -> Text {
     claims: @claims.size,
     effort: @effort,
   })
-
-  "admitted"
 }
 
 data ShownBuild is Json {
@@ -528,7 +568,7 @@ fn Model.expect_same(self) {
   })
 
   expect @listed<ShownCandidate>("/candidates") == @waiting.sorted_by(it => it.id[..]).map(it => {
-    ShownCandidate { id: it.id, operations: it.operations, first_worker: it.first?.worker }
+    ShownCandidate { id: it.id, operations: it.operations, first_worker: it.runs.first()?.worker }
   })
 
   in_collection = collection.map(i => ShownSeed { ..@shown_seed(i), branches: none })
@@ -719,6 +759,48 @@ test "they agree on checks that pass to another worker, end late or twice, or fa
       :finish_check(0, 0, :steady),
       :vary(0, 0, finding(2, [2])),
       :check(0, 1, :failed(:journal)),
+    ],
+  )
+}
+
+test "they agree on each way that two or three runs can decide a candidate" {
+  expect_to_meet(
+    [
+      :first_and_third_agree,
+      :second_and_third_agree,
+      :no_two_of_three_agree,
+      :two_runs_with_nothing_new,
+    ],
+    [
+      :vary(0, 0, finding(3, [1])),
+      :check(0, 1, :wrong([])),
+      :crash,
+      :settle(0),
+      :vary(0, 0, Work { finds: [Sample { length: 3, always: [], flaky: 5 }] }),
+      :check(0, 1, :wrong([2])),
+      :check(0, 2, :wrong([2, 3])),
+      :vary(0, 0, finding(3, [3])),
+      :check(0, 1, :wrong([0, 1, 2, 3, 4, 5])),
+      :check(0, 2, :failed(:inode)),
+      :add_starter(0, Sample { length: 1, always: [0] }),
+      :check(0, 0, :failed(:inode)),
+      :settle(0),
+    ],
+  )
+}
+
+test "they agree on candidates that are overtaken while they wait for a third run" {
+  expect_to_meet(
+    [:overtaken_starter, :overtaken_candidate],
+    [
+      :add_starter(0, Sample { length: 3, always: [1] }),
+      :check(0, 0, :steady),
+      :check(0, 1, :wrong([])),
+      :vary(0, 0, finding(3, [1])),
+      :check(0, 1, :wrong([2])),
+      :vary(0, 0, finding(3, [1])),
+      :check(0, 1, :steady),
+      :check(0, 2, :steady),
     ],
   )
 }

@@ -23,7 +23,7 @@ pub State is saved_state.Stored {
     proved require from_enrolled
 
     own_runs = tx.keeps_rule(
-      "a first run is recorded only by the worker that made it",
+      "a run is recorded only by the worker that made it",
       runs_are_first_hand(before, after, tx.user_id),
     )
     proved require own_runs
@@ -140,42 +140,63 @@ fn seeds_are_confirmed(before: State, after: State, user: Str) -> Bool {
   after.seeds.all_changes(before.seeds, (key, old_seed, new_seed) => {
     seed = new_seed else return false
     candidate = before.candidates.get(key) else return false
-    first = candidate.first_run else return false
-    reached_first = Set.of(first.branches)
     old_seed is none
       and before.workers.has(user)
       and candidate.checker == user
-      and first.worker != user
+      and not candidate.was_run_by(user)
       and seed.operations == candidate.operations
-      and seed.branches.all(branch => reached_first.has(branch))
-      and seed.branches.size * 2 >= first.branches.size
+      and (vouches_for(candidate.first_run, seed) or vouches_for(candidate.second_run, seed))
       and seed.branches.any(branch => not before.branches.has((key.0, branch)))
   })
+}
+
+// The run reached each of the seed's branches, and no more than as many others.
+fn vouches_for(earlier: Run?, seed: Seed) -> Bool {
+  run = earlier else return false
+  reached = Set.of(run.branches)
+  seed.branches.all(branch => reached.has(branch)) and seed.branches.size * 2 >= run.branches.size
 }
 
 fn seeds_are_traceable(before: State, after: State, user: Str) -> Bool {
   after.seeds.all_changes(before.seeds, (key, _, new_seed) => {
     seed = new_seed else return true
-    candidate = before.candidates.get(key) else return false
-    candidate.first_run?.worker == seed.first_worker
+    Candidate { first_run, second_run, parent, .. } = before.candidates.get(key) else return false
+    ((first_run?.worker == seed.first_worker and vouches_for(first_run, seed))
+        or (second_run?.worker == seed.first_worker and vouches_for(second_run, seed)))
       and seed.second_worker == user
-      and seed.parent == candidate.parent
+      and seed.parent == parent
   })
 }
 
 fn finders_are_enrolled(before: State, after: State) -> Bool {
-  after.seeds.all_changes(before.seeds, (_, _, new_seed) => {
-    seed = new_seed else return true
-    seed.parent is none or before.workers.get(seed.first_worker)?.key_hash is not none
+  after.seeds.all_changes(before.seeds, (key, _, new_seed) => {
+    if new_seed?.parent is none { return true }
+    finder = before.candidates.get(key)?.first_run?.worker else return false
+    before.workers.get(finder)?.key_hash is not none
   })
 }
 
 fn runs_are_first_hand(before: State, after: State, user: Str) -> Bool {
-  after.candidates.all_changes(before.candidates, (_, was, candidate) => {
-    run = candidate?.first_run else return true
-    is_unchanged = was?.first_run == run and was?.operations == candidate?.operations
-    is_unchanged or (run.worker == user and before.workers.has(user))
+  after.candidates.all_changes(before.candidates, (_, was, now) => {
+    candidate = now else return true
+    is_first_hand(candidate.first_run, candidate, was, before, user)
+      and is_first_hand(candidate.second_run, candidate, was, before, user)
   })
+}
+
+// Either the run was already there, for the same operations, or it's the user's.
+fn is_first_hand(
+  stored: Run?,
+  candidate: Candidate,
+  was: Candidate?,
+  before: State,
+  user: Str,
+) -> Bool {
+  run = stored else return true
+  is_unchanged = was is some(earlier)
+    and (earlier.first_run == run or earlier.second_run == run)
+    and earlier.operations == candidate.operations
+  is_unchanged or (run.worker == user and before.workers.has(user))
 }
 
 fn candidates_are_fixed(before: State, after: State) -> Bool {
@@ -271,34 +292,55 @@ fn effort_has_a_source(before: State, after: State, user: Str, now: Moment) -> B
   })
 }
 
-// A first run is either the result of that candidate's check, or a new find in a report.
+// A run is either the result of that candidate's check, or a new find in a report.
 fn runs_have_a_source(before: State, after: State, user: Str, now: Moment) -> Bool {
   are_checks = after.candidates.all_changes(before.candidates, (_, was, changed) => {
     candidate = changed else return true
-    if candidate.first_run is none { return true }
-    earlier = was else return false
-    is_checked = earlier.first_run is none and earlier.checker == user
-    candidate.parent == earlier.parent and (candidate.first_run == earlier.first_run or is_checked)
+    if was?.first_run == candidate.first_run and was?.second_run == candidate.second_run {
+      return true
+    }
+
+    was is some(earlier) and adds_a_run(earlier, candidate, user)
   })
 
   if are_checks { return true }
   is_report(before, after, user, now)
     and after.candidates.all_changes(before.candidates, ((build, _), was, find) => {
-      was is none and find?.parent is some(parent) and ends_claim_on(before, after, build, parent)
+      was is none
+        and find?.second_run is none
+        and find?.parent is some(parent)
+        and ends_claim_on(before, after, build, parent)
     })
+}
+
+// The worker that has the check adds its one run, after any that's already there.
+fn adds_a_run(was: Candidate, now: Candidate, user: Str) -> Bool {
+  if was.checker != user or was.was_run_by(user) or was.second_run is not none { return false }
+  if was.first_run is none {
+    now.first_run?.worker == user and now.second_run is none
+  } else {
+    now.first_run == was.first_run and now.second_run?.worker == user
+  }
+}
+
+// A check's result ends one check, which is the user's own and in this build, and touches no other.
+fn ends_check_in(before: State, after: State, build: Str, user: Str) -> Bool {
+  checks_held = after.candidates.total_change(
+    before.candidates,
+    candidate => if candidate.checker is none { 0 } else { 1 },
+  )
+
+  checks_held == -1 and after.candidates.all_changes(before.candidates, (key, was, left) => {
+    key.0 == build and was?.checker == user and left?.checker is none
+  })
 }
 
 fn failures_have_a_source(before: State, after: State, user: Str, now: Moment) -> Bool {
   reports = is_report(before, after, user, now)
-  ends_check = after.candidates.size() == before.candidates.size() - 1
-    and after.candidates.all_changes(before.candidates, (_, was, left) => {
-      left is none and was?.checker == user
-    })
-
   after.failures.all_changes(before.failures, ((build, _), _, group) => {
     group is none
       or (reports and ends_claim_in(before, after, build))
-      or (ends_check and after.candidates.count_under(build) < before.candidates.count_under(build))
+      or ends_check_in(before, after, build, user)
   })
 }
 

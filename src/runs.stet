@@ -8,7 +8,20 @@ pub Run is store.Row
 
 pub fn Run.new(worker: Str, take branches: List<BranchId>) -> Run { Run { worker, branches } }
 
+// A run that failed vouches for no branch, so it agrees with no other and has none that's
+// uncovered.
+pub fn Run.failed(worker: Str) -> Run { Run { worker, branches: [] } }
+
 pub spec fn Run.reached(self, branch: BranchId) -> Bool { @branches.has(branch) }
+
+// The two share an uncovered branch, and what they share is at least half of each one's branches.
+pub spec fn Run.agrees_with(self, earlier: Run?, state: State, build: Str) -> Bool {
+  first = earlier else return false
+  shared = first.branches.count(branch => @branches.has(branch))
+  2 * shared >= first.branches.size and 2 * shared >= @branches.size and any branch: BranchId {
+    first.reached(branch) and @reached(branch) and state.branches.row((build, branch)) is none
+  }
+}
 
 // Returns true if the build already covers everything that this run reached.
 pub fn Run.is_overtaken(self, state: State, build: Str) -> Bool {
@@ -19,13 +32,18 @@ pub fn Run.is_overtaken(self, state: State, build: Str) -> Bool {
   @branches.all(branch => state.branches.has((build, branch)))
 }
 
-// Returns the branches that both runs reached, if the runs agree. A branch that only one of them
-// reached may be flaky, or made up.
-pub fn Run.agreement(self, later: Run, state: State, build: Str) -> List<BranchId>? {
-  reached_again = Set.of(later.branches)
-  shared = @branches.filter(branch => reached_again.has(branch))
+// What a run shares with an earlier one. A branch that only one of them reached may be flaky, or
+// made up.
+pub data Agreement { first_worker: Text, branches: List<BranchId> }
+
+// Returns none unless this run agrees with the earlier one.
+pub fn Run.agreement(self, earlier: Run?, state: State, build: Str) -> Agreement? {
+  first = try earlier
+  reached_again = Set.of(@branches)
+  shared = first.branches.filter(branch => reached_again.has(branch))
 
   // Without this, a worker could list every branch, and so confirm a sequence that it never ran.
-  if shared.size * 2 < max(@branches.size, later.branches.size) { return none }
-  if shared.all(branch => state.branches.has((build, branch))) { none } else { shared }
+  if shared.size * 2 < max(first.branches.size, @branches.size) { return none }
+  if shared.all(branch => state.branches.has((build, branch))) { return none }
+  Agreement { first_worker: first.worker, branches: shared }
 }

@@ -46,17 +46,20 @@ WorkerIndexes is store.Indexes<Text, Worker> {
   }
 }
 
-// A sequence that may become a seed, once two workers have run it.
+// A sequence that may become a seed, once two workers' runs of it agree. A third run is never
+// stored, since it either admits the candidate or drops it.
 pub data Candidate {
   operations: Sequence,
-  parent: Text? = none,    // the seed that it's a variation of, unless it's a maintainer's
-  first_run: Run? = none,  // A maintainer's sequence starts without one.
-  checker: Text? = none,   // the worker that it was last given to
-  ready_at: Moment,        // when it may next be given to a worker
+  parent: Text? = none,     // the seed that it's a variation of, unless it's a maintainer's
+  first_run: Run? = none,   // A find's is its finder's. A maintainer's sequence starts without one.
+  second_run: Run? = none,  // one that didn't agree with the first
+  checker: Text? = none,    // the worker that it was last given to
+  ready_at: Moment,         // when it may next be given to a worker
 }
 
 pub fn Candidate.was_run_by(self, worker: Str) -> Bool {
-  @first_run is some(run) and run.worker == worker
+  (@first_run is some(first) and first.worker == worker)
+    or (@second_run is some(second) and second.worker == worker)
 }
 
 // A build's name, and an id within that build.

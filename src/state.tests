@@ -56,6 +56,37 @@ test "a seed needs at least half of the earlier run's branches" {
   expect if is_allowed { broken == "" } else { broken.contains("a seed is added only") }
 }
 
+// As in starting_state, but Cy has also run "c", and reached other branches.
+fn disputed_state() -> State {
+  var state = starting_state()
+  second_run = Run { worker: "cy", branches: [1, 3] }
+  state.candidates.put(("v1", "c"), Candidate { ..candidate_run_by("ann"), second_run })
+  state
+}
+
+test "a third run's seed has the branches of one earlier run, and names that run's worker" {
+  (first_worker, branches, rule) = each(
+    ("ann", [1, 2], ""),
+    ("cy", [1, 3], ""),
+    ("cy", [2, 3], "a seed is added only"),
+    ("ann", [1, 3], "a seed names"),
+    ("cy", [1, 2], "a seed names"),
+  )
+
+  seed = Seed { ..seed_of(1, branches.map(branch => u32(branch))), first_worker }
+  broken = broken_by("bo", state => corpus.admit(edit state, "v1", "c", seed), disputed_state())
+  expect if rule == "" { broken == "" } else { broken.contains(rule) }
+}
+
+test "a worker that made either earlier run can't admit the candidate" {
+  user = each("ann", "cy")
+  var before = disputed_state()
+  _ = before.candidates.update(("v1", "c"), candidate => candidate.checker = user)
+  seed = Seed { ..seed_of(1, [1, 2]), second_worker: user }
+  expect broken_by(user, state => corpus.admit(edit state, "v1", "c", seed), before)
+    .contains("a seed is added only")
+}
+
 test "a seed can't name other workers or another parent" {
   seed = seed_of(1, [1, 2])
   wrong = each(
@@ -83,7 +114,7 @@ test "a find can't be admitted once its worker has been revoked" {
 }
 
 test "nobody records a run in another worker's name" {
-  rule = "a first run"
+  rule = "a run is recorded only"
   var with_cy = starting_state()
   unrun = Candidate { operations: ["sync"], checker: "cy", ready_at: Moment.epoch() }
   with_cy.candidates.put(("v1", "d"), unrun)
@@ -264,6 +295,34 @@ test "a check's run or failure goes only to its own build, and from the worker t
 test "a first run can't be replaced, even by the worker that's checking it" {
   expect broken_by("bo", state => state.candidates.put(("v1", "c"), candidate_run_by("bo")))
     .contains("a run comes only")
+}
+
+test "a second run is added only by the worker that has the check, in its own name" {
+  (user, worker, rule) =
+    each(("bo", "bo", ""), ("bo", "cy", "a run is recorded only"), ("cy", "cy", "a run comes only"))
+
+  second_run = Run { worker, branches: [] }
+  disputed = Candidate { ..candidate_run_by("ann"), second_run, checker: none }
+  broken = broken_by(user, state => state.candidates.put(("v1", "c"), disputed))
+  expect if rule == "" { broken == "" } else { broken.contains(rule) }
+}
+
+test "a second run can't be replaced or removed, or made by the first run's worker" {
+  second_run: Run? = each(some(Run { worker: "bo", branches: [] }), none)
+  changed = Candidate { ..candidate_run_by("ann"), second_run }
+  expect broken_by("bo", state => state.candidates.put(("v1", "c"), changed), disputed_state())
+    .contains("a run comes only")
+
+  var before = starting_state()
+  before.candidates.put(("v1", "c"), candidate_run_by("bo"))
+  twice = Candidate { ..candidate_run_by("bo"), second_run: Run { worker: "bo", branches: [] } }
+  expect broken_by("bo", state => state.candidates.put(("v1", "c"), twice), before)
+    .contains("a run comes only")
+}
+
+test "a failure can't be recorded by a worker that keeps its check" {
+  expect broken_by("bo", state => Yield.failure.record(edit state, "v1", "s"))
+    .contains("a failure comes only")
 }
 
 // Gives seed "s" a turn, and records the claim as Ann's and as being for `seed`.

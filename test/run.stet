@@ -227,7 +227,8 @@ fn guess_while_short_of_memory(maintainer: web.Client, workers: [web.Client]) {
 
   _ = exec.stop(server, :kill, 0s)
   server = start()
-  check(guess(workers[1], "tight", ids, right) == ["admitted", "nothing_new"], "both checks waited")
+  taken = guess(workers[1], "tight", ids, right)
+  check(taken == ["admitted", "awaiting_third_run"], "both checks waited, and not {taken}")
   _ = exec.stop(server, :kill, 0s)
 }
 

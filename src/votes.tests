@@ -1,0 +1,158 @@
+// Two runs out of three decide a candidate.
+import json
+import tasks
+import server/scenarios { TestClient, kill, start, wait }
+import ./scenes {
+  add_build, add_starter, covered_branches, finish_check, maintainer, new_claim, new_worker,
+  report_finds, run_check, start_check, with_server, worker_id,
+}
+
+with scenarios
+
+// Plays a scene with Ann, Bo and Cy, in a build where Ann's and Bo's runs have covered 1 and 2.
+fn with_trio(scene: fn(TestClient, TestClient, TestClient)) {
+  with_server(() => {
+    add_build("v1")
+    (ann, bo, cy) = (new_worker("ann"), new_worker("bo"), new_worker("cy"))
+    _ = add_starter("v1", ["sync"])
+    for worker in [ann, bo] { _ = run_check(worker, "v1", [1, 2]) }
+    scene(ann, bo, cy)
+  })
+}
+
+// Returns the candidate's id.
+fn add_find(worker: TestClient, branches: List<Int>) -> Text {
+  claimed = new_claim(worker, "v1").int_at("id")
+  report_finds(worker, "v1", claimed, [(2, branches)]).text_at("finds.0.id")
+}
+
+// Has the worker's next check fail, after it has reached these branches.
+fn fail_check(worker: TestClient, branches: List<Int>) {
+  id = start_check(worker, "v1").text_at("id")
+  body = json.object()
+    .put("branches", branches)
+    .object("failure", json.object().put("location", "dir.c:88"))
+  expect worker.post("/builds/v1/checks/{id}", body.finish()).text_at("outcome") == "failed"
+}
+
+fn waiting() -> Int { maintainer().get("/builds/v1").int_at("waiting_candidates") }
+
+fn expect_seed(id: Str, branches: Str, first: Str, second: Str) {
+  seed = maintainer().get("/builds/v1/seeds/{id}")
+  expect seed.json_at("branches") == branches
+  expect seed.text_at("first_worker") == worker_id(first)
+  expect seed.text_at("second_worker") == worker_id(second)
+}
+
+test "a find outlasts a run with no branches, and a restart, and a third run admits it" {
+  with_trio((ann, bo, cy) => {
+    id = add_find(ann, [1, 2, 3])
+    expect run_check(bo, "v1", []) == "awaiting_third_run"
+    for worker in [ann, bo] { expect start_check(worker, "v1").status() == 204 }
+    expect finish_check(bo, "v1", id, [1, 2, 3]).status() == 404
+
+    kill()
+    start([])
+    expect run_check(cy, "v1", [1, 2, 3]) == "admitted"
+    expect_seed(id, "[1,2,3]", "ann", "cy")
+  })
+}
+
+test "a failed run is recorded and counts as one of the three" {
+  with_trio((ann, bo, cy) => {
+    _ = add_find(ann, [1, 2, 3])
+    fail_check(bo, [1, 2, 3])
+    groups = maintainer().get("/builds/v1/failures")
+    expect groups.text_at("items.0.location") == "dir.c:88" and groups.int_at("items.0.count") == 1
+    expect waiting() == 1 and start_check(bo, "v1").status() == 204
+
+    expect run_check(cy, "v1", [1, 2]) == "nothing_new"
+    expect waiting() == 0 and covered_branches("v1") == 2
+  })
+}
+
+test "nothing agrees with a failed run, whatever it reached" {
+  with_trio((ann, bo, cy) => {
+    id = add_starter("v1", ["mount"])
+    fail_check(ann, [1, 4])
+    expect run_check(bo, "v1", [1, 4]) == "awaiting_third_run"
+    expect run_check(cy, "v1", [1, 4]) == "admitted"
+    expect_seed(id, "[1,4]", "bo", "cy")
+  })
+}
+
+test "a second and a third run admit a maintainer's sequence that the first got wrong" {
+  with_trio((ann, bo, cy) => {
+    id = add_starter("v1", ["mount"])
+    expect run_check(ann, "v1", [900]) == "awaiting_second_run"
+    expect run_check(bo, "v1", [1, 4]) == "awaiting_third_run"
+    expect run_check(cy, "v1", [1, 4, 5]) == "admitted"
+    expect_seed(id, "[1,4]", "bo", "cy")
+  })
+}
+
+test "a third run that agrees with both is paired with the first" {
+  with_trio((ann, bo, cy) => {
+    id = add_find(ann, [3, 4])
+    expect run_check(bo, "v1", [5, 6, 7]) == "awaiting_third_run"
+    expect run_check(cy, "v1", [3, 4, 5, 6]) == "admitted"
+    expect_seed(id, "[3,4]", "ann", "cy")
+  })
+}
+
+test "a maintainer's sequence is dropped by two runs with nothing new, and not by one" {
+  (last, outcome, status) = each((2, "nothing_new", 204), (4, "awaiting_third_run", 201))
+  with_trio((ann, bo, cy) => {
+    _ = add_starter("v1", ["mount"])
+    expect run_check(ann, "v1", []) == "awaiting_second_run"
+    expect run_check(bo, "v1", [1, last]) == outcome
+    expect start_check(cy, "v1").status() == status
+  })
+}
+
+test "two failed runs drop a maintainer's sequence, and so does one with a run that has nothing new" {
+  (first_fails, second_fails) = each((true, true), (true, false), (false, true))
+  with_trio((ann, bo, _) => {
+    _ = add_starter("v1", ["mount"])
+    if first_fails { fail_check(ann, [4]) } else { _ = run_check(ann, "v1", [1]) }
+    expect waiting() == 1
+    if second_fails { fail_check(bo, [4]) } else { _ = run_check(bo, "v1", [1]) }
+    expect waiting() == 0
+  })
+}
+
+test "a worker that lists every branch confirms nothing, and a third run needs half of its own" {
+  (last, outcome) = each((6, "admitted"), (7, "nothing_new"))
+  with_trio((ann, bo, cy) => {
+    id = add_find(ann, [1, 2, 3])
+    expect run_check(bo, "v1", List.filled_by(20_000, i => i)) == "awaiting_third_run"
+    expect run_check(cy, "v1", List.filled_by(last, i => i + 1)) == outcome
+    if outcome == "admitted" { expect_seed(id, "[1,2,3]", "ann", "cy") }
+  })
+}
+
+test "a candidate that needs another run goes to the back of the queue" {
+  with_trio((ann, bo, cy) => {
+    (first, second) = (add_find(ann, [3]), add_find(ann, [4]))
+    wait(1s)
+    expect run_check(bo, "v1", []) == "awaiting_third_run"
+    expect [0, 1].map(_ => start_check(cy, "v1").text_at("id")) == [second, first]
+  })
+}
+
+test "third runs that arrive at once for the same branch admit one seed" {
+  with_trio((ann, bo, cy) => {
+    for _ in 0..2 {
+      _ = add_find(ann, [3])
+      _ = run_check(bo, "v1", [])
+    }
+
+    others = [cy, new_worker("di")]
+    ids = others.map(worker => start_check(worker, "v1").text_at("id"))
+    outcomes = simulate(only: [], () => {
+      tasks.map_index(2, i => finish_check(others[i], "v1", ids[i], [3]).text_at("outcome"))
+    })
+
+    expect outcomes.sorted() == ["admitted", "nothing_new"] and waiting() == 0
+  })
+}
