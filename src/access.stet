@@ -27,5 +27,6 @@ pub fn sign_in(maintainers: config.Tokens, request: http.SignInRequest) -> auth.
 // a worker.
 pub fn worker_for(state: State, tx: Tx) -> Text {
   if not state.workers.has(tx.user_id) { fail error.forbidden(code: "not_a_worker") }
+  if state.is_revoked(tx.user_id) { fail error.new(401, code: "key_revoked") }
   tx.user_id
 }

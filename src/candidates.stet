@@ -57,10 +57,15 @@ fn list(_: Maintainer, request: Request, build: Str, wanted: Wanted) -> Listing<
       CandidateView {
         id,
         operations: candidate.operations,
-        first_worker: candidate.first_run?.worker,
+        first_worker: first_worker(state, candidate),
       }
     }))
   })
+}
+
+fn first_worker(state: State, candidate: Candidate) -> Text? {
+  if state.counts(candidate.first_run) { return candidate.first_run?.worker }
+  if state.counts(candidate.second_run) { candidate.second_run?.worker } else { none }
 }
 
 // For a sequence that nobody can finish running, as when it takes the whole machine down.

@@ -62,8 +62,10 @@ fn next_candidate(state: State, build: Str, worker: Str, now: Moment) -> Text? {
 fn drop_hopeless(edit state: State, build: Str, worker: Str, now: Moment) {
   for _ in 0..max_dropped {
     id = next_candidate(state, build, worker, now) else return
-    candidate = state.candidates.get((build, id)) else panic("it was just found")
-    if not state.is_withdrawn(candidate) and not is_hopeless(state, build, candidate) { return }
+    stored = state.candidates.get((build, id)) else panic("it was just found")
+    is_unwanted =
+      state.is_withdrawn(stored) or is_hopeless(state, build, state.without_revoked_runs(stored))
+    if not is_unwanted { return }
     state.candidates.remove((build, id))
   }
 }
@@ -116,10 +118,11 @@ fn finish(
   database.write(request, caller, (state, tx) => {
     run = Run(access.worker_for(state, tx), branches)
     _ = state.open_build(build)
-    candidate = error.found(state.candidates.get((build, id)))
-    is_theirs = candidate.checker == run.worker and not candidate.was_run_by(run.worker)
-    if not is_theirs or state.is_withdrawn(candidate) { fail error.not_found() }
+    stored = error.found(state.candidates.get((build, id)))
+    is_theirs = stored.checker == run.worker and not stored.was_run_by(run.worker)
+    if not is_theirs or state.is_withdrawn(stored) { fail error.not_found() }
 
+    candidate = state.without_revoked_runs(stored)
     state.candidates.remove((build, id))
     outcome: Outcome = if sent.failure is some(CheckFailure { location, message }) {
       failure = Failure { operations: candidate.operations, location, message }

@@ -89,6 +89,7 @@ type Situation =
   | refused_while_closed
   | refused_after_revoking
   | find_revoked
+  | run_revoked
 
 data Volunteer { id: Text, client: TestClient, is_revoked: Bool = false }
 data ModelCheck { who: Int, id: Text, always: Set<Int>, is_finished: Bool = false }
@@ -215,6 +216,8 @@ fn Model.note_revoked(edit self, who: Int) {
   (worker, count) = (copy @workers[who].id, @waiting.size)
   @waiting.retain(candidate => candidate.parent is none or candidate.runs[0].worker != worker)
   if @waiting.size < count { @met.add(:find_revoked) }
+  if @waiting.any(it => it.runs.any(run => run.worker == worker)) { @met.add(:run_revoked) }
+  for edit candidate in @waiting { candidate.runs.retain(run => run.worker != worker) }
 }
 
 // The model doesn't say which seed gets a claim, only which mustn't, and which can't wait longer.
@@ -840,7 +843,7 @@ test "they agree on a closed build, and on the work that it takes once it's reop
 
 test "they agree on what a revoked worker leaves behind" {
   expect_to_meet(
-    [:find_revoked, :refused_after_revoking],
+    [:find_revoked, :run_revoked, :refused_after_revoking],
     [
       :add_starter(0, Sample { length: 1, always: [4] }),
       :check(0, 0, :steady),
@@ -856,6 +859,29 @@ test "they agree on what a revoked worker leaves behind" {
       :finish_check(1, 1, :steady),
       :wait(:long),
       :settle(0),
+      :settle(1),
+    ],
+  )
+}
+
+test "they agree on candidates that a revoked worker had run, even once the build is full" {
+  expect_to_meet(
+    [:run_revoked, :result_while_full],
+    [
+      :add_starter(1, Sample { length: 3, always: [1] }),
+      :check(1, 0, :steady),
+      :vary(1, 1, finding(3, [2])),
+      :check(1, 0, :wrong([])),
+      :start_check(1, 1),
+      :start_check(1, 2),
+      :vary(1, 1, finding(3, [3])),
+      :check(1, 3, :steady),
+      :finish_check(1, 1, :steady),
+      :revoke(0),
+      :finish_check(1, 1, :steady),
+      :finish_check(1, 2, :steady),
+      :raise_turn_within(1),
+      :finish_check(1, 1, :wrong([])),
       :settle(1),
     ],
   )

@@ -17,8 +17,8 @@ pub State is saved_state.Stored {
     proved require traceable
 
     from_enrolled = tx.keeps_rule(
-      "a revoked worker's find is never admitted",
-      finders_are_enrolled(before, after),
+      "a revoked worker's find is never admitted, and nor does its run admit anything",
+      seeds_are_from_enrolled_workers(before, after),
     )
     proved require from_enrolled
 
@@ -168,11 +168,17 @@ fn seeds_are_traceable(before: State, after: State, user: Str) -> Bool {
   })
 }
 
-fn finders_are_enrolled(before: State, after: State) -> Bool {
+fn State.has_key(self, worker: Str) -> Bool { @workers.get(worker)?.key_hash is not none }
+
+fn seeds_are_from_enrolled_workers(before: State, after: State) -> Bool {
   after.seeds.all_changes(before.seeds, (key, _, new_seed) => {
-    if new_seed?.parent is none { return true }
-    finder = before.candidates.get(key)?.first_run?.worker else return false
-    before.workers.get(finder)?.key_hash is not none
+    seed = new_seed else return true
+    if not before.has_key(seed.first_worker) or not before.has_key(seed.second_worker) {
+      return false
+    }
+
+    if seed.parent is none { return true }
+    before.candidates.get(key)?.first_run is some(found) and before.has_key(found.worker)
   })
 }
 
@@ -300,7 +306,7 @@ fn runs_have_a_source(before: State, after: State, user: Str, now: Moment) -> Bo
       return true
     }
 
-    was is some(earlier) and adds_a_run(earlier, candidate, user)
+    was is some(earlier) and adds_a_run(before, earlier, candidate, user)
   })
 
   if are_checks { return true }
@@ -313,15 +319,24 @@ fn runs_have_a_source(before: State, after: State, user: Str, now: Moment) -> Bo
     })
 }
 
-// The worker that has the check adds its one run, after any that's already there.
-fn adds_a_run(was: Candidate, now: Candidate, user: Str) -> Bool {
-  if was.checker != user or was.was_run_by(user) or was.second_run is not none { return false }
-  if was.first_run is none {
-    now.first_run?.worker == user and now.second_run is none
-  } else {
-    now.first_run == was.first_run and now.second_run?.worker == user
+// The worker that has the check adds its one run, after any that still counts.
+fn adds_a_run(before: State, was: Candidate, now: Candidate, user: Str) -> Bool {
+  if was.checker != user or was.was_run_by(user) { return false }
+
+  // A find has to keep its finder's run, or it would pass for someone else's.
+  if was.parent is not none and was.first_run is not none and now.first_run != was.first_run {
+    return false
+  }
+
+  match (before.is_enrolled_run(was.first_run), before.is_enrolled_run(was.second_run)) {
+    (false, false) => now.first_run?.worker == user and now.second_run is none
+    (true, false) => now.first_run == was.first_run and now.second_run?.worker == user
+    (false, true) => now.first_run == was.second_run and now.second_run?.worker == user
+    (true, true) => false
   }
 }
+
+fn State.is_enrolled_run(self, run: Run?) -> Bool { run is some(made) and @has_key(made.worker) }
 
 // A check's result ends one check, which is the user's own and in this build, and touches no other.
 fn ends_check_in(before: State, after: State, build: Str, user: Str) -> Bool {

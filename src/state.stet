@@ -203,10 +203,25 @@ pub fn State.standing(self, build: Str, id: Str) -> Standing {
   @rotation.get((build, id)) else panic("the caller knows that this seed isn't retired")
 }
 
+pub fn State.is_revoked(self, worker: Str) -> Bool {
+  @workers.read(worker, row => row.key_hash is not none) != true
+}
+
 // A revoked worker's finds are dropped after its key is ended, and count for nothing meanwhile.
 pub fn State.is_withdrawn(self, candidate: Candidate) -> Bool {
   run = candidate.first_run else return false
-  candidate.parent is not none and @workers.get(run.worker)?.key_hash is none
+  candidate.parent is not none and @is_revoked(run.worker)
+}
+
+// A revoked worker's run stays in its row until the candidate's next result, but no longer counts.
+pub fn State.counts(self, run: Run?) -> Bool { run is some(made) and not @is_revoked(made.worker) }
+
+// Returns the candidate as it would be if revoked workers had never run it.
+pub fn State.without_revoked_runs(self, take candidate: Candidate) -> Candidate {
+  var left = candidate
+  if not @counts(left.second_run) { left.second_run = none }
+  if not @counts(left.first_run) { left.first_run = left.second_run.take() }
+  left
 }
 
 // Returns the worker's id.

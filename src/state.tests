@@ -113,6 +113,37 @@ test "a find can't be admitted once its worker has been revoked" {
   expect if is_revoked { broken.contains("a revoked worker's find") } else { broken == "" }
 }
 
+test "a seed can't rest on a revoked worker's run, or be a revoked worker's find that two others ran" {
+  (revoked, parent, is_allowed) = each<(Text, Text?, Bool)>(
+    ("ann", none, true),
+    ("ann", "s", false),
+    ("cy", none, false),
+    ("bo", none, false),
+  )
+
+  var before = disputed_state()
+  _ = before.candidates.update(("v1", "c"), candidate => candidate.parent = parent)
+  _ = before.workers.update(revoked, worker => worker.key_hash = none)
+  seed = Seed { ..seed_of(1, [1, 3]), first_worker: "cy", parent }
+  broken = broken_by("bo", state => corpus.admit(edit state, "v1", "c", seed), before)
+  expect if is_allowed { broken == "" } else { broken.contains("a revoked worker's find") }
+}
+
+test "a run makes way for another only once its worker is revoked, and never if it's a finder's" {
+  (revoked, parent, is_allowed) =
+    each<(Text, Text?, Bool)>(("ann", none, true), ("ann", "s", false), ("cy", none, false))
+  var before = disputed_state()
+  _ = before.candidates.update(("v1", "c"), candidate => candidate.parent = parent)
+  _ = before.workers.update(revoked, worker => worker.key_hash = none)
+  broken = broken_by("bo", state => {
+    _ = state.candidates.update(("v1", "c"), candidate => {
+      candidate.first_run = replace(edit candidate.second_run, Run { worker: "bo", branches: [] })
+    })
+  }, before)
+
+  expect if is_allowed { broken == "" } else { broken.contains("a run comes only") }
+}
+
 test "nobody records a run in another worker's name" {
   rule = "a run is recorded only"
   var with_cy = starting_state()

@@ -3,8 +3,8 @@ import json
 import tasks
 import server/scenarios { TestClient, kill, start, wait }
 import ./scenes {
-  add_build, add_starter, covered_branches, finish_check, maintainer, new_claim, new_worker,
-  report_finds, run_check, start_check, with_server, worker_id,
+  add_build, add_starter, covered_branches, cut_off_revocation, finish_check, maintainer, new_claim,
+  new_worker, report_finds, run_check, start_check, with_server, worker_id,
 }
 
 with scenarios
@@ -33,6 +33,10 @@ fn fail_check(worker: TestClient, branches: List<Int>) {
     .put("branches", branches)
     .object("failure", json.object().put("location", "dir.c:88"))
   expect worker.post("/builds/v1/checks/{id}", body.finish()).text_at("outcome") == "failed"
+}
+
+fn revoke(name: Str) {
+  expect maintainer().delete("/workers/{worker_id(name)}").status() == 204
 }
 
 fn waiting() -> Int { maintainer().get("/builds/v1").int_at("waiting_candidates") }
@@ -154,5 +158,72 @@ test "third runs that arrive at once for the same branch admit one seed" {
     })
 
     expect outcomes.sorted() == ["admitted", "nothing_new"] and waiting() == 0
+  })
+}
+
+test "a revoked worker's run doesn't confirm a maintainer's sequence" {
+  with_trio((ann, bo, cy) => {
+    id = add_starter("v1", ["mount"])
+    _ = run_check(ann, "v1", [1, 4])
+    revoke("ann")
+    expect maintainer().get("/builds/v1/candidates").json_at("items.0.first_worker") == "null"
+    expect run_check(bo, "v1", [1, 4]) == "awaiting_second_run"
+    expect run_check(cy, "v1", [1, 4]) == "admitted"
+    expect_seed(id, "[1,4]", "bo", "cy")
+  })
+}
+
+test "nor does it count against one, or use up one of a find's three runs" {
+  with_trio((ann, bo, cy) => {
+    (starter, found) = (add_starter("v1", ["mount"]), add_find(ann, [3]))
+    for _ in 0..2 { _ = run_check(bo, "v1", []) }
+    for id in [starter, found] { expect start_check(cy, "v1").text_at("id") == id }
+
+    revoke("bo")
+    expect finish_check(cy, "v1", starter, []).text_at("outcome") == "awaiting_second_run"
+    expect finish_check(cy, "v1", found, []).text_at("outcome") == "awaiting_third_run"
+  })
+}
+
+test "a second run becomes the first when the first run's worker is revoked" {
+  with_trio((ann, bo, cy) => {
+    id = add_starter("v1", ["mount"])
+    _ = (run_check(ann, "v1", [3]), run_check(bo, "v1", [4]))
+    revoke("ann")
+    listed = maintainer().get("/builds/v1/candidates")
+    expect listed.text_at("items.0.first_worker") == worker_id("bo")
+    expect start_check(bo, "v1").status() == 204
+
+    expect run_check(cy, "v1", [3]) == "awaiting_third_run"
+    expect run_check(new_worker("di"), "v1", [3, 4]) == "admitted"
+    expect_seed(id, "[4]", "bo", "di")
+  })
+}
+
+test "a revoked worker's find isn't admitted on two other workers' runs" {
+  is_cut_off = each(true, false)
+  with_trio((ann, bo, cy) => {
+    id = add_find(ann, [3])
+    _ = (run_check(bo, "v1", [4]), start_check(cy, "v1"))
+    if is_cut_off { cut_off_revocation(maintainer(), "ann") } else { revoke("ann") }
+    expect finish_check(cy, "v1", id, [4]).status() == 404
+  })
+}
+
+test "a run that races a revocation is judged wholly before it or wholly after" {
+  with_trio((ann, bo, _) => {
+    id = add_starter("v1", ["mount"])
+    _ = (run_check(ann, "v1", [3]), start_check(bo, "v1"))
+    path = "/workers/{worker_id("ann")}"
+    replies = simulate(only: [], () => tasks.map_index(2, i => {
+      if i == 0 { maintainer().delete(path) } else { finish_check(bo, "v1", id, [3]) }
+    }))
+
+    expect replies[0].status() == 204
+    expect (replies[1].text_at("outcome")[..], covered_branches("v1"), waiting()) is (
+      "admitted",
+      3,
+      0,
+    ) | ("awaiting_second_run", 2, 1)
   })
 }

@@ -47,7 +47,8 @@ fn list(_: Maintainer, request: Request, wanted: Wanted) -> Listing<WorkerView> 
 }
 
 // The row stays, since seeds and failures name the worker. Its finds and claims go, since its word
-// no longer counts. There may be too many for one change, so the key is ended first.
+// no longer counts. There may be too many for one change, so the key is ended first. That alone
+// stops its other runs from counting.
 fn revoke(caller: Maintainer, request: Request, id: Str) -> Response {
   response = database.write(request, caller, (state, _) => {
     worker = error.found(state.workers.get(id))
