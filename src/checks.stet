@@ -163,7 +163,7 @@ fn requeue_or_drop(
 ) -> Outcome {
   if candidate.second_run is not none { return :nothing_new }
 
-  var waiting = Candidate { ..candidate, checker: none, ready_at: now }
+  var waiting = Candidate { ..candidate, checked_at: now, checker: none, ready_at: now }
   if candidate.first_run is none { waiting.first_run = run } else { waiting.second_run = run }
   if is_hopeless(state, build, waiting) { return :nothing_new }
 

@@ -82,7 +82,7 @@ fn report(caller: SignedIn<Text>, request: Request, build: Str, id: Int, sent: R
     state.claims.remove((build, id))
     schedule.record_effort(edit state, build, claimed.seed, sent.effort)
     record_failures(edit state, build, worker, sent.failures, tx.now)
-    http.json_of(200, queue_finds(edit state, edit tx, build, claimed, sent.finds))
+    http.json_of(200, take_finds(edit state, edit tx, build, claimed, sent.finds))
   })
 }
 
@@ -94,12 +94,42 @@ fn record_failures(edit state: State, build: Str, worker: Str, sent: [Failure], 
   for failure in sent { failures.record(edit state, build, worker, failure, now) }
 }
 
+// A project with two workers has nobody to make a third run. So that it doesn't clog, each find
+// that's over the worker's limit replaces one that is waiting for that.
+fn take_finds(
+  edit state: State,
+  edit tx: Tx,
+  build: Str,
+  claimed: OpenClaim,
+  finds: [Find],
+) -> Receipt {
+  replaceable = awaiting_third_run(state, build, claimed.worker)
+  limit = max_waiting_finds + replaceable.size
+  receipt = queue_finds(edit state, edit tx, build, claimed, finds, limit)
+  excess = waiting_finds(state, build, claimed.worker) - max_waiting_finds
+  for id in replaceable.first_items(max(excess, 0)) { state.candidates.remove((build, id)) }
+  receipt
+}
+
+fn waiting_finds(state: State, build: Str, worker: Str) -> Int {
+  state.candidates.count_by(it => it.finder, (worker, build))
+}
+
+// Returns the ids of the worker's finds that are waiting for a third run, longest-waiting first.
+fn awaiting_third_run(state: State, build: Str, worker: Str) -> List<Text> {
+  keys = state.candidates.all_by(it => it.disputed).under((worker, build)).keys()
+  keys
+    .filter(key => state.candidates.read(key, find => state.counts(find.second_run)) == true)
+    .map(key => copy key.1)
+}
+
 fn queue_finds(
   edit state: State,
   edit tx: Tx,
   build: Str,
   claimed: OpenClaim,
   finds: [Find],
+  limit: Int,
 ) -> Receipt {
   claim every key: Key {
     state.candidates.row(key) == (old state).candidates.row(key)
@@ -110,7 +140,7 @@ fn queue_finds(
 
   var receipts = List<FindReceipt>()
   for find in finds {
-    receipts.push(queue_find(edit state, edit tx, build, claimed, find))
+    receipts.push(queue_find(edit state, edit tx, build, claimed, find, limit))
   }
 
   Receipt { finds: receipts }
@@ -122,12 +152,13 @@ fn queue_find(
   build: Str,
   claimed: OpenClaim,
   find: Find,
+  limit: Int,
 ) -> FindReceipt {
   if not corpus.has_new_branch(state, build, find.branches) {
     return FindReceipt { outcome: :nothing_new }
   }
 
-  if state.candidates.count_by(it => it.finder, (claimed.worker, build)) >= max_waiting_finds {
+  if waiting_finds(state, build, claimed.worker) >= limit {
     return FindReceipt { outcome: :too_many_waiting }
   }
 

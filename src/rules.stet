@@ -298,7 +298,8 @@ fn effort_has_a_source(before: State, after: State, user: Str, now: Moment) -> B
   })
 }
 
-// A run is either the result of that candidate's check, or a new find in a report.
+// A run is either the result of that candidate's check, or a new find in a report, which may
+// replace others in its build.
 fn runs_have_a_source(before: State, after: State, user: Str, now: Moment) -> Bool {
   are_checks = after.candidates.all_changes(before.candidates, (_, was, changed) => {
     candidate = changed else return true
@@ -311,10 +312,11 @@ fn runs_have_a_source(before: State, after: State, user: Str, now: Moment) -> Bo
 
   if are_checks { return true }
   is_report(before, after, user, now)
-    and after.candidates.all_changes(before.candidates, ((build, _), was, find) => {
+    and after.candidates.all_changes(before.candidates, ((build, _), was, changed) => {
+      find = changed else return ends_claim_in(before, after, build)
       was is none
-        and find?.second_run is none
-        and find?.parent is some(parent)
+        and find.second_run is none
+        and find.parent is some(parent)
         and ends_claim_on(before, after, build, parent)
     })
 }

@@ -50,11 +50,12 @@ WorkerIndexes is store.Indexes<Text, Worker> {
 // stored, since it either admits the candidate or drops it.
 pub data Candidate {
   operations: Sequence,
-  parent: Text? = none,     // the seed that it's a variation of, unless it's a maintainer's
-  first_run: Run? = none,   // A find's is its finder's. A maintainer's sequence starts without one.
+  parent: Text? = none,  // the seed that it's a variation of, unless it's a maintainer's
+  first_run: Run? = none,  // A find's is its finder's. A maintainer's sequence starts without one.
   second_run: Run? = none,  // one that didn't agree with the first
-  checker: Text? = none,    // the worker that it was last given to
-  ready_at: Moment,         // when it may next be given to a worker
+  checked_at: Moment? = none,  // when a check's result last sent it back to the queue
+  checker: Text? = none,  // the worker that it was last given to
+  ready_at: Moment,  // when it may next be given to a worker
 }
 
 pub fn Candidate.was_run_by(self, worker: Str) -> Bool {
@@ -66,8 +67,9 @@ pub fn Candidate.was_run_by(self, worker: Str) -> Bool {
 pub type Key = (Text, Text)
 
 pub data CandidateIndexes {
-  ready_at: store.Index<(Text, Moment)>,  // by build
-  finder: store.Index<(Text, Text)>,      // the worker that reported it, and the build
+  ready_at: store.Index<(Text, Moment)>,        // by build
+  finder: store.Index<(Text, Text)>,            // the worker that reported it, and the build
+  disputed: store.Index<(Text, Text, Moment)>,  // the same, for finds that have had a second run
 }
 
 CandidateIndexes is store.Indexes<Key, Candidate> {
@@ -75,6 +77,7 @@ CandidateIndexes is store.Indexes<Key, Candidate> {
     @ready_at.add((key.0, candidate.ready_at))
     if candidate.parent is not none and candidate.first_run is some(run) {
       @finder.add((run.worker, key.0))
+      if candidate.checked_at is some(at) { @disputed.add((run.worker, key.0, at)) }
     }
   }
 }

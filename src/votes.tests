@@ -3,8 +3,8 @@ import json
 import tasks
 import server/scenarios { TestClient, kill, start, wait }
 import ./scenes {
-  add_build, add_starter, covered_branches, cut_off_revocation, finish_check, maintainer, new_claim,
-  new_worker, report_finds, run_check, start_check, with_server, worker_id,
+  add_build, add_seed, add_starter, covered_branches, cut_off_revocation, finish_check, maintainer,
+  new_claim, new_worker, report_finds, run_check, start_check, with_server, worker_id,
 }
 
 with scenarios
@@ -225,5 +225,97 @@ test "a run that races a revocation is judged wholly before it or wholly after" 
       3,
       0,
     ) | ("awaiting_second_run", 2, 1)
+  })
+}
+
+// Returns the finds' outcomes.
+fn add_finds(worker: TestClient, count: Size, branch: Int = 3) -> List<Text> {
+  finds = List<(Size, List<Int>)>.filled(count, (2, [branch]))
+  receipt = report_finds(worker, "v1", new_claim(worker, "v1").int_at("id"), finds)
+  List.filled_by(count, i => receipt.text_at("finds.{i}.outcome"))
+}
+
+// Gives the worker 500 waiting finds, and the checker the first few of them. Returns their ids.
+fn fill_queue(worker: TestClient, checker: TestClient, given: Size) -> List<Text> {
+  for _ in 0..5 {
+    expect add_finds(worker, 100).all(outcome => outcome == "queued")
+  }
+
+  List.filled_by(given, _ => start_check(checker, "v1").text_at("id"))
+}
+
+fn is_waiting(id: Str) -> Bool {
+  listed = maintainer().get("/builds/v1/candidates?limit=1000")
+  expect listed.json_at("next") == "null"
+  listed.contains(id)
+}
+
+test "finds over a worker's limit replace those that are waiting for a third run" {
+  with_trio((ann, bo, _) => {
+    ids = fill_queue(ann, bo, 2)
+    for id in ids { _ = finish_check(bo, "v1", id, []) }
+    expect add_finds(ann, 3) == ["queued", "queued", "too_many_waiting"]
+    expect waiting() == 500 and not ids.any(id => is_waiting(id))
+  })
+}
+
+test "the find that's replaced had its second run first, even if it has been handed out since" {
+  with_trio((ann, bo, cy) => {
+    [older, newer] = fill_queue(ann, bo, 2) else panic("two were asked for")
+    for id in [newer, older] { _ = finish_check(bo, "v1", id, []) }
+    for _ in 0..498 { _ = start_check(cy, "v1") }
+    expect start_check(cy, "v1").text_at("id") == newer
+
+    kill()
+    start([])
+    expect add_finds(ann, 1, branch: 1) == ["nothing_new"] and is_waiting(newer)
+    expect add_finds(ann, 1) == ["queued"]
+    expect is_waiting(older) and not is_waiting(newer) and waiting() == 500
+    expect finish_check(cy, "v1", newer, [3]).status() == 404
+  })
+}
+
+test "a find replaces none under the limit, and none but its worker's own in its own build" {
+  with_trio((ann, bo, cy) => {
+    add_build("v10")
+    _ = add_seed("v10", 1, [1])
+    _ = report_finds(ann, "v10", new_claim(ann, "v10").int_at("id"), [(2, [3])])
+    expect run_check(bo, "v10", []) == "awaiting_third_run"
+    _ = (add_starter("v1", ["mount"]), run_check(ann, "v1", [3]), add_find(cy, [3]))
+    own = add_find(ann, [3])
+    for _ in 0..3 { expect run_check(bo, "v1", []) == "awaiting_third_run" }
+
+    for count in [100, 100, 100, 100, 99] { _ = add_finds(ann, count) }
+    expect is_waiting(own)
+    expect add_finds(ann, 2) == ["queued", "too_many_waiting"]
+    expect not is_waiting(own) and waiting() == 502
+    expect maintainer().get("/builds/v10").int_at("waiting_candidates") == 1
+  })
+}
+
+test "a find whose second run was a revoked worker's isn't replaced" {
+  with_trio((ann, bo, cy) => {
+    [by_bo] = fill_queue(ann, bo, 1) else panic("one was asked for")
+    _ = finish_check(bo, "v1", by_bo, [])
+    fail_check(cy, [3])
+    revoke("bo")
+    expect add_finds(ann, 2) == ["queued", "too_many_waiting"]
+    expect is_waiting(by_bo) and waiting() == 500
+  })
+}
+
+test "a find and a third run that race for the same candidate don't both get it" {
+  with_trio((ann, bo, cy) => {
+    id = add_find(ann, [4])
+    _ = (run_check(bo, "v1", []), start_check(cy, "v1"))
+    for count in [100, 100, 100, 100, 99] { _ = add_finds(ann, count) }
+    claimed = new_claim(ann, "v1").int_at("id")
+    replies = simulate(only: [], () => tasks.map_index(2, i => match i {
+      0 => report_finds(ann, "v1", claimed, [(2, [3])])
+      else => finish_check(cy, "v1", id, [4])
+    }))
+
+    expect replies[0].text_at("finds.0.outcome") == "queued" and waiting() == 500
+    expect (replies[1].status(), covered_branches("v1")) is (200, 3) | (404, 2)
   })
 }
