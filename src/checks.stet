@@ -222,7 +222,18 @@ fn admit_if_agreed(
   }
 
   corpus.admit(edit state, build, id, seed)
+  count_run(edit state, seed, run.worker)
+  if candidate.first_run is some(first) { count_run(edit state, seed, first.worker) }
+  if candidate.second_run is some(second) { count_run(edit state, seed, second.worker) }
   true
+}
+
+// Counts a worker's run of the candidate that has just become this seed.
+fn count_run(edit state: State, seed: Seed, worker: Str) {
+  var tally = state.tally(worker)
+  has_agreed = worker == seed.first_worker or worker == seed.second_worker
+  if has_agreed { tally.agreed += 1 } else { tally.outvoted += 1 }
+  state.tallies.put(worker, tally)
 }
 
 // The seed names these runs' workers, and has exactly the branches that both reached.

@@ -35,6 +35,7 @@ test "whatever fails, an acknowledged find or seed is kept, and a retry doesn't 
     build = maintainer().get("/builds/v1")
     expect build.int_at("waiting_candidates") == 1 and build.int_at("effort") == 100
     expect build.int_at("seeds") == 1 and build.int_at("retired_seeds") == 1
+    expect maintainer().get("/workers").int_at("items.3.agreed") == 1
   })
 }
 

@@ -113,6 +113,7 @@ data ModelSeed {
   branches: Set<Int>,
   parent: Int?,
   workers: (Text, Text),
+  ran_by: List<Text>,
   turns: Int = 0,
   waited: Int = 0,           // claims since its last turn
   promised_within: Int = 0,  // what turn_within was then
@@ -473,7 +474,16 @@ fn Model.admit(edit self, candidate: Waiting, first: ModelRun, run: ModelRun) {
   }
 
   Waiting { id, operations, parent, .. } = candidate
-  @seeds.push(ModelSeed { id, operations, branches, parent, workers: (first.worker, run.worker) })
+  ran_by = (candidate.runs + [run]).map(made => copy made.worker)
+  @seeds.push(ModelSeed {
+    id,
+    operations,
+    branches,
+    parent,
+    workers: (first.worker, run.worker),
+    ran_by,
+  })
+
   if @collection().size < @seeds.size { @met.add(:retirement) }
   @points.push(ShownPoint {
     covered_branches: @covered().size,
@@ -583,6 +593,18 @@ fn Model.expect_same(self) {
   expect Set.of(collection.flat_map(i => @seeds[i].branches.keys())) == @covered()
 }
 
+data ShownWorker is Json { id: Text, is_revoked: Bool, agreed: Int, outvoted: Int }
+
+fn expect_same_workers(builds: [Model]) {
+  seeds = builds.flat_map(build => copy build.seeds)
+  shown = json.decode<List<ShownWorker>>(maintainer().get("/workers").json_at("items"))
+  expect shown == builds[0].workers.map(worker => {
+    agreed = seeds.count(seed => seed.workers.0 == worker.id or seed.workers.1 == worker.id)
+    ran = seeds.count(seed => seed.ran_by.has(worker.id))
+    ShownWorker { id: worker.id, is_revoked: worker.is_revoked, agreed, outvoted: ran - agreed }
+  })
+}
+
 fn act(edit builds: List<Model>, action: Action) {
   match action {
     :add_starter(which, sample) => builds[which].add_starter(sample)
@@ -645,6 +667,7 @@ fn play(actions: [Action]) -> Set<Situation> {
   for action in actions {
     act(edit builds, action)
     for build in builds { build.expect_same() }
+    expect_same_workers(builds)
   }
 
   builds[0].met.union(builds[1].met)

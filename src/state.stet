@@ -38,6 +38,12 @@ pub type WorkerName = Text where 1 <= it.size <= 200
 // A volunteer's machine. It has no key once that's been revoked.
 pub data Worker { name: WorkerName, key_hash: Text? }
 
+// How a worker's runs of admitted candidates have gone, over all builds.
+pub data Tally {
+  agreed: Int = 0,    // It was one of the two that admitted the seed.
+  outvoted: Int = 0,  // The other two did.
+}
+
 pub data WorkerIndexes { key_hash: store.Index<Text> }
 
 WorkerIndexes is store.Indexes<Text, Worker> {
@@ -166,8 +172,9 @@ pub type BranchTable = store.Table<(Text, BranchId), Branch, store.InMemory, Bra
 pub type Rotation = store.Table<Key, Standing, store.InMemory, StandingIndexes>
 
 pub type State {
-  pub builds: store.Table<Text, Build> = store.Table(),                                   // by name
+  pub builds: store.Table<Text, Build> = store.Table(),  // by name
   pub workers: store.Table<Text, Worker, store.InMemory, WorkerIndexes> = store.Table(),  // by id
+  pub tallies: store.Table<Text, Tally> = store.Table(),  // by worker, once it has any counts
   pub candidates: store.Table<Key, Candidate, store.InMemory, CandidateIndexes> = store.Table(),
   pub claims: store.Table<(Text, Int), OpenClaim, store.InMemory, ClaimIndexes> = store.Table(),
   pub failures: store.Table<Key, FailureGroup, store.InMemory, FailureIndexes> = store.Table(),
@@ -205,6 +212,8 @@ pub fn State.add_seed(edit self, build: Str, id: Str, seed: Seed) {
 pub fn State.standing(self, build: Str, id: Str) -> Standing {
   @rotation.get((build, id)) else panic("the caller knows that this seed isn't retired")
 }
+
+pub fn State.tally(self, worker: Str) -> Tally { @tallies.get(worker) else Tally {} }
 
 pub fn State.is_revoked(self, worker: Str) -> Bool {
   @workers.read(worker, row => row.key_hash is not none) != true

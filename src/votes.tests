@@ -48,6 +48,13 @@ fn expect_seed(id: Str, branches: Str, first: Str, second: Str) {
   expect seed.text_at("second_worker") == worker_id(second)
 }
 
+// These are Ann's, Bo's and Cy's, in that order.
+fn expect_counts(agreed: [Int], outvoted: [Int]) {
+  listed = maintainer().get("/workers")
+  expect [0, 1, 2].map(i => listed.int_at("items.{i}.agreed")) == agreed
+  expect [0, 1, 2].map(i => listed.int_at("items.{i}.outvoted")) == outvoted
+}
+
 test "a find outlasts a run with no branches, and a restart, and a third run admits it" {
   with_trio((ann, bo, cy) => {
     id = add_find(ann, [1, 2, 3])
@@ -59,6 +66,7 @@ test "a find outlasts a run with no branches, and a restart, and a third run adm
     start([])
     expect run_check(cy, "v1", [1, 2, 3]) == "admitted"
     expect_seed(id, "[1,2,3]", "ann", "cy")
+    expect_counts(agreed: [2, 1, 1], outvoted: [0, 1, 0])
   })
 }
 
@@ -72,6 +80,7 @@ test "a failed run is recorded and counts as one of the three" {
 
     expect run_check(cy, "v1", [1, 2]) == "nothing_new"
     expect waiting() == 0 and covered_branches("v1") == 2
+    expect_counts(agreed: [1, 1, 0], outvoted: [0, 0, 0])
   })
 }
 
@@ -82,6 +91,7 @@ test "nothing agrees with a failed run, whatever it reached" {
     expect run_check(bo, "v1", [1, 4]) == "awaiting_third_run"
     expect run_check(cy, "v1", [1, 4]) == "admitted"
     expect_seed(id, "[1,4]", "bo", "cy")
+    expect_counts(agreed: [1, 2, 1], outvoted: [1, 0, 0])
   })
 }
 
@@ -92,6 +102,7 @@ test "a second and a third run admit a maintainer's sequence that the first got 
     expect run_check(bo, "v1", [1, 4]) == "awaiting_third_run"
     expect run_check(cy, "v1", [1, 4, 5]) == "admitted"
     expect_seed(id, "[1,4]", "bo", "cy")
+    expect_counts(agreed: [1, 2, 1], outvoted: [1, 0, 0])
   })
 }
 
@@ -101,6 +112,7 @@ test "a third run that agrees with both is paired with the first" {
     expect run_check(bo, "v1", [5, 6, 7]) == "awaiting_third_run"
     expect run_check(cy, "v1", [3, 4, 5, 6]) == "admitted"
     expect_seed(id, "[3,4]", "ann", "cy")
+    expect_counts(agreed: [2, 1, 1], outvoted: [0, 1, 0])
   })
 }
 
@@ -170,6 +182,7 @@ test "a revoked worker's run doesn't confirm a maintainer's sequence" {
     expect run_check(bo, "v1", [1, 4]) == "awaiting_second_run"
     expect run_check(cy, "v1", [1, 4]) == "admitted"
     expect_seed(id, "[1,4]", "bo", "cy")
+    expect_counts(agreed: [1, 2, 1], outvoted: [0, 0, 0])
   })
 }
 

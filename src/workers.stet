@@ -7,7 +7,7 @@ import server/http { Request, Response }
 import server/verbs { Verbs }
 import ./access { Maintainer }
 import ./pages { Listing, Wanted }
-import ./state { State, Worker, WorkerName, database }
+import ./state { State, Tally, Worker, WorkerName, database }
 
 const finds_per_change = 500
 
@@ -19,7 +19,13 @@ pub fn add_routes(edit router: http.Router<Text>) {
   router.with(http.Options { time_limit: 10m }, group => group.write("DELETE /workers/:id", revoke))
 }
 
-data WorkerView is Json { id: Text, name: Text, is_revoked: Bool }
+data WorkerView is Json {
+  id: Text,
+  name: Text,
+  is_revoked: Bool,
+  agreed: Int? = none,  // Only lists have the two counts.
+  outvoted: Int? = none,
+}
 
 fn view_of(id: Str, worker: Worker) -> WorkerView {
   WorkerView { id, name: worker.name, is_revoked: worker.key_hash is none }
@@ -40,9 +46,10 @@ fn enroll(caller: Maintainer, request: Request, new: NewWorker) -> Response {
 
 fn list(_: Maintainer, request: Request, wanted: Wanted) -> Listing<WorkerView> {
   database.read(request, state => {
-    pages.listing(
-      state.workers.all().page(wanted.from, wanted.limit, (id, worker) => view_of(id, worker))
-    )
+    pages.listing(state.workers.all().page(wanted.from, wanted.limit, (id, worker) => {
+      Tally { agreed, outvoted } = state.tally(id)
+      WorkerView { ..view_of(id, worker), agreed, outvoted }
+    }))
   })
 }
 
