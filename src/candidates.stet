@@ -36,6 +36,12 @@ fn queue_starters(edit state: State, edit tx: Tx, build: Str, batch: [Sequence])
       or state.candidates.row(key) == (old state).candidates.row(key)
   }
 
+  claim every key: Key {
+    if (old state).candidates.row(key) is none and state.candidates.row(key) is some(added) {
+      added.first_run is none and added.second_run is none
+    }
+  }
+
   var ids = List<Text>()
   for operations in batch {
     id = tx.new_id()

@@ -9,8 +9,8 @@ import ./access
 import ./corpus
 import ./failures { Failure }
 import ./schedule
-import ./sequences { BranchId, Reached, are_same }
-import ./state { Candidate, Location, Message, Run, Seed, State, database }
+import ./sequences { BranchId, Reached, are_ascending, are_same }
+import ./state { Candidate, Location, Message, Run, Seed, State, Tallies, Tally, database }
 
 // A worker has a check to itself for this long. After that, another may be given it.
 const check_lease = 10m
@@ -99,7 +99,7 @@ fn finish(
     to_build == build and seed_id == id and sent.confirms(seed)
   }
 
-  claim before Run.new(_, reached) { are_same(reached, sent.branches) }
+  claim before Run.new(_, reached) { are_same(reached, sent.branches) and are_ascending(reached) }
 
   claim before admit_if_agreed {
     any config.has_memory_for_growth(bytes) returned true { bytes >= corpus.max_admission_bytes }
@@ -139,8 +139,8 @@ fn finish(
       // On a full disk, the store keeps its reserve for changes that remove a row. So left to
       // itself, it would take an admission but refuse a wrong guess, and leave that check open.
       tx.allow_when_full()
-      is_admitted = admit_if_agreed(edit state, build, id, candidate, run, tx.now)
-      if is_admitted {
+      if admit_if_agreed(edit state, build, id, candidate, run, tx.now) {
+        count_runs(edit state.tallies, candidate, state.seed(build, id))
         :admitted
       } else {
         requeue_or_drop(edit state, build, id, candidate, run, tx.now)
@@ -161,6 +161,18 @@ fn requeue_or_drop(
   run: Run,
   now: Moment,
 ) -> Outcome {
+  // It's dropped at its third run, or once its finder's run or both of its runs have nothing new.
+  claim if candidate.first_run is some(first) {
+    (result == :nothing_new)
+      == (candidate.second_run is not none
+        or (first.has_nothing_new(old state, build)
+          and (candidate.parent is not none or run.has_nothing_new(old state, build))))
+  }
+
+  claim if result != :nothing_new {
+    state.candidates.row((build, id)) is some(left) and left.was_run_by(run.worker)
+  }
+
   if candidate.second_run is not none { return :nothing_new }
 
   var waiting = Candidate { ..candidate, checked_at: now, checker: none, ready_at: now }
@@ -222,18 +234,18 @@ fn admit_if_agreed(
   }
 
   corpus.admit(edit state, build, id, seed)
-  count_run(edit state, seed, run.worker)
-  if candidate.first_run is some(first) { count_run(edit state, seed, first.worker) }
-  if candidate.second_run is some(second) { count_run(edit state, seed, second.worker) }
   true
 }
 
-// Counts a worker's run of the candidate that has just become this seed.
-fn count_run(edit state: State, seed: Seed, worker: Str) {
-  var tally = state.tally(worker)
-  has_agreed = worker == seed.first_worker or worker == seed.second_worker
-  if has_agreed { tally.agreed += 1 } else { tally.outvoted += 1 }
-  state.tallies.put(worker, tally)
+// Counts each run of a candidate that has just become this seed.
+fn count_runs(edit tallies: Tallies, candidate: Candidate, seed: Seed) {
+  for ran in [candidate.first_run?.worker, candidate.second_run?.worker, some(seed.second_worker)] {
+    worker = ran else continue
+    var tally = tallies.get(worker) else Tally {}
+    has_agreed = worker == seed.first_worker or worker == seed.second_worker
+    if has_agreed { tally.agreed += 1 } else { tally.outvoted += 1 }
+    tallies.put(worker, tally)
+  }
 }
 
 // The seed names these runs' workers, and has exactly the branches that both reached.

@@ -8,7 +8,7 @@ import ./access
 import ./corpus
 import ./failures { Failure }
 import ./schedule
-import ./sequences { Reached, Sequence, are_same }
+import ./sequences { Reached, Sequence, are_ascending, are_same }
 import ./state { Budget, Candidate, Key, OpenClaim, Run, State, database }
 
 const claim_lifetime = 24h
@@ -70,7 +70,7 @@ data Receipt is Json { finds: List<FindReceipt> }
 
 fn report(caller: SignedIn<Text>, request: Request, build: Str, id: Int, sent: Report) -> Response {
   claim before Run.new(_, reached) {
-    any find in sent.finds { are_same(reached, find.branches) }
+    are_ascending(reached) and any find in sent.finds { are_same(reached, find.branches) }
   }
 
   database.write(request, caller, (state, tx) => {
@@ -91,6 +91,10 @@ fn record_failures(edit state: State, build: Str, worker: Str, sent: [Failure], 
     key.0 == build or state.failures.row(key) == (old state).failures.row(key)
   }
 
+  claim every key: Key {
+    (old state).failures.row(key) is none or state.failures.row(key) is not none
+  }
+
   for failure in sent { failures.record(edit state, build, worker, failure, now) }
 }
 
@@ -103,11 +107,22 @@ fn take_finds(
   claimed: OpenClaim,
   finds: [Find],
 ) -> Receipt {
+  claim every key: Key {
+    if state.candidates.row(key) != (old state).candidates.row(key) {
+      key.0 == build
+        and if state.candidates.row(key) is some(added) {
+          (old state).candidates.row(key) is none
+            and added.parent == claimed.seed
+            and added.second_run is none
+        }
+    }
+  }
+
   replaceable = awaiting_third_run(state, build, claimed.worker)
   limit = max_waiting_finds + replaceable.size
   receipt = queue_finds(edit state, edit tx, build, claimed, finds, limit)
   excess = waiting_finds(state, build, claimed.worker) - max_waiting_finds
-  for id in replaceable.first_items(max(excess, 0)) { state.candidates.remove((build, id)) }
+  for key in replaceable.first_items(max(excess, 0)) { state.candidates.remove(key) }
   receipt
 }
 
@@ -115,12 +130,21 @@ fn waiting_finds(state: State, build: Str, worker: Str) -> Int {
   state.candidates.count_by(it => it.finder, (worker, build))
 }
 
-// Returns the ids of the worker's finds that are waiting for a third run, longest-waiting first.
-fn awaiting_third_run(state: State, build: Str, worker: Str) -> List<Text> {
-  keys = state.candidates.all_by(it => it.disputed).under((worker, build)).keys()
-  keys
-    .filter(key => state.candidates.read(key, find => state.counts(find.second_run)) == true)
-    .map(key => copy key.1)
+// Returns the worker's finds that are waiting for a third run, longest-waiting first.
+fn awaiting_third_run(state: State, build: Str, worker: Str) -> List<Key> {
+  claim every key in result { key.0 == build }
+  claim every key in result {
+    state.candidates.row(key) is some(find)
+      and find.parent is not none
+      and find.first_run?.worker == worker
+  }
+
+  claim every key in result {
+    state.candidates.row(key) is some(find) and state.counts(find.second_run)
+  }
+
+  disputed = state.candidates.all_by(it => it.disputed).under((worker, build)).keys()
+  disputed.filter(key => state.candidates.read(key, find => state.counts(find.second_run)) == true)
 }
 
 fn queue_finds(
@@ -135,7 +159,9 @@ fn queue_finds(
     state.candidates.row(key) == (old state).candidates.row(key)
       or (key.0 == build
         and (old state).candidates.row(key) is none
-        and state.candidates.row(key)?.parent == claimed.seed)
+        and state.candidates.row(key) is some(added)
+        and added.parent == claimed.seed
+        and added.second_run is none)
   }
 
   var receipts = List<FindReceipt>()

@@ -14,7 +14,7 @@ import ./claims
 import ./corpus
 import ./coverage
 import ./failures
-import ./sequences { are_same }
+import ./sequences { are_ascending, are_same }
 import ./state { Run, State, database }
 import ./workers
 
@@ -35,6 +35,9 @@ claim before Run.new(_, branches) inside http.run_route {
       any find in sent.finds { are_same(branches, find.branches) }
     }
 }
+
+// It has each only once, so a worker can't change what half of them is by repeating some.
+claim before Run.new(_, branches) inside http.run_route { are_ascending(branches) }
 
 // No route reads a run's branches, except to drop what's hopeless and to compare a later run.
 claim never uses Run.is_overtaken except [checks.is_hopeless]

@@ -114,6 +114,12 @@ pub State is saved_state.Stored {
         after.failures.all_changes(before.failures, (_, _, group) => group is not none),
       )
       proved require keeps_failures
+
+      no_veto = tx.keeps_rule(
+        "one worker can't drop a maintainer's sequence or another worker's find",
+        drops_take_two_workers(before, after, tx.user_id),
+      )
+      proved require no_veto
     }
 
     // These are about every row, so they're proved and never run.
@@ -178,7 +184,8 @@ fn seeds_are_from_enrolled_workers(before: State, after: State) -> Bool {
     }
 
     if seed.parent is none { return true }
-    before.candidates.get(key)?.first_run is some(found) and before.has_key(found.worker)
+    finder = before.candidates.get(key)?.first_run?.worker else return true
+    before.has_key(finder)
   })
 }
 
@@ -203,6 +210,25 @@ fn is_first_hand(
     and (earlier.first_run == run or earlier.second_run == run)
     and earlier.operations == candidate.operations
   is_unchanged or (run.worker == user and before.workers.has(user))
+}
+
+// A candidate that isn't admitted leaves only once two workers have run it, not counting its
+// finder, or for a reason that lies with its finder.
+fn drops_take_two_workers(before: State, after: State, user: Str) -> Bool {
+  after.candidates.all_changes(before.candidates, (key, was, now) => {
+    if now is not none or (after.seeds.has(key) and not before.seeds.has(key)) { return true }
+    candidate = was else return true
+    by_first = candidate.parent is none and before.is_enrolled_run(candidate.first_run)
+    by_second = before.is_enrolled_run(candidate.second_run)
+    by_user = candidate.checker == user and not candidate.was_run_by(user)
+    if (by_first and by_second) or (by_user and (by_first or by_second)) { return true }
+    if candidate.parent is none { return false }
+
+    found = candidate.first_run else return true
+    (found.worker == user and by_second)
+      or not before.has_key(found.worker)
+      or found.branches.all(branch => before.branches.has((key.0, branch)))
+  })
 }
 
 fn candidates_are_fixed(before: State, after: State) -> Bool {

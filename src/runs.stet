@@ -14,6 +14,12 @@ pub fn Run.failed(worker: Str) -> Run { Run { worker, branches: [] } }
 
 pub spec fn Run.reached(self, branch: BranchId) -> Bool { @branches.has(branch) }
 
+pub spec fn Run.has_nothing_new(self, state: State, build: Str) -> Bool {
+  every branch: BranchId {
+    if @reached(branch) { state.branches.row((build, branch)) is not none }
+  }
+}
+
 // The two share an uncovered branch, and what they share is at least half of each one's branches.
 pub spec fn Run.agrees_with(self, earlier: Run?, state: State, build: Str) -> Bool {
   first = earlier else return false
@@ -25,9 +31,7 @@ pub spec fn Run.agrees_with(self, earlier: Run?, state: State, build: Str) -> Bo
 
 // Returns true if the build already covers everything that this run reached.
 pub fn Run.is_overtaken(self, state: State, build: Str) -> Bool {
-  claim result == every branch: BranchId {
-    if @reached(branch) { state.branches.row((build, branch)) is not none }
-  }
+  claim result == @has_nothing_new(state, build)
 
   @branches.all(branch => state.branches.has((build, branch)))
 }
@@ -38,6 +42,16 @@ pub data Agreement { first_worker: Text, branches: List<BranchId> }
 
 // Returns none unless this run agrees with the earlier one.
 pub fn Run.agreement(self, earlier: Run?, state: State, build: Str) -> Agreement? {
+  claim (result is not none) == @agrees_with(earlier, state, build)
+  claim if result is some(found) {
+    earlier is some(run)
+      and found.first_worker == run.worker
+      and found.branches.size * 2 >= run.branches.size
+      and every branch: BranchId {
+        found.branches.has(branch) == (run.reached(branch) and @reached(branch))
+      }
+  }
+
   first = try earlier
   reached_again = Set.of(@branches)
   shared = first.branches.filter(branch => reached_again.has(branch))

@@ -21,9 +21,14 @@ pub spec fn are_same(a: [BranchId], b: [BranchId]) -> Bool {
   every branch: BranchId { a.has(branch) == b.has(branch) }
 }
 
+// So none is repeated.
+pub spec fn are_ascending(branches: [BranchId]) -> Bool {
+  every i in 1..branches.size { branches[i - 1] < branches[i] }
+}
+
 // Returns each branch once, in ascending order.
 pub fn distinct(reached: [BranchId]) -> List<BranchId> {
-  claim are_same(result, reached)
+  claim are_same(result, reached) and are_ascending(result)
 
   var branches = reached.sorted()
   branches.dedup()

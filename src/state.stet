@@ -168,13 +168,14 @@ FailureIndexes is store.Indexes<Key, FailureGroup> {
   }
 }
 
+pub type Tallies = store.Table<Text, Tally>
 pub type BranchTable = store.Table<(Text, BranchId), Branch, store.InMemory, BranchIndexes>
 pub type Rotation = store.Table<Key, Standing, store.InMemory, StandingIndexes>
 
 pub type State {
   pub builds: store.Table<Text, Build> = store.Table(),  // by name
   pub workers: store.Table<Text, Worker, store.InMemory, WorkerIndexes> = store.Table(),  // by id
-  pub tallies: store.Table<Text, Tally> = store.Table(),  // by worker, once it has any counts
+  pub tallies: Tallies = store.Table(),  // by worker, once it has any counts
   pub candidates: store.Table<Key, Candidate, store.InMemory, CandidateIndexes> = store.Table(),
   pub claims: store.Table<(Text, Int), OpenClaim, store.InMemory, ClaimIndexes> = store.Table(),
   pub failures: store.Table<Key, FailureGroup, store.InMemory, FailureIndexes> = store.Table(),
@@ -212,8 +213,6 @@ pub fn State.add_seed(edit self, build: Str, id: Str, seed: Seed) {
 pub fn State.standing(self, build: Str, id: Str) -> Standing {
   @rotation.get((build, id)) else panic("the caller knows that this seed isn't retired")
 }
-
-pub fn State.tally(self, worker: Str) -> Tally { @tallies.get(worker) else Tally {} }
 
 pub fn State.is_revoked(self, worker: Str) -> Bool {
   @workers.read(worker, row => row.key_hash is not none) != true

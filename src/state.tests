@@ -392,6 +392,38 @@ test "a claim is ended only by its worker or a maintainer" {
   expect (broken_by(user, state => state.claims.remove(("v1", 1)), before) == "") == is_allowed
 }
 
+// Returns true if this user may drop candidate "c", which Bo has been given.
+fn may_drop(user: Str, before: State) -> Bool {
+  broken = broken_by(user, state => state.candidates.remove(("v1", "c")), before)
+  expect broken == "" or broken.contains("one worker can't drop")
+  broken == ""
+}
+
+test "a maintainer's sequence is dropped only on two workers' runs, or by a maintainer" {
+  var before = starting_state()
+  expect may_drop("bo", before) and not may_drop("cy", before) and not may_drop("ann", before)
+  expect may_drop("cy", disputed_state())
+
+  _ = before.workers.update("ann", worker => worker.key_hash = none)
+  expect not may_drop("bo", before) and may_drop("mia", before)
+  _ = before.candidates.update(("v1", "c"), candidate => candidate.first_run = none)
+  expect not may_drop("bo", before)
+}
+
+test "a find is dropped only on two other workers' runs, or for a reason that lies with its finder" {
+  var before = disputed_state()
+  _ = before.candidates.update(("v1", "c"), candidate => candidate.parent = "s")
+  expect may_drop("bo", before) and may_drop("ann", before) and not may_drop("cy", before)
+
+  _ = before.workers.update("cy", worker => worker.key_hash = none)
+  expect not may_drop("bo", before) and not may_drop("ann", before)
+
+  var overtaken = copy before
+  admit_seed(edit overtaken, "t", 1, [2])
+  _ = before.workers.update("ann", worker => worker.key_hash = none)
+  expect may_drop("bo", overtaken) and may_drop("bo", before)
+}
+
 test "a failure group is discarded only by a maintainer, even in a report" {
   var before = state_with_claims()
   Yield.failure.record(edit before, "v1", "s")

@@ -47,8 +47,8 @@ fn enroll(caller: Maintainer, request: Request, new: NewWorker) -> Response {
 fn list(_: Maintainer, request: Request, wanted: Wanted) -> Listing<WorkerView> {
   database.read(request, state => {
     pages.listing(state.workers.all().page(wanted.from, wanted.limit, (id, worker) => {
-      Tally { agreed, outvoted } = state.tally(id)
-      WorkerView { ..view_of(id, worker), agreed, outvoted }
+      tally = state.tallies.get(id) else Tally {}
+      WorkerView { ..view_of(id, worker), agreed: tally.agreed, outvoted: tally.outvoted }
     }))
   })
 }
