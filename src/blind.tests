@@ -1,4 +1,4 @@
-// Plays each scene twice, with first runs that reached different branches. A worker that didn't
+// Plays each scene twice, with earlier runs that reached different branches. A worker that didn't
 // make those runs has to be sent the same bytes both times.
 import json
 import server/scenarios { Reply, TestClient, anonymous, set_disk_fault, wait }
@@ -10,36 +10,47 @@ import ./scenes {
 
 with scenarios
 
-// A result that's taken ends the check, and its outcome says whether the two runs agreed.
+// A result that's taken ends the check, and its outcome says whether its run agreed.
 const meant_to_tell: List<Text> = ["POST /builds/:build/checks/:id"]
 
-// Ann runs a maintainer's sequence, and reports a find. No route shows their branches even to a
-// maintainer, so a failure's message is what lets one tell the two worlds apart.
-fn make_first_runs(ann: TestClient, starter: Str, claimed: Int, branches: List<Int>) -> Reply {
-  expect finish_check(ann, "v1", starter, branches).text_at("outcome") == "awaiting_second_run"
+// Ann makes the first run of a maintainer's sequence, reports a find, and makes the second run of
+// two others. No route shows their branches even to a maintainer, so a failure's message is what
+// lets one tell the two worlds apart.
+fn make_runs(ann: TestClient, checks: [Text], claimed: Int, branches: List<Int>) -> Reply {
+  expect finish_check(ann, "v1", checks[2], branches).text_at("outcome") == "awaiting_second_run"
   find = json.object().put("operations", ["fsync"]).put("branches", branches).finish()
   failure = `{"operations":["sync"],"location":"a.c:1","message":"` + "{branches}" + `"}`
   body = `{"effort":1,"finds":[` + "{find}" + `],"failures":[` + failure + "]}"
   receipt = ann.post("/builds/v1/claims/{claimed}", body)
   expect receipt.text_at("finds.0.outcome") == "queued"
+  for id in checks[..2] {
+    expect finish_check(ann, "v1", id, branches).text_at("outcome") == "awaiting_third_run"
+  }
+
   receipt
 }
 
-// Leaves two candidates waiting. Their first runs reached branch 2 in one world and not in the
-// other, and also differ in how many branches they reached, how many are new, and which are
-// covered.
+// Leaves four candidates waiting, two for a second run and two for a third. Ann's runs of them
+// reached branch 2 in one world and not in the other, and also differ in how many branches they
+// reached, how many are new, and which are covered.
 fn keep_runs_from(edit worlds: two_worlds.Worlds, bo: TestClient, turn_within: Int = 1_000) {
   add_build("v1", turn_within)
-  (ann, _) = (new_worker("ann"), add_seed("v1", 1, [1]))
-  starter = add_starter("v1", ["mount"])
-  _ = start_check(ann, "v1")
+  (ann, cy, _) = (new_worker("ann"), new_worker("cy"), add_seed("v1", 1, [1]))
+  _ = (add_starter("v1", ["sync"]), run_check(cy, "v1", [50]))
+  _ = report_finds(cy, "v1", new_claim(cy, "v1").int_at("id"), [(1, [50])])
+  _ = add_starter("v1", ["mount"])
+  checks = start_checks(ann, 3)
   claimed = new_claim(ann, "v1").int_at("id")
   _ = worlds.secretly_either(
     owner: maintainer(),
     outsiders: [bo, anonymous()],
-    () => make_first_runs(ann, starter, claimed, [2]),
-    () => make_first_runs(ann, starter, claimed, [1, 3, 4, 70_000]),
+    () => make_runs(ann, checks, claimed, [2]),
+    () => make_runs(ann, checks, claimed, [1, 3, 4, 70_000]),
   )
+}
+
+fn start_checks(worker: TestClient, count: Size = 4) -> List<Text> {
+  List.filled_by(count, _ => start_check(worker, "v1").text_at("id"))
 }
 
 test "nothing that a worker can ask for tells it a waiting candidate's branches" {
@@ -60,11 +71,24 @@ test "nor does being given its check, once or again, or reporting that it failed
   two_worlds.run(with_server, worlds => {
     bo = new_worker("bo")
     keep_runs_from(edit worlds, bo)
-    for _ in 0..2 { expect start_check(bo, "v1").status() == 201 }
+    _ = start_checks(bo)
     wait(11m)
-    id = start_check(bo, "v1").text_at("id")
-    failed = bo.post("/builds/v1/checks/{id}", `{"branches":[2],"failure":{"location":"b.c:1"}}`)
-    expect failed.text_at("outcome") == "failed"
+    failure = `{"branches":[2],"failure":{"location":"b.c:1"}}`
+    for id in start_checks(bo) {
+      expect bo.post("/builds/v1/checks/{id}", failure).text_at("outcome") == "failed"
+    }
+  }, except: meant_to_tell)
+}
+
+// Bo's run shares a branch with Ann's in both worlds, but too few.
+test "a result that doesn't agree tells a worker no more than that, and gets no second try" {
+  two_worlds.run(with_server, worlds => {
+    bo = new_worker("bo")
+    keep_runs_from(edit worlds, bo)
+    ids = start_checks(bo)
+    expect ids.map(id => finish_check(bo, "v1", id, [2, 3, 9]).text_at("outcome"))
+      == ["awaiting_third_run", "awaiting_third_run", "nothing_new", "nothing_new"]
+    for id in ids { expect finish_check(bo, "v1", id, [2]).status() == 404 }
   }, except: meant_to_tell)
 }
 
@@ -74,7 +98,7 @@ test "nor does a result that's refused because the build is full or closed" {
   two_worlds.run(with_server, worlds => {
     bo = new_worker("bo")
     keep_runs_from(edit worlds, bo, turn_within: 2)
-    ids = [0, 1].map(_ => start_check(bo, "v1").text_at("id"))
+    ids = start_checks(bo)
     _ = add_seed("v1", 1, [9])
     for id in ids {
       expect finish_check(bo, "v1", id, [2]).text_at("error") == "build_full"
@@ -91,7 +115,7 @@ test "nor does a result that's refused because its finder has been revoked" {
   two_worlds.run(with_server, worlds => {
     bo = new_worker("bo")
     keep_runs_from(edit worlds, bo)
-    ids = [0, 1].map(_ => start_check(bo, "v1").text_at("id"))
+    ids = start_checks(bo)
     cut_off_revocation(maintainer(), "ann")
     expect finish_check(bo, "v1", ids[1], [2]).status() == 404
   }, except: meant_to_tell)
@@ -102,7 +126,7 @@ test "nor does a result that's refused because the disk is full" {
   two_worlds.run(with_server, worlds => {
     bo = new_worker("bo")
     keep_runs_from(edit worlds, bo)
-    ids = [0, 1].map(_ => start_check(bo, "v1").text_at("id"))
+    ids = start_checks(bo)
     set_disk_fault(:full)
     for id in ids { expect finish_check(bo, "v1", id, [2]).status() == 507 }
     set_disk_fault(:ok)

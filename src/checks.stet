@@ -4,6 +4,7 @@ import error
 import json { Json }
 import server/config
 import server/http { Created, Reply, Request, Response, SignedIn }
+import server/saved_state { Tx }
 import server/verbs { Verbs }
 import ./access
 import ./corpus
@@ -104,6 +105,8 @@ fn finish(
   claim before admit_if_agreed {
     any config.has_memory_for_growth(bytes) returned true { bytes >= corpus.max_admission_bytes }
   }
+
+  claim before admit_if_agreed { Tx.allow_when_full called }
 
   // Nothing that the worker reached is left out, either.
   claim before admit_if_agreed(run: run) {

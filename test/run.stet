@@ -145,6 +145,28 @@ fn send_the_largest(maintainer: web.Client, workers: [web.Client]) {
   check(build.at("failure_locations").int() == 100, "every failure is kept")
 }
 
+// One bad worker disputes every find, a report replaces as many as it can, and a third run of the
+// largest size admits one of the rest.
+fn dispute_the_largest(maintainer: web.Client, workers: [web.Client]) {
+  add_build(maintainer, workers, "disputed")
+  (most, longest) = (List.filled_by(20_000, i => i), List.filled(256, "x".repeat(256)))
+  finds = List.filled(10, Run { operations: longest, branches: most })
+  report = json.object().put("effort", 1).put("finds", finds).finish()
+  for _ in 0..11 { report_on(workers[0], "disputed", report) }
+  run_checks(workers[1], "disputed", _ => most.map(branch => branch + 10_001))
+
+  small = List.filled(98, Run { operations: ["sync"], branches: [1] })
+  for _ in 0..5 {
+    report_on(workers[0], "disputed", json.object().put("effort", 1).put("finds", small).finish())
+  }
+
+  build = maintainer.get("/builds/disputed").json()
+  check(build.at("waiting_candidates").int() == 500, "100 large finds are replaced")
+  run_checks(workers[2], "disputed", _ => copy most)
+  covered = maintainer.get("/builds/disputed").json().at("covered_branches").int()
+  check(covered == 20_000, "the finder's branches are covered, and not {covered}")
+}
+
 // Sets up a build with one seed, which reaches branch 0.
 fn add_build(maintainer: web.Client, workers: [web.Client], name: Str) {
   _ = send(maintainer, "/builds", json.object().put("name", name).finish())
@@ -215,12 +237,19 @@ fn guess_while_short_of_memory(maintainer: web.Client, workers: [web.Client]) {
   add_build(maintainer, workers, "tight")
   (right, wrong) = (List.filled_by(1_000, i => i), List.filled_by(1_000, i => i + 1_000))
   finds = [right, wrong].map(branches => Run { operations: ["fsync"], branches })
-  report_on(workers[0], "tight", json.object().put("effort", 1).put("finds", finds).finish())
-  ids = finds.map(_ => workers[1].post("/builds/tight/checks", :empty).json().at("id").text())
+  report = json.object().put("effort", 1).put("finds", finds).finish()
+
+  // Two finds wait for a third run, and two more for a second.
+  report_on(workers[0], "tight", report)
+  run_checks(workers[2], "tight", _ => [])
+  report_on(workers[0], "tight", report)
+  ids = List.filled_by(4, _ => {
+    workers[1].post("/builds/tight/checks", :empty).json().at("id").text()
+  })
 
   fill_memory(workers[1], "tight")
   outcomes = guess(workers[1], "tight", ids, right)
-  check(outcomes == ["no_room", "no_room"], "both guesses are refused, and not {outcomes}")
+  check(outcomes.all(it => it == "no_room"), "every guess is refused, and not {outcomes}")
   discarded =
     maintainer.request("/builds/tight/failures?location=a.c:0", web.Request { method: "DELETE" })
   check(discarded.status == 204, "a failure group can be discarded while memory is full")
@@ -228,7 +257,8 @@ fn guess_while_short_of_memory(maintainer: web.Client, workers: [web.Client]) {
   _ = exec.stop(server, :kill, 0s)
   server = start()
   taken = guess(workers[1], "tight", ids, right)
-  check(taken == ["admitted", "awaiting_third_run"], "both checks waited, and not {taken}")
+  expected: List<Text> = ["admitted", "nothing_new", "nothing_new", "awaiting_third_run"]
+  check(taken == expected, "every check waited, and not {taken}")
   _ = exec.stop(server, :kill, 0s)
 }
 
@@ -244,6 +274,7 @@ fn main() {
 
   run_campaign(maintainer, workers)
   send_the_largest(maintainer, workers)
+  dispute_the_largest(maintainer, workers)
   pass_over_own_finds(maintainer, workers)
   builds = maintainer.get("/builds").body
 
