@@ -1,27 +1,32 @@
 # Notes
 
 ## Open questions
-- **Should `agreed` count the seeds that were admitted before there were counts?** It doesn't. Both
-  counts start from 0 for every worker, since nothing recorded who disagreed about those seeds.
-- **What becomes of a maintainer's sequence that a project's only two workers disagree on?** It waits
-  for a third worker, or for a maintainer to discard it. Only finds are replaced.
-- **May a find be replaced while a third worker is running it?** Yes, if it has waited longest. That
-  worker's result then gets 404.
+- **What does a worker get for running a trim whose seed was retired meanwhile?** 404. The trim is
+  dropped in the change that retires its seed, even if its check is out.
+- **Should a trim of a trim count a branch that the first trim lost and it reaches again?** It does,
+  since only its own parent is looked at. That branch's `seed_count` then has both it and the original.
 
 ## Rules that must always hold
 1. A seed is admitted only when runs by two different workers agree, and neither worker has been
-   revoked. So both reached each of its branches, and at least one was new. The seed names both.
+   revoked. So both reached each of its branches, and at least one was new, unless it's a trim. The
+   seed names both.
 2. Retiring seeds never loses a covered branch. A seed is retired when shorter ones cover it, not
    before, and for good.
 3. What is reached, found or spent in one build never counts in another, and nor do its failures.
 4. No seed is forgotten. Until it's retired, it gets a turn within its build's set number of claims.
-5. A claim is reported once, by the worker that made it, and a result that was acknowledged is kept.
-   A maintainer's discarding a failure group is a deliberate exception.
+5. A claim or a trim is reported once, by the worker that asked for it, and a result that was
+   acknowledged is kept. A maintainer's discarding a failure group is a deliberate exception.
 6. Only maintainers set up builds, enroll workers, and read or discard failures. A worker can be
    revoked however much it has sent, and none of its finds is admitted after that.
 7. A check is blind. While a candidate waits, a worker learns nothing of the branches of anyone
-   else's run of it, except whether any is still uncovered, and whether its own one run agreed.
+   else's run of it, except whether any is still uncovered, and whether its own one run agreed. A
+   check doesn't say whether it's of a trim. A worker may be told which branches a seed keeps,
+   although the first run of its trim has to reach those.
 8. One worker's results are never enough to drop a maintainer's sequence or another worker's find.
+9. An admitted trim retires its seed and loses no covered branch, so it leaves the collection with
+   fewer operations and no more seeds.
+10. A trim is admitted only when runs by two different workers, neither revoked, both reached every
+    branch that its seed keeps.
 
 ## Other rules
 ### Candidates
@@ -37,18 +42,39 @@
 - A candidate that comes to meet either of the last two conditions while it waits is dropped when it
   would next be handed out. Until then it's listed as waiting.
 - A dropped candidate may be reported again. A flaky sequence can so become a seed twice.
-- A sequence that reaches nothing new is dropped even if it's shorter than a seed. Only a seed that
-  brought a new branch can retire another.
+- A sequence that reaches nothing new is dropped even if it's shorter than a seed, unless it's a trim.
+- A maintainer's sequence that a project's only two workers disagree on waits for a third worker, or
+  for a maintainer to discard it.
 - Checks go to the longest-waiting candidate that the worker hasn't run, and don't count as claims.
 - A check is one worker's for ten minutes. Its result counts after that too, until another is given it.
 - A worker may have 500 finds waiting in each build. A new one then replaces the one that has waited
   longest for a third run, counting from its second. If there's none, it gets `too_many_waiting`.
+  A find can be replaced while a third worker is running it, and that result then gets 404.
+
+### Trims
+- A seed *keeps* the branches for which it's the shortest seed, or the oldest of several.
+- A worker is given the seed with most operations, and of those the one admitted first. It has to have
+  two or more, and not be retired, out for trimming or have a trim waiting. A full build gives none.
+- A seed isn't given to a worker that has reported a trim of it, or to anyone once two have, whatever
+  they reported. Expired trims and revoked workers don't count.
+- A trim expires after an hour. It isn't a claim or a turn. Its effort counts for the build, but never
+  toward the seed's resting. Its report's finds and failures are treated as a claim's are.
+- The trimmed operations have to be the seed's, in order, with at least one left out and at least one
+  left in. Otherwise the whole report gets `not_a_trim`, even if the seed has been retired.
+- A trimmed sequence is queued, after its report's finds, if the seed isn't retired and it reached
+  every branch that the seed keeps then. It's a find of that worker's, with two differences:
+  - Two runs have to share every branch that the seed keeps at that moment, in place of an uncovered
+    one. Only a new result is compared, so two that didn't agree aren't looked at again.
+  - Having no uncovered branch never drops it, and its seed's retirement does.
+- An admitted trim is a new seed, whose parent is the one that it retires. It adds to `seed_count`
+  only for branches that its parent didn't reach, and to coverage over time only if it has a new one.
 
 ### Seeds and claims
 - Of two equally long seeds, the one admitted first is the shorter. So a seed is retired once each of
   its branches is reached by a seed with fewer operations, or an older one with as many.
-- A seed whose rarest branch is reached by k seeds, counting retired ones, gets 1/k of the turns of
-  one that's alone on a branch. A new seed gets the first claim that isn't reserved for another.
+- A seed whose rarest branch has a `seed_count` of k gets 1/k of the turns of one that's alone on a
+  branch. That count includes retired seeds.
+- A new seed gets the first claim that isn't reserved for another.
 - The worker asks for an effort budget, and the build caps it.
 - A claim is a turn even if it's never reported. It expires after a day.
 - A seed rests once `rest_after` runs have been reported since it was admitted, or since a variation
@@ -63,7 +89,7 @@
   even a seed that would retire others, so it never shrinks by itself.
 - A full build hands out no checks, and refuses every second or third run with `build_full`, whatever
   it reached. The check stays open. It still takes a first run, or a result that reports a failure.
-- A closed build can be read and reopened, but takes no claims, checks, results or sequences.
+- A closed build can be read and reopened, but takes no claims, trims, checks, results or sequences.
   Builds and seeds are never deleted.
 
 ### Failures
@@ -77,15 +103,17 @@
 - A worker is whoever holds a key, so one volunteer's two machines can confirm each other. Maintainers
   can prevent that by giving a volunteer one key for all of their machines.
 - `agreed` counts a worker's runs that were one of the two that admitted a seed. `outvoted` counts
-  its runs, failed ones too, of candidates that the other two runs admitted. Both are over all builds.
+  its runs, failed ones too, of candidates that the other two runs admitted. Both are over all builds,
+  and leave out seeds that were admitted before there were counts.
 - A revoked worker's runs stop counting on every waiting candidate as soon as its key ends. The
   candidate keeps its place in the queue. The worker's seeds, failures and counts stay.
-- Revoking a worker drops its claims and waiting finds, whoever else has run them. The key ends
-  first. If the rest is cut off, revoking it again finishes the job, and until then its finds may be
-  listed or handed out, but a result for one gets 404.
+- Revoking a worker drops its claims, trims and waiting finds, whoever else has run them. The key ends
+  first. If the rest is cut off, revoking it again finishes the job. Until then its trims may keep
+  seeds from other trimmers, and its finds may be listed or handed out, but a result for one gets 404.
 
 ### Limits
 - Once memory is about 70% full, every second or third run is refused with 507, whatever it reached,
   and its check stays open. Other writes go on until 75%.
-- A worker may have 1,000 unreported claims. There's no limit on the rate of its requests.
+- A worker may have 1,000 unreported claims, and 100 unreported trims in each build. At either limit
+  it gets 429, even if there's nothing to give it. There's no limit on the rate of its requests.
 - A caller may use 100,000 idempotency keys in a day. A write with another then gets 429.
