@@ -31,6 +31,7 @@ data BuildView is Json {
   is_full: Bool,
   covered_branches: Int,
   seeds: Int,
+  operations: Int,
   retired_seeds: Int,
   waiting_candidates: Int,
   failure_locations: Int,
@@ -49,6 +50,7 @@ fn view_of(state: State, name: Str) -> BuildView {
     is_full: schedule.is_full(state, name),
     covered_branches: state.branches.count_under(name),
     seeds: state.rotation.count_under(name),
+    operations: state.rotation.sum_by(it => it.operations, name),
     retired_seeds: state.seeds.count_under(name) - state.rotation.count_under(name),
     waiting_candidates: state.candidates.count_under(name),
     failure_locations: state.failures.count_under(name),

@@ -19,7 +19,7 @@ pub fn admit(edit state: State, build: Str, id: Str, seed: Seed) {
     if (old state).is_compact() { state.is_compact() }
   }
 
-  schedule.enter(edit state, build, id)
+  schedule.enter(edit state, build, id, seed.operations.size)
   state.add_seed(build, id, seed)
   if seed.parent is some(parent) { schedule.record_yield(edit state, build, parent) }
   displaced = cover(edit state.branches, build, id, seed)

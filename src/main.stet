@@ -16,6 +16,7 @@ import ./coverage
 import ./failures
 import ./sequences { are_ascending, are_same }
 import ./state { Run, State, database }
+import ./upgrade
 import ./workers
 
 // Whichever route adds a seed, its request is a check's result for that build and that candidate.
@@ -80,6 +81,7 @@ fn main() {
   // Check the settings first, since opening the data may upgrade it, and that can't be undone.
   http_config.validate(host)
   with saved_state.Store = database.open() {
+    upgrade.complete_standings()
     cores.each(config.core_count(port), _ => {
       http.serve(
         host,

@@ -499,6 +499,7 @@ data ShownBuild is Json {
   is_full: Bool,
   covered_branches: Int,
   seeds: Int,
+  operations: Int,
   retired_seeds: Int,
   waiting_candidates: Int,
   failure_locations: Int,
@@ -567,6 +568,7 @@ fn Model.expect_same(self) {
     is_full: @is_full(),
     covered_branches: @covered().size,
     seeds: collection.size,
+    operations: collection.sum(i => @seeds[i].operations.size),
     retired_seeds: @seeds.size - collection.size,
     waiting_candidates: @waiting.size,
     failure_locations: groups.size,

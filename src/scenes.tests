@@ -5,8 +5,16 @@ import ./main
 
 const maintainer_token = "a-token-for-the-tests-only"
 
-pub fn with_server(scene: fn()) {
-  scenarios.run(main.main, settings: ["MAINTAINER_TOKENS=mia:{maintainer_token}"], scene)
+pub fn with_server(scene: fn()) { with_files([], scene) }
+
+// The server starts on a disk that has these files.
+pub fn with_files(files: [(Str, [u8])], scene: fn()) {
+  scenarios.run(
+    main.main,
+    settings: ["MAINTAINER_TOKENS=mia:{maintainer_token}"],
+    files: files,
+    scene,
+  )
 }
 
 pub fn maintainer() -> TestClient {

@@ -23,7 +23,7 @@ pub fn refuse_if_full(state: State, build: Str) {
 }
 
 // Puts a new seed at the front of the line, and reserves the first free claim for it.
-pub fn enter(edit state: State, build: Str, id: Str) {
+pub fn enter(edit state: State, build: Str, id: Str, length: Size) {
   refuse_if_full(state, build)
   current = state.build(build)
   for due in current.claims + 1..=current.claims + current.turn_within {
@@ -32,6 +32,8 @@ pub fn enter(edit state: State, build: Str, id: Str) {
         waiting_since: current.claims,
         due,
         place: current.front,
+        length,
+        rank: state.seeds.count_under(build),
       })
 
       return

@@ -121,17 +121,23 @@ pub data Standing {
   turns: Int = 0,
   fruitless_effort: Int = 0,  // spent on it since one of its variations was last admitted
   is_resting: Bool = false,
+
+  // These two are 0 in an older release's rows, until upgrade.stet has filled them in.
+  length: Size = 0,  // its number of operations
+  rank: Int = 0,     // how many seeds its build admitted before it
 }
 
 pub data StandingIndexes {
   due: store.Index<(Text, Int)>,
   line: store.Index<(Text, Int, Int)>,  // by build, with resting seeds last, and then by place
+  operations: store.Index<Text>,        // by build, with each seed's length as its amount
 }
 
 pub StandingIndexes is store.Indexes<Key, Standing> {
   fn add_keys(edit self, key: Key, standing: Standing) {
     @due.add_unique((key.0, standing.due))
     @line.add((key.0, if standing.is_resting { 1 } else { 0 }, standing.place))
+    @operations.add_amount(key.0, standing.length)
   }
 }
 

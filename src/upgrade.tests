@@ -1,0 +1,21 @@
+import server/scenarios { kill, start }
+import ./scenes { add_seed, maintainer, with_files }
+
+with scenarios
+
+// The last release without trims wrote this. Build "v1" queued `a b c d`, `p q r s`, `k l m n o`
+// and `x` in that order. It admitted `k l m n o`, then `x`, which retired it, `p q r s` and
+// `a b c d`.
+const old_journal: [u8] = embed "before_trims.journal"
+
+fn with_old_data(scene: fn()) { with_files([("data/state.1", old_journal)], scene) }
+
+test "a build's operations include those of seeds that were stored before they were counted" {
+  with_old_data(() => {
+    expect maintainer().get("/builds/v1").int_at("operations") == 9
+    _ = add_seed("v1", 2, [6, 7])
+    kill()
+    start([])
+    expect maintainer().get("/builds/v1").int_at("operations") == 7
+  })
+}
