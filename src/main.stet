@@ -16,6 +16,7 @@ import ./coverage
 import ./failures
 import ./sequences { are_ascending, are_same }
 import ./state { Run, State, database }
+import ./trims
 import ./upgrade
 import ./workers
 
@@ -62,6 +63,7 @@ fn add_routes(edit router: http.Router<Text>) {
   candidates.add_routes(edit router)
   checks.add_routes(edit router)
   claims.add_routes(edit router)
+  trims.add_routes(edit router)
   coverage.add_routes(edit router)
   failures.add_routes(edit router)
   router.health("/healthz", () => true)

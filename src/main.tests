@@ -4,8 +4,8 @@ import server/access_test { Customer }
 import server/request_search
 import server/scenarios { Reply, TestClient }
 import ./scenes {
-  add_build, add_seed, add_starter, covered_branches, finish_check, maintainer, new_claim,
-  new_worker, report_finds, run_check, start_check, with_server,
+  add_build, add_seed, add_starter, ask_for_trim, covered_branches, finish_check, maintainer,
+  new_claim, new_worker, report_finds, run_check, start_check, with_server,
 }
 
 with scenarios
@@ -76,6 +76,7 @@ fn set_up_build(name: Str) -> Customer {
   _ = second.post("/builds/{name}/claims/{new_claim(second, name).int_at("id")}", failure)
   _ = start_check(second, name)
   _ = new_claim(first, name)
+  _ = ask_for_trim(second, name)
   _ = add_starter(name, ["mount"])
 
   spare = maintainer().post("/workers", `{"name":"spare"}`)
@@ -85,7 +86,7 @@ fn set_up_build(name: Str) -> Customer {
     refused: [
       (
         first,
-        "/* except /builds /builds/:build /builds/:build/branches /builds/:build/checks/* /builds/:build/claims/* /healthz",
+        "/* except /builds /builds/:build /builds/:build/branches /builds/:build/checks/* /builds/:build/claims/* /builds/:build/trims/* /healthz",
       ),
       (first, "POST PATCH /builds /builds/:build"),
     ],

@@ -90,8 +90,14 @@ pub State is saved_state.Stored {
     )
     proved require counted
 
+    own_trims = tx.keeps_rule(
+      "a trim is given only to the worker that asks, for a seed that isn't out to another",
+      trims_are_asked_for(before, after, tx.user_id, tx.now),
+    )
+    proved require own_trims
+
     revocable = tx.keeps_rule(
-      "a change to a worker touches no candidate and no claim",
+      "a change to a worker touches no candidate, claim or trim",
       workers_change_alone(before, after),
     )
     proved require revocable
@@ -108,6 +114,15 @@ pub State is saved_state.Stored {
         after.claims.all_old_rows(before.claims, open => open.worker == tx.user_id),
       )
       proved require own_claims
+
+      ends_own_trims = tx.keeps_rule(
+        "a worker can end only its own trims",
+        after.trims.all_old_rows(
+          before.trims,
+          open => open.worker == tx.user_id or open.expires_at <= tx.now,
+        ),
+      )
+      proved require ends_own_trims
 
       keeps_failures = tx.keeps_rule(
         "only a maintainer discards a failure group",
@@ -412,12 +427,21 @@ fn claims_are_counted(before: State, after: State, user: Str) -> Bool {
   })
 }
 
+fn trims_are_asked_for(before: State, after: State, user: Str, now: Moment) -> Bool {
+  after.trims.all_changes(before.trims, (_, was, given) => {
+    open = given else return true
+    is_out = was is some(earlier) and now < earlier.expires_at
+    open.worker == user and before.workers.has(user) and not is_out
+  })
+}
+
 // A change that takes too long is refused, so a worker mustn't be able to slow down the one that
 // ends its key.
 fn workers_change_alone(before: State, after: State) -> Bool {
   after.workers.all_old_rows(before.workers, _ => false)
     or (after.candidates.all_changes(before.candidates, (_, _, _) => false)
-      and after.claims.all_changes(before.claims, (_, _, _) => false))
+      and after.claims.all_changes(before.claims, (_, _, _) => false)
+      and after.trims.all_changes(before.trims, (_, _, _) => false))
 }
 
 fn set_up_is_unchanged(before: State, after: State) -> Bool {

@@ -90,6 +90,10 @@ pub fn new_claim(worker: TestClient, build: Str, budget: Int = 100) -> Reply {
   worker.post("/builds/{build}/claims", json.object().put("budget", budget).finish())
 }
 
+pub fn ask_for_trim(worker: TestClient, build: Str, budget: Int = 50) -> Reply {
+  worker.post("/builds/{build}/trims", json.object().put("budget", budget).finish())
+}
+
 data Find is Json { operations: List<Text>, branches: List<Int> }
 
 // Each find is a sequence's length, and the branches that it reached.

@@ -129,8 +129,9 @@ pub data Standing {
 
 pub data StandingIndexes {
   due: store.Index<(Text, Int)>,
-  line: store.Index<(Text, Int, Int)>,  // by build, with resting seeds last, and then by place
-  operations: store.Index<Text>,        // by build, with each seed's length as its amount
+  line: store.Index<(Text, Int, Int)>,       // by build, with resting seeds last, and then by place
+  operations: store.Index<Text>,             // by build, with each seed's length as its amount
+  trimmable: store.Index<(Text, Int, Int)>,  // by build, longest first, and then oldest first
 }
 
 pub StandingIndexes is store.Indexes<Key, Standing> {
@@ -138,6 +139,7 @@ pub StandingIndexes is store.Indexes<Key, Standing> {
     @due.add_unique((key.0, standing.due))
     @line.add((key.0, if standing.is_resting { 1 } else { 0 }, standing.place))
     @operations.add_amount(key.0, standing.length)
+    if standing.length >= 2 { @trimmable.add((key.0, -standing.length, standing.rank)) }
   }
 }
 
@@ -154,6 +156,18 @@ ClaimIndexes is store.Indexes<(Text, Int), OpenClaim> {
   fn add_keys(edit self, _key: (Text, Int), open: OpenClaim) {
     @worker.add(open.worker)
     @expiry.add((open.worker, open.expires_at))
+  }
+}
+
+// A trim that hasn't been reported. Its key is its seed's, so a seed is out to one worker at most.
+// An expired one stays until the seed's next trim takes its place.
+pub data OpenTrim { id: Text, worker: Text, budget: Int, expires_at: Moment }
+
+pub data TrimIndexes { expiry: store.Index<(Text, Text, Moment)> }  // by worker and build
+
+TrimIndexes is store.Indexes<Key, OpenTrim> {
+  fn add_keys(edit self, key: Key, open: OpenTrim) {
+    @expiry.add((open.worker, key.0, open.expires_at))
   }
 }
 
@@ -184,6 +198,7 @@ pub type State {
   pub tallies: Tallies = store.Table(),  // by worker, once it has any counts
   pub candidates: store.Table<Key, Candidate, store.InMemory, CandidateIndexes> = store.Table(),
   pub claims: store.Table<(Text, Int), OpenClaim, store.InMemory, ClaimIndexes> = store.Table(),
+  pub trims: store.Table<Key, OpenTrim, store.InMemory, TrimIndexes> = store.Table(),
   pub failures: store.Table<Key, FailureGroup, store.InMemory, FailureIndexes> = store.Table(),
   pub milestones: store.Table<(Text, Int), Milestone> = store.Table(),
   pub readonly seeds: store.Table<Key, Seed> = store.Table(),  // written only by add_seed
@@ -218,6 +233,11 @@ pub fn State.add_seed(edit self, build: Str, id: Str, seed: Seed) {
 
 pub fn State.standing(self, build: Str, id: Str) -> Standing {
   @rotation.get((build, id)) else panic("the caller knows that this seed isn't retired")
+}
+
+// Returns the branches that this seed keeps, in ascending order. A retired seed keeps none.
+pub fn State.kept_by(self, build: Str, id: Str) -> List<BranchId> {
+  @branches.all_with_key(it => it.keeper, (build, id)).keys().map(key => key.1)
 }
 
 pub fn State.is_revoked(self, worker: Str) -> Bool {

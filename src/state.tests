@@ -236,7 +236,7 @@ test "coverage over time gets a point only from a seed of its own build, and kee
 }
 
 // Builds "v1" and "v2" each have seeds "s" and "t". In each, Ann has claim 1, for "s", and claim 2,
-// which has expired.
+// which has expired. She also has a trim of "s", and one of "t" that has expired.
 fn state_with_claims() -> State {
   var state = starting_state()
   admit_seed(edit state, "t", 2, [7])
@@ -246,9 +246,15 @@ fn state_with_claims() -> State {
   for build in ["v1", "v2"] {
     state.claims.insert((build, 1), open)
     state.claims.insert((build, 2), OpenClaim { ..open, expires_at: Moment.epoch() })
+    state.trims.insert((build, "s"), trim_for("ann"))
+    state.trims.insert((build, "t"), OpenTrim { ..trim_for("ann"), expires_at: Moment.epoch() })
   }
 
   state
+}
+
+fn trim_for(worker: Str) -> OpenTrim {
+  OpenTrim { id: "1", worker, budget: 9, expires_at: Moment.epoch() + 1h }
 }
 
 table Yield   | rule: Str {
@@ -392,6 +398,25 @@ test "a claim is ended only by its worker or a maintainer" {
   expect (broken_by(user, state => state.claims.remove(("v1", 1)), before) == "") == is_allowed
 }
 
+test "a trim goes to the worker that asks, and takes the place only of one that has expired" {
+  (user, worker, seed, is_allowed) = each(
+    ("bo", "bo", "t", true),
+    ("bo", "bo", "s", false),
+    ("bo", "cy", "t", false),
+    ("mia", "mia", "t", false),
+  )
+
+  broken =
+    broken_by(user, state => state.trims.put(("v1", seed), trim_for(worker)), state_with_claims())
+  expect if is_allowed { broken == "" } else { broken.contains("a trim is given only") }
+}
+
+test "a trim is ended only by its worker or a maintainer" {
+  (user, is_allowed) = each(("ann", true), ("mia", true), ("bo", false))
+  broken = broken_by(user, state => state.trims.remove(("v1", "s")), state_with_claims())
+  expect if is_allowed { broken == "" } else { broken.contains("only its own trims") }
+}
+
 // Returns true if this user may drop candidate "c", which Bo has been given.
 fn may_drop(user: Str, before: State) -> Bool {
   broken = broken_by(user, state => state.candidates.remove(("v1", "c")), before)
@@ -436,12 +461,13 @@ test "a failure group is discarded only by a maintainer, even in a report" {
   expect if is_allowed { broken == "" } else { broken.contains("only a maintainer discards") }
 }
 
-test "the change that revokes a key leaves candidates and claims for a later one" {
-  dropped = each("nothing", "candidate", "claim")
+test "the change that revokes a key leaves candidates, claims and trims for a later one" {
+  dropped = each("nothing", "candidate", "claim", "trim")
   broken = broken_by("mia", state => {
     _ = state.workers.update("ann", worker => worker.key_hash = none)
     if dropped == "candidate" { state.candidates.remove(("v1", "c")) }
     if dropped == "claim" { state.claims.remove(("v1", 1)) }
+    if dropped == "trim" { state.trims.remove(("v1", "s")) }
   }, state_with_claims())
 
   expect if dropped == "nothing" { broken == "" } else { broken.contains("a change to a worker") }

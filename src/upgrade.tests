@@ -1,5 +1,5 @@
 import server/scenarios { kill, start }
-import ./scenes { add_seed, maintainer, with_files }
+import ./scenes { add_seed, ask_for_trim, maintainer, new_worker, with_files }
 
 with scenarios
 
@@ -17,5 +17,14 @@ test "a build's operations include those of seeds that were stored before they w
     kill()
     start([])
     expect maintainer().get("/builds/v1").int_at("operations") == 7
+  })
+}
+
+test "those seeds are handed out for trimming in the order of their admission, before newer ones" {
+  with_old_data(() => {
+    (ann, _) = (new_worker("ann"), add_seed("v1", 4, [7]))
+    expect List.filled_by(3, _ => ask_for_trim(ann, "v1").text_at("operations.0"))
+      == ["p", "a", "sync"]
+    expect ask_for_trim(ann, "v1").status() == 204
   })
 }

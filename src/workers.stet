@@ -9,7 +9,7 @@ import ./access { Maintainer }
 import ./pages { Listing, Wanted }
 import ./state { State, Tally, Worker, WorkerName, database }
 
-const finds_per_change = 500
+const rows_per_change = 500
 
 pub fn add_routes(edit router: http.Router<Text>) {
   router.write("POST /workers", enroll)
@@ -53,9 +53,9 @@ fn list(_: Maintainer, request: Request, wanted: Wanted) -> Listing<WorkerView> 
   })
 }
 
-// The row stays, since seeds and failures name the worker. Its finds and claims go, since its word
-// no longer counts. There may be too many for one change, so the key is ended first. That alone
-// stops its other runs from counting.
+// The row stays, since seeds and failures name the worker. Its finds, claims and trims go, since
+// its word no longer counts. There may be too many for one change, so the key is ended first. That
+// alone stops its other runs from counting.
 fn revoke(caller: Maintainer, request: Request, id: Str) -> Response {
   response = database.write(request, caller, (state, _) => {
     worker = error.found(state.workers.get(id))
@@ -68,10 +68,13 @@ fn revoke(caller: Maintainer, request: Request, id: Str) -> Response {
   response
 }
 
-// Drops a worker's claims and a batch of its finds. Returns true if there may be more.
+// Drops a worker's claims, and a batch each of its finds and trims. Returns true if there may be
+// more.
 fn drop_some_work(edit state: State, id: Str) -> Bool {
   for key in state.claims.all_with_key(it => it.worker, id).keys() { state.claims.remove(key) }
-  batch = state.candidates.all_by(it => it.finder).under(id).limit(finds_per_change).keys()
-  for key in batch { state.candidates.remove(key) }
-  batch.size == finds_per_change
+  finds = state.candidates.all_by(it => it.finder).under(id).limit(rows_per_change).keys()
+  for key in finds { state.candidates.remove(key) }
+  trims = state.trims.all_by(it => it.expiry).under(id).limit(rows_per_change).keys()
+  for key in trims { state.trims.remove(key) }
+  finds.size == rows_per_change or trims.size == rows_per_change
 }

@@ -1,0 +1,143 @@
+import tasks
+import server/scenarios { TestClient, wait }
+import ./scenes {
+  add_build, add_seed, add_starter, ask_for_trim, finish_check, maintainer, new_worker, run_check,
+  start_check, with_server, worker_id,
+}
+
+with scenarios
+
+// Each letter is one operation.
+fn spelled(letters: Str) -> List<Text> { letters.words().map(letter => Text(letter)) }
+
+// Has two new workers confirm a maintainer's sequence, and returns the seed's id.
+fn admit(letters: Str, branches: List<Int>) -> Text {
+  id = add_starter("v1", spelled(letters))
+  expect run_check(new_worker("first"), "v1", branches) == "awaiting_second_run"
+  expect run_check(new_worker("second"), "v1", branches) == "admitted"
+  id
+}
+
+// Plays a scene with Ann, Bo, Cy and the id of seed S, which keeps 3 and 4.
+fn with_two_seeds(
+  scene: fn(TestClient, TestClient, TestClient, Text),
+  turn_within: Int = 1_000,
+  rest_after: Int = 1_000,
+) {
+  with_server(() => {
+    add_build("v1", turn_within, rest_after)
+    (ann, bo, cy) = (new_worker("ann"), new_worker("bo"), new_worker("cy"))
+    _ = admit("x", [1, 2])
+    scene(ann, bo, cy, admit("a b c d", [1, 2, 3, 4]))
+  })
+}
+
+// Returns the trim's id.
+fn expect_given(worker: TestClient, seed: Str) -> Text {
+  given = ask_for_trim(worker, "v1")
+  expect given.status() == 201 and given.text_at("seed") == seed
+  given.text_at("id")
+}
+
+fn expect_no_trim(worker: TestClient) { expect ask_for_trim(worker, "v1").status() == 204 }
+
+fn shown(field: Str) -> Int { maintainer().get("/builds/v1").int_at(field) }
+
+fn revoke(name: Str) {
+  expect maintainer().delete("/workers/{worker_id(name)}").status() == 204
+}
+
+test "a trim has its seed, the branches that it keeps and a capped budget, and isn't a turn" {
+  with_two_seeds((ann, bo, _, s) => {
+    given = ask_for_trim(ann, "v1")
+    expect given.text_at("seed") == s and given.json_at("operations") == `["a","b","c","d"]`
+    expect given.json_at("keep") == "[3,4]" and given.int_at("budget") == 50
+    expect given.is_time_near("expires_at", 1h)
+    expect_no_trim(bo)
+    expect shown("claims") == 0 and maintainer().get("/builds/v1/seeds/{s}").int_at("turns") == 0
+
+    _ = admit("p q", [70_000, 9, 1, 256])
+    capped = ask_for_trim(bo, "v1", budget: 10_001)
+    expect capped.json_at("keep") == "[9,256,70000]" and capped.int_at("budget") == 10_000
+  })
+}
+
+test "the longest seed is trimmed first, and is handed out again once its trim expires" {
+  with_two_seeds((ann, bo, _, s) => {
+    (u, v) = (admit("p q r s", [6]), admit("k l m n o", [7]))
+    for seed in [v, s, u] { _ = expect_given(ann, seed) }
+    expect_no_trim(ann)
+
+    wait(59m)
+    expect_no_trim(bo)
+    wait(61s)
+    _ = expect_given(bo, v)
+    _ = expect_given(ann, s)
+  })
+}
+
+test "of two equally long seeds, the older is the one that was admitted first, not queued first" {
+  with_server(() => {
+    add_build("v1")
+    (ann, bo) = (new_worker("ann"), new_worker("bo"))
+    ids = ["a b", "c d"].map(letters => add_starter("v1", spelled(letters)))
+    for i in 0..2 { _ = run_check(ann, "v1", [i]) }
+    for _ in ids { _ = start_check(bo, "v1") }
+    for i in reverse 0..2 { _ = finish_check(bo, "v1", ids[i], [i]) }
+    for id in reverse ids { _ = expect_given(ann, id) }
+  })
+}
+
+test "a retired seed isn't trimmed, and nor is any in a full build" {
+  with_two_seeds(turn_within: 2, scene: (ann, _, _, s) => {
+    expect_no_trim(ann)
+    _ = maintainer().patch("/builds/v1", `{"turn_within":4}`)
+    _ = admit("y", [3, 4, 5])
+    expect maintainer().get("/builds/v1/seeds/{s}").text_at("status") == "retired"
+    expect_no_trim(ann)
+  })
+}
+
+test "only a worker is given a trim, in an open build, and loses it when it's revoked" {
+  with_two_seeds((ann, bo, cy, s) => {
+    expect ask_for_trim(maintainer(), "v1").status() == 403
+    expect ask_for_trim(ann, "v2").status() == 404
+    _ = expect_given(ann, s)
+    revoke("ann")
+    _ = expect_given(bo, s)
+    _ = maintainer().patch("/builds/v1", `{"is_open":false}`)
+    expect ask_for_trim(cy, "v1").text_at("error") == "build_closed"
+  })
+}
+
+test "workers that ask at once are given different seeds, and a retry gets the same one" {
+  with_two_seeds((ann, bo, cy, s) => {
+    u = admit("p q", [6])
+    workers = [ann, bo, cy].map(worker => worker.with_header("idempotency-key", "k"))
+    replies = simulate(only: [], () => tasks.map_index(3, i => ask_for_trim(workers[i], "v1")))
+    given = replies.filter(reply => reply.status() != 204).map(reply => reply.text_at("seed"))
+    expect given.sorted() == [s, u]
+    for i, worker in workers { expect ask_for_trim(worker, "v1").body == replies[i].body }
+  })
+}
+
+test "a worker may hold 100 trims in each build, until they expire" {
+  set_time_limit(120s)
+  with_two_seeds((ann, bo, cy, _) => {
+    for branch in 10..110 {
+      _ = add_starter("v1", spelled("a b"))
+      for worker in [bo, cy] { _ = run_check(worker, "v1", [branch]) }
+    }
+
+    for _ in 0..100 { expect ask_for_trim(ann, "v1").status() == 201 }
+    refused = ask_for_trim(ann, "v1")
+    expect refused.status() == 429 and refused.text_at("error") == "too_many_trims"
+    expect ask_for_trim(bo, "v1").status() == 201
+    add_build("v10")
+    _ = add_seed("v10", 2, [1])
+    expect ask_for_trim(ann, "v10").status() == 201
+
+    wait(1h)
+    expect ask_for_trim(ann, "v1").status() == 201
+  })
+}
