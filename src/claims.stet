@@ -56,17 +56,17 @@ fn claim_seed(caller: SignedIn<Text>, request: Request, build: Str, new: NewClai
 pub data Find is Json { operations: Sequence, branches: Reached }
 
 // Other writers wait while a report's branches are looked up, so their total is limited too.
-type Finds = List<Find>
+pub type Finds = List<Find>
   where it.size <= 100 and it.sum(find => find.branches.size) <= 200_000,
     "must be at most 100 finds, with at most 200,000 branches in all"
 
-type Failures = List<Failure> where it.size <= 100
-type Effort = Int where it >= 0
+pub type Failures = List<Failure> where it.size <= 100
+pub type Effort = Int where it >= 0
 pub data Report is Json { effort: Effort, finds: Finds = [], failures: Failures = [] }
 
-type Outcome = queued | nothing_new | too_many_waiting
-data FindReceipt is Json { outcome: Outcome, id: Text? = none }
-data Receipt is Json { finds: List<FindReceipt> }
+pub type Outcome = queued | nothing_new | too_many_waiting
+pub data FindReceipt is Json { outcome: Outcome, id: Text? = none }
+pub data Receipt is Json { finds: List<FindReceipt> }
 
 fn report(caller: SignedIn<Text>, request: Request, build: Str, id: Int, sent: Report) -> Response {
   claim before Run.new(_, reached) {
@@ -82,11 +82,11 @@ fn report(caller: SignedIn<Text>, request: Request, build: Str, id: Int, sent: R
     state.claims.remove((build, id))
     schedule.record_effort(edit state, build, claimed.seed, sent.effort)
     record_failures(edit state, build, worker, sent.failures, tx.now)
-    http.json_of(200, take_finds(edit state, edit tx, build, claimed, sent.finds))
+    http.json_of(200, take_finds(edit state, edit tx, build, worker, claimed.seed, sent.finds))
   })
 }
 
-fn record_failures(edit state: State, build: Str, worker: Str, sent: [Failure], now: Moment) {
+pub fn record_failures(edit state: State, build: Str, worker: Str, sent: [Failure], now: Moment) {
   claim every key: Key {
     key.0 == build or state.failures.row(key) == (old state).failures.row(key)
   }
@@ -100,11 +100,12 @@ fn record_failures(edit state: State, build: Str, worker: Str, sent: [Failure], 
 
 // A project with two workers has nobody to make a third run. So that it doesn't clog, each find
 // that's over the worker's limit replaces one that is waiting for that.
-fn take_finds(
+pub fn take_finds(
   edit state: State,
   edit tx: Tx,
   build: Str,
-  claimed: OpenClaim,
+  worker: Str,
+  parent: Str,
   finds: [Find],
 ) -> Receipt {
   claim every key: Key {
@@ -112,16 +113,16 @@ fn take_finds(
       key.0 == build
         and if state.candidates.row(key) is some(added) {
           (old state).candidates.row(key) is none
-            and added.parent == claimed.seed
+            and added.parent == parent
             and added.second_run is none
         }
     }
   }
 
-  replaceable = awaiting_third_run(state, build, claimed.worker)
+  replaceable = awaiting_third_run(state, build, worker)
   limit = max_waiting_finds + replaceable.size
-  receipt = queue_finds(edit state, edit tx, build, claimed, finds, limit)
-  excess = waiting_finds(state, build, claimed.worker) - max_waiting_finds
+  receipt = queue_finds(edit state, edit tx, build, worker, parent, finds, limit)
+  excess = waiting_finds(state, build, worker) - max_waiting_finds
   for key in replaceable.first_items(max(excess, 0)) { state.candidates.remove(key) }
   receipt
 }
@@ -151,7 +152,8 @@ fn queue_finds(
   edit state: State,
   edit tx: Tx,
   build: Str,
-  claimed: OpenClaim,
+  worker: Str,
+  parent: Str,
   finds: [Find],
   limit: Int,
 ) -> Receipt {
@@ -160,13 +162,13 @@ fn queue_finds(
       or (key.0 == build
         and (old state).candidates.row(key) is none
         and state.candidates.row(key) is some(added)
-        and added.parent == claimed.seed
+        and added.parent == parent
         and added.second_run is none)
   }
 
   var receipts = List<FindReceipt>()
   for find in finds {
-    receipts.push(queue_find(edit state, edit tx, build, claimed, find, limit))
+    receipts.push(queue_find(edit state, edit tx, build, worker, parent, find, limit))
   }
 
   Receipt { finds: receipts }
@@ -176,7 +178,8 @@ fn queue_find(
   edit state: State,
   edit tx: Tx,
   build: Str,
-  claimed: OpenClaim,
+  worker: Str,
+  parent: Str,
   find: Find,
   limit: Int,
 ) -> FindReceipt {
@@ -184,14 +187,14 @@ fn queue_find(
     return FindReceipt { outcome: :nothing_new }
   }
 
-  if waiting_finds(state, build, claimed.worker) >= limit {
+  if waiting_finds(state, build, worker) >= limit {
     return FindReceipt { outcome: :too_many_waiting }
   }
 
   id = tx.new_id()
   state.candidates.insert((build, id), Candidate {
     operations: find.operations,
-    parent: claimed.seed,
+    parent,
     first_run: Run(tx.user_id, sequences.distinct(find.branches)),
     ready_at: tx.now,
   })

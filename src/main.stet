@@ -33,7 +33,10 @@ claim before Run.new(_, branches) inside http.run_route {
   (any http.has_read<checks.CheckResult>(_, _, sent) returned _ {
     are_same(branches, sent.branches)
   })
-    or any http.has_read<claims.Report>(_, _, sent) returned _ {
+    or (any http.has_read<claims.Report>(_, _, sent) returned _ {
+      any find in sent.finds { are_same(branches, find.branches) }
+    })
+    or any http.has_read<trims.TrimReport>(_, _, sent) returned _ {
       any find in sent.finds { are_same(branches, find.branches) }
     }
 }

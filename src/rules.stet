@@ -61,19 +61,19 @@ pub State is saved_state.Stored {
     proved require one_build
 
     effort_reported = tx.keeps_rule(
-      "effort comes only from a report on one of that build's claims",
+      "effort comes only from a report on one of that build's claims or trims",
       effort_has_a_source(before, after, tx.user_id, tx.now),
     )
     proved require effort_reported
 
     finds_reported = tx.keeps_rule(
-      "a run comes only from a claim or a check in its own build",
+      "a run comes only from a claim, a trim or a check in its own build",
       runs_have_a_source(before, after, tx.user_id, tx.now),
     )
     proved require finds_reported
 
     failures_reported = tx.keeps_rule(
-      "a failure comes only from a claim or a check in its own build",
+      "a failure comes only from a claim, a trim or a check in its own build",
       failures_have_a_source(before, after, tx.user_id, tx.now),
     )
     proved require failures_reported
@@ -319,16 +319,36 @@ fn ends_claim_on(before: State, after: State, build: Str, seed: Str) -> Bool {
     and after.claims.all_old_rows(before.claims, open => open.seed == seed)
 }
 
+// The same for a report on a trim.
+fn is_trim_report(before: State, after: State, user: Str, now: Moment) -> Bool {
+  after.trims.size() == before.trims.size() - 1
+    and after.trims.all_changes(before.trims, (_, was, left) => {
+      left is none and was is some(open) and open.worker == user and now < open.expires_at
+    })
+}
+
+fn ends_trim_in(before: State, after: State, build: Str) -> Bool {
+  after.trims.count_under(build) < before.trims.count_under(build)
+}
+
+fn ends_trim_on(before: State, after: State, build: Str, seed: Str) -> Bool {
+  before.trims.has((build, seed)) and not after.trims.has((build, seed))
+}
+
 fn gains_a_variation(before: State, after: State, build: Str, parent: Str) -> Bool {
   gains_a_seed(before, after, build)
     and after.seeds.all_changes(before.seeds, (_, _, seed) => seed?.parent == parent)
 }
 
+// A trim's effort counts for its build, but never for its seed.
 fn effort_has_a_source(before: State, after: State, user: Str, now: Moment) -> Bool {
   reports = is_report(before, after, user, now)
+  reports_trim = is_trim_report(before, after, user, now)
   in_builds = after.builds.all_changes(before.builds, (name, was, build) => {
     is_unchanged = (build?.effort else 0) == (was?.effort else 0)
-    is_unchanged or (reports and ends_claim_in(before, after, name))
+    is_unchanged
+      or (reports and ends_claim_in(before, after, name))
+      or (reports_trim and ends_trim_in(before, after, name))
   })
 
   in_builds and after.rotation.all_changes(before.rotation, ((build, id), was, standing) => {
@@ -352,6 +372,16 @@ fn runs_have_a_source(before: State, after: State, user: Str, now: Moment) -> Bo
   })
 
   if are_checks { return true }
+  if is_trim_report(before, after, user, now) {
+    return after.candidates.all_changes(before.candidates, ((build, _), was, changed) => {
+      find = changed else return ends_trim_in(before, after, build)
+      was is none
+        and find.second_run is none
+        and find.parent is some(parent)
+        and ends_trim_on(before, after, build, parent)
+    })
+  }
+
   is_report(before, after, user, now)
     and after.candidates.all_changes(before.candidates, ((build, _), was, changed) => {
       find = changed else return ends_claim_in(before, after, build)
@@ -395,9 +425,11 @@ fn ends_check_in(before: State, after: State, build: Str, user: Str) -> Bool {
 
 fn failures_have_a_source(before: State, after: State, user: Str, now: Moment) -> Bool {
   reports = is_report(before, after, user, now)
+  reports_trim = is_trim_report(before, after, user, now)
   after.failures.all_changes(before.failures, ((build, _), _, group) => {
     group is none
       or (reports and ends_claim_in(before, after, build))
+      or (reports_trim and ends_trim_in(before, after, build))
       or ends_check_in(before, after, build, user)
   })
 }

@@ -81,15 +81,18 @@ fn rarest_count(state: State, build: Str, branches: [BranchId]) -> Int {
   counts.min() else panic("a seed has at least one branch")
 }
 
+pub fn record_build_effort(edit state: State, build: Str, effort: Int) {
+  current = state.build(build)
+  state.builds.put(build, Build { ..current, effort: current.effort + effort })
+}
+
 // Counts the effort that a worker has spent on a seed, and rests the seed if that's enough. A find
 // doesn't count as a yield until it's admitted, so a worker can't keep a seed awake by itself.
 pub fn record_effort(edit state: State, build: Str, id: Str, effort: Int) {
-  current = state.build(build)
-  state.builds.put(build, Build { ..current, effort: current.effort + effort })
-
+  record_build_effort(edit state, build, effort)
   var standing = state.rotation.get((build, id)) else return  // It was retired in the meantime.
   standing.fruitless_effort += effort
-  standing.is_resting = standing.fruitless_effort >= current.rest_after
+  standing.is_resting = standing.fruitless_effort >= state.build(build).rest_after
   state.rotation.put((build, id), standing)
 }
 

@@ -121,17 +121,22 @@ pub data Standing {
   turns: Int = 0,
   fruitless_effort: Int = 0,  // spent on it since one of its variations was last admitted
   is_resting: Bool = false,
+  // the workers that have reported a trim of it, until they're revoked
+  trimmed_by: List<Text> = [],
 
   // These two are 0 in an older release's rows, until upgrade.stet has filled them in.
   length: Size = 0,  // its number of operations
   rank: Int = 0,     // how many seeds its build admitted before it
 }
 
+const max_trimmers = 2  // for each seed
+
 pub data StandingIndexes {
   due: store.Index<(Text, Int)>,
   line: store.Index<(Text, Int, Int)>,       // by build, with resting seeds last, and then by place
   operations: store.Index<Text>,             // by build, with each seed's length as its amount
   trimmable: store.Index<(Text, Int, Int)>,  // by build, longest first, and then oldest first
+  trimmer: store.Index<Text>,
 }
 
 pub StandingIndexes is store.Indexes<Key, Standing> {
@@ -139,7 +144,12 @@ pub StandingIndexes is store.Indexes<Key, Standing> {
     @due.add_unique((key.0, standing.due))
     @line.add((key.0, if standing.is_resting { 1 } else { 0 }, standing.place))
     @operations.add_amount(key.0, standing.length)
-    if standing.length >= 2 { @trimmable.add((key.0, -standing.length, standing.rank)) }
+    for worker in standing.trimmed_by { @trimmer.add(worker) }
+
+    // In time most seeds have had all their trims, and asking for one mustn't have to pass them.
+    if standing.length >= 2 and standing.trimmed_by.size < max_trimmers {
+      @trimmable.add((key.0, -standing.length, standing.rank))
+    }
   }
 }
 
@@ -163,10 +173,14 @@ ClaimIndexes is store.Indexes<(Text, Int), OpenClaim> {
 // An expired one stays until the seed's next trim takes its place.
 pub data OpenTrim { id: Text, worker: Text, budget: Int, expires_at: Moment }
 
-pub data TrimIndexes { expiry: store.Index<(Text, Text, Moment)> }  // by worker and build
+pub data TrimIndexes {
+  id: store.Index<Key>,
+  expiry: store.Index<(Text, Text, Moment)>,  // by worker and build
+}
 
 TrimIndexes is store.Indexes<Key, OpenTrim> {
   fn add_keys(edit self, key: Key, open: OpenTrim) {
+    @id.add_unique((key.0, open.id))
     @expiry.add((open.worker, key.0, open.expires_at))
   }
 }

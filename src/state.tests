@@ -301,6 +301,27 @@ test "a seed is credited only with the effort and finds of its own claim" {
   expect broken_by_report([("v1", 1)], kind, "v1", seed: "t").contains(kind.rule)
 }
 
+// The same as broken_by_report, but Ann ends the trims of these seeds.
+fn broken_by_trim_report(ended: [Key], kind: Yield, build: Str, seed: Str = "s") -> Text {
+  broken_by("ann", state => {
+    for key in ended { state.trims.remove(key) }
+    kind.record(edit state, build, seed)
+  }, state_with_claims())
+}
+
+test "a trim's effort, finds and failures go only to the build of the one live trim that's ended" {
+  kind = each(Yield.effort, :find, :failure)
+  expect broken_by_trim_report([("v1", "s")], kind, "v1") == ""
+  expect broken_by_trim_report([("v1", "s")], kind, "v2").contains(kind.rule)
+  expect broken_by_trim_report([("v1", "s"), ("v2", "s")], kind, "v2").contains(kind.rule)
+  expect broken_by_trim_report([("v1", "t")], kind, "v1", seed: "t").contains(kind.rule)
+}
+
+test "a trim's finds are credited only to its seed, and its effort to none" {
+  (kind, seed) = each((Yield.find, "t"), (Yield.seed_effort, "s"))
+  expect broken_by_trim_report([("v1", "s")], kind, "v1", seed).contains(kind.rule)
+}
+
 test "an admission clears the effort of no seed but its parent" {
   (woken, is_allowed) = each(("s", true), ("t", false))
   var before = state_with_claims()

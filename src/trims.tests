@@ -1,3 +1,4 @@
+import json
 import tasks
 import server/scenarios { TestClient, wait }
 import ./scenes {
@@ -41,6 +42,10 @@ fn expect_given(worker: TestClient, seed: Str) -> Text {
 
 fn expect_no_trim(worker: TestClient) { expect ask_for_trim(worker, "v1").status() == 204 }
 
+fn report_nothing(worker: TestClient, id: Str, effort: Int = 4) -> scenarios.Reply {
+  worker.post("/builds/v1/trims/{id}", json.object().put("effort", effort).finish())
+}
+
 fn shown(field: Str) -> Int { maintainer().get("/builds/v1").int_at(field) }
 
 fn revoke(name: Str) {
@@ -65,14 +70,16 @@ test "a trim has its seed, the branches that it keeps and a capped budget, and i
 test "the longest seed is trimmed first, and is handed out again once its trim expires" {
   with_two_seeds((ann, bo, _, s) => {
     (u, v) = (admit("p q r s", [6]), admit("k l m n o", [7]))
-    for seed in [v, s, u] { _ = expect_given(ann, seed) }
+    ids = [v, s, u].map(seed => expect_given(ann, seed))
     expect_no_trim(ann)
 
     wait(59m)
     expect_no_trim(bo)
     wait(61s)
+    expect report_nothing(ann, ids[0]).status() == 404
     _ = expect_given(bo, v)
-    _ = expect_given(ann, s)
+    expect report_nothing(ann, expect_given(ann, s)).status() == 200
+    expect report_nothing(ann, ids[0]).status() == 404
   })
 }
 
@@ -104,8 +111,9 @@ test "only a worker is given a trim, in an open build, and loses it when it's re
     expect ask_for_trim(ann, "v2").status() == 404
     _ = expect_given(ann, s)
     revoke("ann")
-    _ = expect_given(bo, s)
+    id = expect_given(bo, s)
     _ = maintainer().patch("/builds/v1", `{"is_open":false}`)
+    expect report_nothing(bo, id).text_at("error") == "build_closed"
     expect ask_for_trim(cy, "v1").text_at("error") == "build_closed"
   })
 }
@@ -121,7 +129,7 @@ test "workers that ask at once are given different seeds, and a retry gets the s
   })
 }
 
-test "a worker may hold 100 trims in each build, until they expire" {
+test "a worker may hold 100 trims in each build, until they are reported or expire" {
   set_time_limit(120s)
   with_two_seeds((ann, bo, cy, _) => {
     for branch in 10..110 {
@@ -129,15 +137,58 @@ test "a worker may hold 100 trims in each build, until they expire" {
       for worker in [bo, cy] { _ = run_check(worker, "v1", [branch]) }
     }
 
-    for _ in 0..100 { expect ask_for_trim(ann, "v1").status() == 201 }
+    ids = List.filled_by(100, _ => ask_for_trim(ann, "v1").text_at("id"))
     refused = ask_for_trim(ann, "v1")
     expect refused.status() == 429 and refused.text_at("error") == "too_many_trims"
-    expect ask_for_trim(bo, "v1").status() == 201
+    bos = ask_for_trim(bo, "v1").text_at("id")
     add_build("v10")
     _ = add_seed("v10", 2, [1])
     expect ask_for_trim(ann, "v10").status() == 201
 
+    _ = report_nothing(ann, ids[0])
+    _ = report_nothing(bo, bos)
+    expect List.filled_by(2, _ => ask_for_trim(ann, "v1").status()) == [201, 429]
     wait(1h)
     expect ask_for_trim(ann, "v1").status() == 201
+  })
+}
+
+test "a trim is reported once, as a claim is, but its effort doesn't rest its seed" {
+  with_two_seeds(rest_after: 10, scene: (ann, bo, _, s) => {
+    add_build("v10")
+    id = expect_given(ann, s)
+    expect report_nothing(bo, id).status() == 404
+    expect ann.post("/builds/v10/trims/{id}", `{"effort":1}`).status() == 404
+    expect report_nothing(ann, id, effort: 51).text_at("error") == "over_budget"
+
+    body = `{"effort":50,"failures":[{"operations":["a"],"location":"dir.c:88"}],`
+      + `"finds":[{"operations":["a","z"],"branches":[1,8]}]}`
+    receipt = ann.post("/builds/v1/trims/{id}", body)
+    expect receipt.text_at("finds.0.outcome") == "queued" and not receipt.contains("trimmed")
+    expect ann.post("/builds/v1/trims/{id}", body).status() == 404
+    expect shown("effort") == 50
+    expect maintainer().get("/builds/v1/failures").int_at("items.0.count") == 1
+    seed = maintainer().get("/builds/v1/seeds/{s}")
+    expect seed.text_at("status") == "active"
+    expect seed.int_at("turns") == 0 and seed.int_at("fruitless_effort") == 0
+
+    expect run_check(bo, "v1", [1, 8]) == "admitted"
+    expect maintainer().get("/builds/v1/seeds/{receipt.text_at("finds.0.id")}").text_at("parent")
+      == s
+  })
+}
+
+test "a seed gets one report from each of two workers, not counting those that are revoked" {
+  revoked = each("ann", "bo")
+  with_two_seeds((ann, bo, cy, s) => {
+    _ = report_nothing(ann, expect_given(ann, s))
+    expect_no_trim(ann)
+    _ = report_nothing(bo, expect_given(bo, s))
+    expect_no_trim(cy)
+
+    revoke(revoked)
+    expect_no_trim(if revoked == "ann" { bo } else { ann })
+    _ = report_nothing(cy, expect_given(cy, s))
+    expect_no_trim(new_worker("di"))
   })
 }

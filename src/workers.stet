@@ -68,13 +68,18 @@ fn revoke(caller: Maintainer, request: Request, id: Str) -> Response {
   response
 }
 
-// Drops a worker's claims, and a batch each of its finds and trims. Returns true if there may be
-// more.
+// Drops a worker's claims, and a batch each of its finds, open trims and reported trims. Returns
+// true if there may be more.
 fn drop_some_work(edit state: State, id: Str) -> Bool {
   for key in state.claims.all_with_key(it => it.worker, id).keys() { state.claims.remove(key) }
   finds = state.candidates.all_by(it => it.finder).under(id).limit(rows_per_change).keys()
   for key in finds { state.candidates.remove(key) }
   trims = state.trims.all_by(it => it.expiry).under(id).limit(rows_per_change).keys()
   for key in trims { state.trims.remove(key) }
-  finds.size == rows_per_change or trims.size == rows_per_change
+  trimmed = state.rotation.all_with_key(it => it.trimmer, id).limit(rows_per_change).keys()
+  for key in trimmed {
+    _ = state.rotation.update(key, standing => standing.trimmed_by.retain(worker => worker != id))
+  }
+
+  [finds.size, trims.size, trimmed.size].has(rows_per_change)
 }
