@@ -14,15 +14,17 @@ pub fn has_new_branch(state: State, build: Str, branches: [BranchId]) -> Bool {
 }
 
 // Adds a seed, and retires those that it makes redundant. Fails if the build is full.
-pub fn admit(edit state: State, build: Str, id: Str, seed: Seed) {
+pub fn admit(edit state: State, build: Str, id: Str, seed: Seed, is_trim: Bool = false) {
   claim if succeeds and has_new_branch(old state, build, seed.branches) {
     if (old state).is_compact() { state.is_compact() }
   }
 
+  is_gain = has_new_branch(state, build, seed.branches)
+  counted = already_counted(state, build, seed, is_trim)
   schedule.enter(edit state, build, id, seed.operations.size)
   state.add_seed(build, id, seed)
   if seed.parent is some(parent) { schedule.record_yield(edit state, build, parent) }
-  displaced = cover(edit state.branches, build, id, seed)
+  displaced = cover(edit state.branches, build, id, seed, counted)
   prove if has_new_branch(old state, build, seed.branches) { is_keeper(state.branches, build, id) }
   prove every name: Text, other: Text {
     if is_keeper((old state).branches, name, other) {
@@ -31,7 +33,17 @@ pub fn admit(edit state: State, build: Str, id: Str, seed: Seed) {
   }
 
   retire_unneeded(edit state.rotation, state.branches, build, displaced)
-  add_milestone(edit state, build, id, seed.admitted_at)
+  if is_gain { add_milestone(edit state, build, id, seed.admitted_at) }
+}
+
+// A trim takes its parent's place in `seed_count`, or trimming would make rare branches look
+// common.
+fn already_counted(state: State, build: Str, seed: Seed, is_trim: Bool) -> Set<BranchId> {
+  if is_trim and seed.parent is some(parent) {
+    Set.of(state.seed(build, parent).branches)
+  } else {
+    Set()
+  }
 }
 
 fn add_milestone(edit state: State, build: Str, seed: Str, at: Moment) {
@@ -41,7 +53,13 @@ fn add_milestone(edit state: State, build: Str, seed: Str, at: Moment) {
 }
 
 // Records the seed's branches, and returns the ids of the seeds that it took a branch from.
-fn cover(edit branches: BranchTable, build: Str, id: Str, seed: Seed) -> Set<Text> {
+fn cover(
+  edit branches: BranchTable,
+  build: Str,
+  id: Str,
+  seed: Seed,
+  counted: Set<BranchId>,
+) -> Set<Text> {
   claim records(old branches, branches, build, id, seed.operations.size, seed.branches)
   claim lists_losers(old branches, branches, build, result)
 
@@ -53,7 +71,7 @@ fn cover(edit branches: BranchTable, build: Str, id: Str, seed: Seed) -> Set<Tex
 
     var row = branches.get((build, branch))
       else Branch { keeper: id, keeper_length: length, seed_count: 0 }
-    row.seed_count += 1
+    if not counted.has(branch) { row.seed_count += 1 }
     if length < row.keeper_length {
       displaced.add(row.keeper)
       row.keeper = id

@@ -1,4 +1,4 @@
-import ./tables { admit_seed, collection, new_state }
+import ./tables { admit_seed, admit_trim, collection, new_state, seed_of }
 
 test "a seed is retired once shorter ones cover all of it between them" {
   var state = new_state()
@@ -25,6 +25,30 @@ test "of two equally long seeds, the older counts as the shorter" {
   admit_seed(edit state, "b", 3, [1, 3])
   admit_seed(edit state, "c", 2, [3, 4])
   expect collection(state) == ["a", "c"]
+}
+
+fn seed_counts(state: State) -> List<Int> {
+  state.branches.all().values().map(row => row.seed_count)
+}
+
+test "a trim counts only on branches that its parent didn't reach, and a variation on all" {
+  var state = new_state()
+  admit_seed(edit state, "t", 1, [1, 2])
+  admit_seed(edit state, "s", 4, [1, 3])
+  admit_trim(edit state, "s2", "s", 3, [1, 2, 3, 4])
+  expect collection(state) == ["s2", "t"] and seed_counts(state) == [2, 2, 1, 1]
+  admit_trim(edit state, "s3", "s2", 2, [2, 3, 4])
+  expect collection(state) == ["s3", "t"] and seed_counts(state) == [2, 2, 1, 1]
+  admit(edit state, "v1", "v", Seed { ..seed_of(2, [3, 5]), parent: "s3" })
+  expect seed_counts(state) == [2, 2, 2, 1, 1]
+}
+
+test "a trim adds a milestone only if it covers a new branch" {
+  var state = new_state()
+  admit_seed(edit state, "s", 4, [1])
+  admit_trim(edit state, "s2", "s", 3, [1])
+  admit_trim(edit state, "s3", "s2", 2, [1, 2])
+  expect state.milestones.all().values().map(point => copy point.seed) == ["s", "s3"]
 }
 
 type Length = Int where 1 <= it <= 4

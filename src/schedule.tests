@@ -1,7 +1,7 @@
 import ./corpus
 import ./sequences
 import ./state { Build }
-import ./tables { admit_seed, collection, new_state }
+import ./tables { admit_seed, admit_trim, collection, new_state }
 
 // Makes this many claims, and returns the seed that each got.
 fn take_turns(edit state: State, count: Size) -> List<Text> {
@@ -31,6 +31,15 @@ test "turns are shared in proportion to how rare each seed's rarest branch is" {
   given = take_turns(edit state, 130)
   expect given.count(id => id == "common") == 10
   for branch in 1..=3 { expect given.count(id => id == "rare{branch}") == 40 }
+}
+
+test "a seed that has been trimmed keeps its share of turns" {
+  var state = new_state()
+  admit_seed(edit state, "whole", 3, [1])
+  admit_seed(edit state, "long", 3, [2])
+  admit_trim(edit state, "shorter", "long", 2, [2])
+  admit_trim(edit state, "shortest", "shorter", 1, [2])
+  expect take_turns(edit state, 20).count(id => id == "shortest") == 10
 }
 
 test "an unfavored seed still gets its turn within the set number of claims" {

@@ -102,7 +102,7 @@ pub data Seed {
 pub data Branch {
   keeper: Text,
   keeper_length: Int,
-  seed_count: Int,  // how many admitted seeds reach it, including retired ones
+  seed_count: Int,  // how many seeds reach it, retired or not, apart from trims of those that did
 }
 
 pub data BranchIndexes { keeper: store.Index<Key> }
@@ -153,8 +153,8 @@ pub StandingIndexes is store.Indexes<Key, Standing> {
   }
 }
 
-// A build's totals just after a seed was admitted. Its key is the build and its number of covered
-// branches, which every admission raises.
+// A build's totals just after a seed with a new branch was admitted. Its key is the build and its
+// number of covered branches.
 pub data Milestone { at: Moment, seed: Text, seeds: Int, claims: Int, effort: Int }
 
 // A claim that hasn't been reported. Its key is its build and its number.

@@ -28,3 +28,7 @@ pub fn admit_seed(edit into: State, id: Str, length: Size, branches: List<Branch
 pub fn collection(of: State) -> List<Text> {
   of.rotation.all().under("v1").keys().map(key => copy key.1)
 }
+
+pub fn admit_trim(edit into: State, id: Str, parent: Str, length: Size, branches: List<BranchId>) {
+  corpus.admit(edit into, "v1", id, Seed { ..seed_of(length, branches), parent }, is_trim: true)
+}
