@@ -72,7 +72,9 @@ fn drop_hopeless(edit state: State, build: Str, worker: Str, now: Moment) {
 }
 
 // It takes two runs with nothing new to give up on a candidate, unless one of them is its finder's.
+// A trim needs nothing new.
 fn is_hopeless(state: State, build: Str, candidate: Candidate) -> Bool {
+  if candidate.is_trim { return false }
   first = candidate.first_run else return false
   if not first.is_overtaken(state, build) { return false }
   candidate.parent is not none
@@ -164,11 +166,13 @@ fn requeue_or_drop(
   run: Run,
   now: Moment,
 ) -> Outcome {
-  // It's dropped at its third run, or once its finder's run or both of its runs have nothing new.
+  // It's dropped at its third run, or once its finder's run or both of its runs have nothing new,
+  // unless it's a trim.
   claim if candidate.first_run is some(first) {
     (result == :nothing_new)
       == (candidate.second_run is not none
-        or (first.has_nothing_new(old state, build)
+        or (not candidate.is_trim
+          and first.has_nothing_new(old state, build)
           and (candidate.parent is not none or run.has_nothing_new(old state, build))))
   }
 
@@ -198,14 +202,14 @@ fn admit_if_agreed(
   // A candidate is admitted exactly when this run agrees with an earlier one.
   claim if succeeds {
     result
-      == (run.agrees_with(candidate.first_run, old state, build)
-        or run.agrees_with(candidate.second_run, old state, build))
+      == (run.agrees_with(candidate.first_run, old state, build, candidate.trimmed_seed())
+        or run.agrees_with(candidate.second_run, old state, build, candidate.trimmed_seed()))
   }
 
   // Its seed then comes from the first run that agrees.
   claim if succeeds and result {
     state.seeds.row((build, id)) is some(added)
-      and if run.agrees_with(candidate.first_run, old state, build) {
+      and if run.agrees_with(candidate.first_run, old state, build, candidate.trimmed_seed()) {
         is_shared_by(added, candidate.first_run, run)
       } else {
         is_shared_by(added, candidate.second_run, run)
@@ -223,8 +227,9 @@ fn admit_if_agreed(
   // on them would let the worker test one guess after another.
   schedule.refuse_if_full(state, build)
 
-  agreement = run.agreement(candidate.first_run, state, build)
-    else run.agreement(candidate.second_run, state, build)
+  trimmed = candidate.trimmed_seed()
+  agreement = run.agreement(candidate.first_run, state, build, trimmed)
+    else run.agreement(candidate.second_run, state, build, trimmed)
     else return false
 
   seed = Seed {
@@ -236,7 +241,7 @@ fn admit_if_agreed(
     admitted_at: now,
   }
 
-  corpus.admit(edit state, build, id, seed)
+  corpus.admit(edit state, build, id, seed, trimmed is not none)
   true
 }
 

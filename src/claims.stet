@@ -127,6 +127,14 @@ pub fn take_finds(
   receipt
 }
 
+// The same for one more find. Returns false if the worker is at its limit, with none to replace.
+pub fn make_room(edit state: State, build: Str, worker: Str) -> Bool {
+  if waiting_finds(state, build, worker) < max_waiting_finds { return true }
+  replaceable = awaiting_third_run(state, build, worker)
+  state.candidates.remove(replaceable.first() else return false)
+  true
+}
+
 fn waiting_finds(state: State, build: Str, worker: Str) -> Int {
   state.candidates.count_by(it => it.finder, (worker, build))
 }

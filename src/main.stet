@@ -28,7 +28,7 @@ claim before State.add_seed(_, build, id, seed) inside http.run_route {
     and any http.has_read<checks.CheckResult>(_, _, sent) returned _ { sent.confirms(seed) }
 }
 
-// A run has exactly the branches that its request listed, as a check's result or as a find.
+// A run has exactly the branches that its request listed, as a check's result, a find or a trim.
 claim before Run.new(_, branches) inside http.run_route {
   (any http.has_read<checks.CheckResult>(_, _, sent) returned _ {
     are_same(branches, sent.branches)
@@ -36,9 +36,7 @@ claim before Run.new(_, branches) inside http.run_route {
     or (any http.has_read<claims.Report>(_, _, sent) returned _ {
       any find in sent.finds { are_same(branches, find.branches) }
     })
-    or any http.has_read<trims.TrimReport>(_, _, sent) returned _ {
-      any find in sent.finds { are_same(branches, find.branches) }
-    }
+    or any http.has_read<trims.TrimReport>(_, _, sent) returned _ { sent.lists(branches) }
 }
 
 // It has each only once, so a worker can't change what half of them is by repeating some.

@@ -5,7 +5,7 @@ part of state
 pub State is saved_state.Stored {
   fn rules(before: State, after: State, edit tx: Tx) {
     confirmed = tx.keeps_rule(
-      "a seed is added only when a second worker confirms a new branch, and never changes",
+      "a seed is added only when a second worker confirms a new branch or a trim, and never changes",
       seeds_are_confirmed(before, after, tx.user_id),
     )
     proved require confirmed
@@ -22,6 +22,18 @@ pub State is saved_state.Stored {
     )
     proved require from_enrolled
 
+    loses_nothing = tx.keeps_rule(
+      "a trim is admitted only with every branch that its seed keeps",
+      trims_reach_what_is_kept(before, after),
+    )
+    proved require loses_nothing
+
+    real_trims = tx.keeps_rule(
+      "a waiting trim comes from a report on its seed, and is shorter",
+      waiting_trims_have_a_source(before, after, tx.user_id),
+    )
+    proved require real_trims
+
     own_runs = tx.keeps_rule(
       "a run is recorded only by the worker that made it",
       runs_are_first_hand(before, after, tx.user_id),
@@ -29,7 +41,7 @@ pub State is saved_state.Stored {
     proved require own_runs
 
     same_sequence = tx.keeps_rule(
-      "a candidate keeps its operations and its parent",
+      "a candidate keeps its operations, its parent and whether it's a trim",
       candidates_are_fixed(before, after),
     )
     proved require same_sequence
@@ -46,9 +58,12 @@ pub State is saved_state.Stored {
     )
     proved require kept
 
-    // Its proof needs each keeper's recorded length to be right, so it's at the end.
+    // The proofs of these two need each keeper's recorded length to be right, so they're at the
+    // end.
     to_shorter = branches_pass_to_shorter_seeds(before, after)
     tx.guard_rule("a branch passes only to a shorter seed", to_shorter)
+    shrinks = trims_shrink_the_collection(before, after)
+    tx.guard_rule("an admitted trim retires its seed, and is shorter", shrinks)
 
     stay_retired =
       tx.keeps_rule("a retired seed never comes back", only_new_seeds_enter(before, after))
@@ -167,7 +182,8 @@ fn seeds_are_confirmed(before: State, after: State, user: Str) -> Bool {
       and not candidate.was_run_by(user)
       and seed.operations == candidate.operations
       and (vouches_for(candidate.first_run, seed) or vouches_for(candidate.second_run, seed))
-      and seed.branches.any(branch => not before.branches.has((key.0, branch)))
+      and (candidate.trimmed_seed() is not none
+        or seed.branches.any(branch => not before.branches.has((key.0, branch))))
   })
 }
 
@@ -201,6 +217,47 @@ fn seeds_are_from_enrolled_workers(before: State, after: State) -> Bool {
     if seed.parent is none { return true }
     finder = before.candidates.get(key)?.first_run?.worker else return true
     before.has_key(finder)
+  })
+}
+
+// A seed has only branches that both of its runs reached, so both reached these.
+fn trims_reach_what_is_kept(before: State, after: State) -> Bool {
+  after.seeds.all_changes(before.seeds, (key, _, new_seed) => {
+    seed = new_seed else return true
+    parent = before.candidates.get(key)?.trimmed_seed() else return true
+    reached = Set.of(seed.branches)
+    before.branches
+      .all_with_key(it => it.keeper, (key.0, parent))
+      .keys()
+      .all(kept => reached.has(kept.1))
+  })
+}
+
+// The trim's seed leaves the collection, and nothing enters it but the trim, which is shorter.
+fn trims_shrink_the_collection(before: State, after: State) -> Bool {
+  after.seeds.all_changes(before.seeds, (key, _, new_seed) => {
+    seed = new_seed else return true
+    parent = before.candidates.get(key)?.trimmed_seed() else return true
+    before.rotation.has((key.0, parent))
+      and not after.rotation.has((key.0, parent))
+      and before.seed_length(key.0, parent) is some(length)
+      and seed.operations.size < length
+      and after.rotation.all_changes(
+        before.rotation,
+        (other, was, _) => was is not none or other == key,
+      )
+  })
+}
+
+fn waiting_trims_have_a_source(before: State, after: State, user: Str) -> Bool {
+  after.candidates.all_changes(before.candidates, ((build, _), was, now) => {
+    trim = now else return true
+    if was is not none or not trim.is_trim { return true }
+    parent = trim.parent else return false
+    ends_trim_on(before, after, build, parent)
+      and trim.first_run?.worker == user
+      and before.seed_length(build, parent) is some(length)
+      and trim.operations.size < length
   })
 }
 
@@ -242,14 +299,17 @@ fn drops_take_two_workers(before: State, after: State, user: Str) -> Bool {
     found = candidate.first_run else return true
     (found.worker == user and by_second)
       or not before.has_key(found.worker)
-      or found.branches.all(branch => before.branches.has((key.0, branch)))
+      or (not candidate.is_trim
+        and found.branches.all(branch => before.branches.has((key.0, branch))))
   })
 }
 
 fn candidates_are_fixed(before: State, after: State) -> Bool {
   after.candidates.all_changes(before.candidates, (_, was, now) => {
     (earlier, candidate) = (was else return true, now else return true)
-    candidate.operations == earlier.operations and candidate.parent == earlier.parent
+    candidate.operations == earlier.operations
+      and candidate.parent == earlier.parent
+      and candidate.is_trim == earlier.is_trim
   })
 }
 

@@ -20,12 +20,22 @@ pub spec fn Run.has_nothing_new(self, state: State, build: Str) -> Bool {
   }
 }
 
-// The two share an uncovered branch, and what they share is at least half of each one's branches.
-pub spec fn Run.agrees_with(self, earlier: Run?, state: State, build: Str) -> Bool {
+// What the two share is at least half of each one's branches, and includes an uncovered one. If
+// they're runs of a trim, it includes all that the trimmed seed keeps instead.
+pub spec fn Run.agrees_with(self, earlier: Run?, state: State, build: Str, trimmed: Text?) -> Bool {
   first = earlier else return false
   shared = first.branches.count(branch => @branches.has(branch))
-  2 * shared >= first.branches.size and 2 * shared >= @branches.size and any branch: BranchId {
-    first.reached(branch) and @reached(branch) and state.branches.row((build, branch)) is none
+  if 2 * shared < first.branches.size or 2 * shared < @branches.size { return false }
+  if trimmed is some(seed) {
+    is_keeper(state.branches, build, seed) and every branch: BranchId {
+      if state.branches.row((build, branch))?.keeper == seed {
+        first.reached(branch) and @reached(branch)
+      }
+    }
+  } else {
+    any branch: BranchId {
+      first.reached(branch) and @reached(branch) and state.branches.row((build, branch)) is none
+    }
   }
 }
 
@@ -41,8 +51,8 @@ pub fn Run.is_overtaken(self, state: State, build: Str) -> Bool {
 pub data Agreement { first_worker: Text, branches: List<BranchId> }
 
 // Returns none unless this run agrees with the earlier one.
-pub fn Run.agreement(self, earlier: Run?, state: State, build: Str) -> Agreement? {
-  claim (result is not none) == @agrees_with(earlier, state, build)
+pub fn Run.agreement(self, earlier: Run?, state: State, build: Str, trimmed: Text?) -> Agreement? {
+  claim (result is not none) == @agrees_with(earlier, state, build, trimmed)
   claim if result is some(found) {
     earlier is some(run)
       and found.first_worker == run.worker
@@ -58,6 +68,11 @@ pub fn Run.agreement(self, earlier: Run?, state: State, build: Str) -> Agreement
 
   // Without this, a worker could list every branch, and so confirm a sequence that it never ran.
   if shared.size * 2 < max(first.branches.size, @branches.size) { return none }
-  if shared.all(branch => state.branches.has((build, branch))) { return none }
+  if trimmed is some(seed) {
+    if not state.can_be_replaced(build, seed, shared) { return none }
+  } else if shared.all(branch => state.branches.has((build, branch))) {
+    return none
+  }
+
   Agreement { first_worker: first.worker, branches: shared }
 }

@@ -96,6 +96,17 @@ pub fn ask_for_trim(worker: TestClient, build: Str, budget: Int = 50) -> Reply {
 
 data Find is Json { operations: List<Text>, branches: List<Int> }
 
+pub fn report_trim(
+  worker: TestClient,
+  build: Str,
+  id: Str,
+  operations: List<Text>,
+  branches: List<Int>,
+) -> Reply {
+  body = json.object().put("effort", 4).put("trimmed", Find { operations, branches })
+  worker.post("/builds/{build}/trims/{id}", body.finish())
+}
+
 // Each find is a sequence's length, and the branches that it reached.
 pub fn report_finds(
   worker: TestClient,

@@ -36,3 +36,17 @@ pub fn distinct(reached: [BranchId]) -> List<BranchId> {
 }
 
 expect distinct([7, 2, 7, 0, 2]) == [0, 2, 7]
+
+// Returns none unless these are the original's operations, in order, with at least one left out.
+// An empty list is no sequence, and so no trim.
+pub fn as_trim_of(sent: [Text], original: [Operation]) -> Sequence? {
+  claim if result is some(trim) { trim.size == sent.size < original.size }
+
+  var matched = List<Operation>()
+  for operation in original {
+    if sent.get(matched.size) is some(next) and next == operation { matched.push(operation) }
+  }
+
+  if matched.size != sent.size or matched.size >= original.size { return none }
+  Sequence.of(matched)
+}

@@ -57,11 +57,17 @@ WorkerIndexes is store.Indexes<Text, Worker> {
 pub data Candidate {
   operations: Sequence,
   parent: Text? = none,  // the seed that it's a variation of, unless it's a maintainer's
+  is_trim: Bool = false,  // It's a find that is meant to take its parent's place.
   first_run: Run? = none,  // A find's is its finder's. A maintainer's sequence starts without one.
   second_run: Run? = none,  // one that didn't agree with the first
   checked_at: Moment? = none,  // when a check's result last sent it back to the queue
   checker: Text? = none,  // the worker that it was last given to
   ready_at: Moment,  // when it may next be given to a worker
+}
+
+// Returns none unless it's a trim.
+pub fn Candidate.trimmed_seed(self) -> Text? {
+  if @is_trim { @parent } else { none }
 }
 
 pub fn Candidate.was_run_by(self, worker: Str) -> Bool {
@@ -76,11 +82,13 @@ pub data CandidateIndexes {
   ready_at: store.Index<(Text, Moment)>,        // by build
   finder: store.Index<(Text, Text)>,            // the worker that reported it, and the build
   disputed: store.Index<(Text, Text, Moment)>,  // the same, for finds that have had a second run
+  trimmed_seed: store.Index<Key>,
 }
 
 CandidateIndexes is store.Indexes<Key, Candidate> {
   fn add_keys(edit self, key: Key, candidate: Candidate) {
     @ready_at.add((key.0, candidate.ready_at))
+    if candidate.trimmed_seed() is some(seed) { @trimmed_seed.add((key.0, seed)) }
     if candidate.parent is not none and candidate.first_run is some(run) {
       @finder.add((run.worker, key.0))
       if candidate.checked_at is some(at) { @disputed.add((run.worker, key.0, at)) }
@@ -252,6 +260,12 @@ pub fn State.standing(self, build: Str, id: Str) -> Standing {
 // Returns the branches that this seed keeps, in ascending order. A retired seed keeps none.
 pub fn State.kept_by(self, build: Str, id: Str) -> List<BranchId> {
   @branches.all_with_key(it => it.keeper, (build, id)).keys().map(key => key.1)
+}
+
+// Returns true if this seed keeps some branches, and they're all among those that were reached.
+pub fn State.can_be_replaced(self, build: Str, id: Str, reached: [BranchId]) -> Bool {
+  (kept, found) = (@kept_by(build, id), Set.of(reached))
+  not kept.is_empty() and kept.all(branch => found.has(branch))
 }
 
 pub fn State.is_revoked(self, worker: Str) -> Bool {

@@ -2,18 +2,19 @@
 import error
 import json { Json }
 import server/http { Created, Reply, Request, Response, SignedIn }
+import server/saved_state { Tx }
 import server/verbs { Verbs }
 import ./access
-import ./claims { Effort, Failures, Finds }
+import ./claims { Effort, Failures, Find, FindReceipt, Finds }
 import ./schedule
-import ./sequences { BranchId, are_ascending, are_same }
-import ./state { Budget, OpenTrim, Run, State, database }
+import ./sequences { BranchId, Reached, Sequence, are_ascending, are_same }
+import ./state { Budget, Candidate, OpenTrim, Run, State, database }
 
 const trim_lifetime = 1h
 const max_open_trims = 100  // for each worker in each build
 
 pub fn add_routes(edit router: http.Router<Text>) {
-  router.write("POST /builds/:build/trims", start)
+  router.write("POST /builds/:build/trims", hand_out)
   router.with(http.Options { max_body: sequences.max_upload }, group => {
     group.write("POST /builds/:build/trims/:id", report)
   })
@@ -30,7 +31,7 @@ data TrimView is Json {
   expires_at: Moment,
 }
 
-fn start(caller: SignedIn<Text>, request: Request, build: Str, new: NewTrim) -> Response {
+fn hand_out(caller: SignedIn<Text>, request: Request, build: Str, new: NewTrim) -> Response {
   database.write(request, caller, (state, tx) => {
     worker = access.worker_for(state, tx)
     budget = min(new.budget, state.open_build(build).max_budget)
@@ -56,13 +57,31 @@ fn next_seed(state: State, build: Str, worker: Str, now: Moment) -> Text? {
     }
 
     is_out = state.trims.read(row.key(), open => now < open.expires_at) == true
-    if not is_out { return row.key().1 }
+    is_waiting = state.candidates.count_by(it => it.trimmed_seed, row.key()) > 0
+    if not is_out and not is_waiting { return row.key().1 }
   }
 
   none
 }
 
-pub data TrimReport is Json { effort: Effort, finds: Finds = [], failures: Failures = [] }
+// Its operations aren't a Sequence yet, so that all that aren't the seed's get the same refusal.
+pub data Trimmed is Json { operations: List<Text>, branches: Reached }
+
+pub data TrimReport is Json {
+  effort: Effort,
+  finds: Finds = [],
+  failures: Failures = [],
+  trimmed: Trimmed? = none,
+}
+
+pub spec fn TrimReport.lists(self, branches: [BranchId]) -> Bool {
+  (@trimmed is some(trim) and are_same(branches, trim.branches))
+    or any find in @finds { are_same(branches, find.branches) }
+}
+
+type Outcome = queued | nothing_new | loses_branches | too_many_waiting
+data TrimmedReceipt is Json { outcome: Outcome, id: Text? = none }
+data Receipt is Json { finds: List<FindReceipt>, trimmed: TrimmedReceipt? }
 
 fn report(
   caller: SignedIn<Text>,
@@ -71,9 +90,7 @@ fn report(
   id: Str,
   sent: TrimReport,
 ) -> Response {
-  claim before Run.new(_, reached) {
-    are_ascending(reached) and any find in sent.finds { are_same(reached, find.branches) }
-  }
+  claim before Run.new(_, reached) { are_ascending(reached) and sent.lists(reached) }
 
   database.write(request, caller, (state, tx) => {
     worker = access.worker_for(state, tx)
@@ -81,12 +98,47 @@ fn report(
     ((_, seed), open) = error.found(state.trims.find(it => it.id, (build, id)))
     if open.worker != worker or open.expires_at <= tx.now { fail error.not_found() }
     error.check(sent.effort <= open.budget, "effort is over the budget", code: "over_budget")
+    shorter = sent.trimmed.map(trim => check_trim(trim, state.seed(build, seed).operations))
     state.trims.remove((build, seed))
     schedule.record_build_effort(edit state, build, sent.effort)
 
     // A seed that was retired in the meantime has no standing.
     _ = state.rotation.update((build, seed), standing => standing.trimmed_by.push(worker))
     claims.record_failures(edit state, build, worker, sent.failures, tx.now)
-    http.json_of(200, claims.take_finds(edit state, edit tx, build, worker, seed, sent.finds))
+    finds = claims.take_finds(edit state, edit tx, build, worker, seed, sent.finds).finds
+    trimmed = shorter.map(trim => queue_trim(edit state, edit tx, build, seed, trim))
+    http.json_of(200, Receipt { finds, trimmed })
   })
+}
+
+fn check_trim(trimmed: Trimmed, original: Sequence) -> Find {
+  operations = sequences.as_trim_of(trimmed.operations, original) else fail error.new(
+    400,
+    "a trim has some of its seed's operations, in order",
+    code: "not_a_trim",
+  )
+
+  Find { operations, branches: trimmed.branches }
+}
+
+fn queue_trim(edit state: State, edit tx: Tx, build: Str, seed: Str, trim: Find) -> TrimmedReceipt {
+  if not state.rotation.has((build, seed)) { return TrimmedReceipt { outcome: :nothing_new } }
+  if not state.can_be_replaced(build, seed, trim.branches) {
+    return TrimmedReceipt { outcome: :loses_branches }
+  }
+
+  if not claims.make_room(edit state, build, tx.user_id) {
+    return TrimmedReceipt { outcome: :too_many_waiting }
+  }
+
+  id = tx.new_id()
+  state.candidates.insert((build, id), Candidate {
+    operations: trim.operations,
+    parent: seed,
+    is_trim: true,
+    first_run: Run(tx.user_id, sequences.distinct(trim.branches)),
+    ready_at: tx.now,
+  })
+
+  TrimmedReceipt { outcome: :queued, id }
 }

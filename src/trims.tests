@@ -1,9 +1,9 @@
 import json
 import tasks
-import server/scenarios { TestClient, wait }
+import server/scenarios { TestClient, kill, start, wait }
 import ./scenes {
-  add_build, add_seed, add_starter, ask_for_trim, finish_check, maintainer, new_worker, run_check,
-  start_check, with_server, worker_id,
+  add_build, add_seed, add_starter, ask_for_trim, finish_check, maintainer, new_worker, report_trim,
+  run_check, start_check, with_server, worker_id,
 }
 
 with scenarios
@@ -44,6 +44,30 @@ fn expect_no_trim(worker: TestClient) { expect ask_for_trim(worker, "v1").status
 
 fn report_nothing(worker: TestClient, id: Str, effort: Int = 4) -> scenarios.Reply {
   worker.post("/builds/v1/trims/{id}", json.object().put("effort", effort).finish())
+}
+
+// Has the worker trim this seed to `b d`, and returns the candidate's id.
+fn add_trim(worker: TestClient, seed: Str, branches: List<Int>) -> Text {
+  receipt = report_trim(worker, "v1", expect_given(worker, seed), spelled("b d"), branches)
+  expect receipt.text_at("trimmed.outcome") == "queued"
+  receipt.text_at("trimmed.id")
+}
+
+fn status_of(seed: Str) -> Text {
+  maintainer().get("/builds/v1/seeds/{seed}").text_at("status")
+}
+
+fn expect_seed(id: Str, parent: Str, branches: Str, first: Str, second: Str) {
+  seed = maintainer().get("/builds/v1/seeds/{id}")
+  expect seed.text_at("parent") == parent and seed.json_at("branches") == branches
+  expect seed.text_at("first_worker") == worker_id(first)
+  expect seed.text_at("second_worker") == worker_id(second)
+}
+
+// Returns this field of each item in a list.
+fn column(path: Str, field: Str) -> List<Int> {
+  listed = maintainer().get(path)
+  List.filled_by(listed.int_at("items.size"), i => listed.int_at("items.{i}.{field}"))
 }
 
 fn shown(field: Str) -> Int { maintainer().get("/builds/v1").int_at(field) }
@@ -100,7 +124,7 @@ test "a retired seed isn't trimmed, and nor is any in a full build" {
     expect_no_trim(ann)
     _ = maintainer().patch("/builds/v1", `{"turn_within":4}`)
     _ = admit("y", [3, 4, 5])
-    expect maintainer().get("/builds/v1/seeds/{s}").text_at("status") == "retired"
+    expect status_of(s) == "retired"
     expect_no_trim(ann)
   })
 }
@@ -190,5 +214,100 @@ test "a seed gets one report from each of two workers, not counting those that a
     expect_no_trim(if revoked == "ann" { bo } else { ann })
     _ = report_nothing(cy, expect_given(cy, s))
     expect_no_trim(new_worker("di"))
+  })
+}
+
+test "a confirmed trim takes its seed's place, and can be trimmed in turn" {
+  with_two_seeds((ann, bo, _, s) => {
+    expect shown("operations") == 5
+    id = add_trim(ann, s, [1, 3, 4])
+    expect_no_trim(bo)
+    kill()
+    start([])
+    check = start_check(bo, "v1")
+    expect check.body == json.object().put("id", id).put("operations", ["b", "d"]).finish()
+    expect finish_check(bo, "v1", id, [1, 3, 4]).text_at("outcome") == "admitted"
+
+    expect status_of(s) == "retired" and status_of(id) == "active"
+    expect_seed(id, parent: s, branches: "[1,3,4]", first: "ann", second: "bo")
+    expect ["seeds", "operations", "covered_branches", "claims", "effort"].map(
+      field => shown(field)
+    ) == [2, 3, 4, 0, 4]
+    expect column("/builds/v1/branches", "seed_count") == [2, 2, 1, 1]
+    expect column("/builds/v1/coverage", "covered_branches") == [2, 4]
+    _ = expect_given(ann, id)
+  })
+}
+
+test "a report that isn't a trim is refused whole, and one that loses a branch still counts" {
+  with_two_seeds((ann, bo, cy, s) => {
+    id = expect_given(ann, s)
+    for letters in ["d b", "a b c d", "a z", "b b", "", "a ".repeat(257)] {
+      refused = report_trim(ann, "v1", id, spelled(letters), [1, 2, 3, 4])
+      expect refused.status() == 400 and refused.text_at("error") == "not_a_trim"
+    }
+
+    expect shown("effort") == 0
+    expect report_trim(ann, "v1", id, spelled("b d"), [1, 2, 3]).json_at("trimmed")
+      == `{"outcome":"loses_branches"}`
+    expect shown("waiting_candidates") == 0
+    expect_no_trim(ann)
+    _ = report_nothing(bo, expect_given(bo, s))
+    expect_no_trim(cy)
+    revoke("ann")
+    _ = expect_given(cy, s)
+  })
+}
+
+test "an uncovered branch doesn't make up for a kept one, and a third run can admit a trim" {
+  with_two_seeds((ann, bo, cy, s) => {
+    id = add_trim(ann, s, [1, 3, 4, 9])
+    expect run_check(bo, "v1", [1, 3, 9]) == "awaiting_third_run"
+    expect run_check(cy, "v1", [3, 4, 9]) == "admitted"
+    expect_seed(id, parent: s, branches: "[3,4,9]", first: "ann", second: "cy")
+    expect column("/workers", "agreed")[..3] == [1, 0, 1]
+    expect column("/workers", "outvoted")[..3] == [0, 1, 0]
+    expect column("/builds/v1/coverage", "covered_branches") == [2, 4, 5]
+    expect column("/builds/v1/coverage", "seeds") == [1, 2, 2]
+    expect column("/builds/v1/branches", "seed_count") == [2, 2, 1, 1, 1]
+  })
+}
+
+test "listing every branch doesn't confirm a trim, and a third run that doesn't agree drops it" {
+  with_two_seeds((ann, bo, cy, s) => {
+    _ = add_trim(ann, s, [1, 3, 4])
+    expect run_check(bo, "v1", List.filled_by(20_000, i => i)) == "awaiting_third_run"
+    expect run_check(cy, "v1", [1, 3]) == "nothing_new"
+    expect status_of(s) == "active"
+    expect_no_trim(ann)
+    _ = expect_given(bo, s)
+  })
+}
+
+test "a trim needs only the branches that its seed keeps by then" {
+  with_two_seeds((ann, bo, _, s) => {
+    id = expect_given(ann, s)
+    _ = admit("y", [4, 5])
+    expect report_trim(ann, "v1", id, spelled("b d"), [1, 3]).text_at("trimmed.outcome") == "queued"
+    expect run_check(bo, "v1", [1, 3]) == "admitted"
+    expect status_of(s) == "retired" and column("/builds/v1/branches", "branch") == [1, 2, 3, 4, 5]
+  })
+}
+
+test "a trim of a seed that has been retired is nothing new, whatever it reached" {
+  with_two_seeds((ann, _, _, s) => {
+    id = expect_given(ann, s)
+    _ = admit("y", [3, 4, 5])
+    receipt = report_trim(ann, "v1", id, spelled("b d"), each<List<Int>>([1, 3], [3, 4, 9]))
+    expect receipt.json_at("trimmed") == `{"outcome":"nothing_new"}` and shown("effort") == 4
+  })
+}
+
+test "a revoked worker's waiting trim is dropped, and its seed is handed out again" {
+  with_two_seeds((ann, bo, _, s) => {
+    _ = add_trim(ann, s, [1, 3, 4])
+    revoke("ann")
+    expect shown("waiting_candidates") == 0
+    _ = expect_given(bo, s)
   })
 }
