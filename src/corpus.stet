@@ -4,7 +4,9 @@
 // when it no longer keeps any branch, so an admission only has to look at its own branches.
 import ./schedule
 import ./sequences { BranchId }
-import ./state { Branch, BranchTable, Build, Key, Milestone, Rotation, Seed, State, is_keeper }
+import ./state {
+  Branch, BranchTable, Build, Candidates, Key, Milestone, Rotation, Seed, State, is_keeper,
+}
 
 // More than the memory that one admission takes, even with 20,000 new branches.
 pub const max_admission_bytes = 8 << 20
@@ -13,7 +15,8 @@ pub fn has_new_branch(state: State, build: Str, branches: [BranchId]) -> Bool {
   branches.any(branch => not state.branches.has((build, branch)))
 }
 
-// Adds a seed, and retires those that it makes redundant. Fails if the build is full.
+// Adds a seed, and retires those that it makes redundant, along with their waiting trims. Fails if
+// the build is full.
 pub fn admit(edit state: State, build: Str, id: Str, seed: Seed, is_trim: Bool = false) {
   claim if succeeds and has_new_branch(old state, build, seed.branches) {
     if (old state).is_compact() { state.is_compact() }
@@ -33,6 +36,7 @@ pub fn admit(edit state: State, build: Str, id: Str, seed: Seed, is_trim: Bool =
   }
 
   retire_unneeded(edit state.rotation, state.branches, build, displaced)
+  drop_stale_trims(edit state.candidates, state.rotation, build, displaced)
   if is_gain { add_milestone(edit state, build, id, seed.admitted_at) }
 }
 
@@ -136,6 +140,16 @@ fn retire_unneeded(edit rotation: Rotation, branches: BranchTable, build: Str, i
 
   for id in ids {
     if not keeps_a_branch(branches, build, id) { rotation.remove((build, id)) }
+  }
+}
+
+// Drops the waiting trims of those of these seeds that have been retired.
+fn drop_stale_trims(edit candidates: Candidates, rotation: Rotation, build: Str, ids: Set<Text>) {
+  for id in ids {
+    if rotation.has((build, id)) { continue }
+    for key in candidates.all_with_key(it => it.trimmed_seed, (build, id)).keys() {
+      candidates.remove(key)
+    }
   }
 }
 

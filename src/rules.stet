@@ -285,11 +285,15 @@ fn is_first_hand(
 }
 
 // A candidate that isn't admitted leaves only once two workers have run it, not counting its
-// finder, or for a reason that lies with its finder.
+// finder, or for a reason that lies with its finder. A trim also leaves once its seed is retired.
 fn drops_take_two_workers(before: State, after: State, user: Str) -> Bool {
   after.candidates.all_changes(before.candidates, (key, was, now) => {
     if now is not none or (after.seeds.has(key) and not before.seeds.has(key)) { return true }
     candidate = was else return true
+    if candidate.trimmed_seed() is some(seed) and not after.rotation.has((key.0, seed)) {
+      return true
+    }
+
     by_first = candidate.parent is none and before.is_enrolled_run(candidate.first_run)
     by_second = before.is_enrolled_run(candidate.second_run)
     by_user = candidate.checker == user and not candidate.was_run_by(user)

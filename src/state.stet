@@ -85,7 +85,7 @@ pub data CandidateIndexes {
   trimmed_seed: store.Index<Key>,
 }
 
-CandidateIndexes is store.Indexes<Key, Candidate> {
+pub CandidateIndexes is store.Indexes<Key, Candidate> {
   fn add_keys(edit self, key: Key, candidate: Candidate) {
     @ready_at.add((key.0, candidate.ready_at))
     if candidate.trimmed_seed() is some(seed) { @trimmed_seed.add((key.0, seed)) }
@@ -211,6 +211,7 @@ FailureIndexes is store.Indexes<Key, FailureGroup> {
 }
 
 pub type Tallies = store.Table<Text, Tally>
+pub type Candidates = store.Table<Key, Candidate, store.InMemory, CandidateIndexes>
 pub type BranchTable = store.Table<(Text, BranchId), Branch, store.InMemory, BranchIndexes>
 pub type Rotation = store.Table<Key, Standing, store.InMemory, StandingIndexes>
 
@@ -218,7 +219,7 @@ pub type State {
   pub builds: store.Table<Text, Build> = store.Table(),  // by name
   pub workers: store.Table<Text, Worker, store.InMemory, WorkerIndexes> = store.Table(),  // by id
   pub tallies: Tallies = store.Table(),  // by worker, once it has any counts
-  pub candidates: store.Table<Key, Candidate, store.InMemory, CandidateIndexes> = store.Table(),
+  pub candidates: Candidates = store.Table(),
   pub claims: store.Table<(Text, Int), OpenClaim, store.InMemory, ClaimIndexes> = store.Table(),
   pub trims: store.Table<Key, OpenTrim, store.InMemory, TrimIndexes> = store.Table(),
   pub failures: store.Table<Key, FailureGroup, store.InMemory, FailureIndexes> = store.Table(),

@@ -3,7 +3,7 @@
 import ./corpus
 import ./failures
 import ./schedule
-import ./tables { admit_seed, collection, new_state, seed_of }
+import ./tables { admit_seed, admit_trim, collection, new_state, seed_of }
 
 // Seed "s" covers branch 1. Ann has run candidate "c", and it's now with Bo.
 fn starting_state() -> State {
@@ -492,4 +492,68 @@ test "the change that revokes a key leaves candidates, claims and trims for a la
   }, state_with_claims())
 
   expect if dropped == "nothing" { broken == "" } else { broken.contains("a change to a worker") }
+}
+
+// As in starting_state, but "s" also keeps branch 2, and "c" is Ann's trim of it.
+fn state_with_a_trim() -> State {
+  var state = new_state()
+  for name in ["ann", "bo", "cy"] { state.workers.insert(name, Worker { name, key_hash: name }) }
+  admit_seed(edit state, "s", 2, [1, 2])
+  state.candidates.insert(("v1", "c"), anns_trim())
+  state
+}
+
+fn anns_trim() -> Candidate {
+  Candidate { ..candidate_run_by("ann"), parent: "s", is_trim: true }
+}
+
+test "only a trim is admitted with no new branch, and only with all that its seed keeps" {
+  var before = state_with_a_trim()
+  expect broken_by("bo", state => admit_trim(edit state, "c", "s", 1, [1, 2]), before) == ""
+  expect broken_by("bo", state => admit_trim(edit state, "c", "s", 1, [1]), before)
+    .contains("a trim is admitted only with")
+
+  _ = before.candidates.update(("v1", "c"), candidate => candidate.is_trim = false)
+  expect broken_by("bo", state => admit_trim(edit state, "c", "s", 1, [1, 2]), before)
+    .contains("a seed is added only")
+}
+
+test "a trim can't be admitted beside its seed, or after that has been retired" {
+  (rule, standing) = ("an admitted trim retires", state_with_a_trim().standing("v1", "s"))
+  expect broken_by("bo", state => {
+    admit_trim(edit state, "c", "s", 1, [1, 2])
+    state.rotation.put(("v1", "s"), standing)
+  }, state_with_a_trim()).contains(rule)
+
+  var before = state_with_a_trim()
+  admit_seed(edit before, "t", 1, [1, 2, 3])
+  before.candidates.put(("v1", "c"), anns_trim())
+  expect broken_by("bo", state => admit_trim(edit state, "c", "s", 1, [1, 2]), before)
+    .contains(rule)
+}
+
+test "a trim is queued only by a report on that seed's trim, and only if it's shorter" {
+  (length, ends_trim, is_allowed) = each((1, true, true), (2, true, false), (1, false, false))
+  trim = Candidate { ..anns_trim(), operations: seed_of(length, []).operations, checker: none }
+  broken = broken_by("ann", state => {
+    if ends_trim { state.trims.remove(("v1", "s")) } else { state.claims.remove(("v1", 1)) }
+    state.candidates.insert(("v1", "d"), trim)
+  }, state_with_claims())
+
+  expect if is_allowed { broken == "" } else { broken.contains("a waiting trim comes") }
+}
+
+test "a find can't become a trim" {
+  var before = state_with_a_trim()
+  _ = before.candidates.update(("v1", "c"), candidate => candidate.is_trim = false)
+  expect broken_by("bo", state => state.candidates.put(("v1", "c"), anns_trim()), before)
+    .contains("a candidate keeps")
+}
+
+test "a trim isn't dropped for having nothing new, but is once its seed is retired" {
+  var before = state_with_a_trim()
+  expect not may_drop("bo", before)
+  admit_seed(edit before, "t", 1, [1, 2, 3])
+  before.candidates.put(("v1", "c"), anns_trim())
+  expect may_drop("bo", before)
 }

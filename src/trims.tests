@@ -2,8 +2,8 @@ import json
 import tasks
 import server/scenarios { TestClient, kill, start, wait }
 import ./scenes {
-  add_build, add_seed, add_starter, ask_for_trim, finish_check, maintainer, new_worker, report_trim,
-  run_check, start_check, with_server, worker_id,
+  add_build, add_seed, add_starter, ask_for_trim, finish_check, maintainer, new_claim, new_worker,
+  report_finds, report_trim, run_check, start_check, with_server, worker_id,
 }
 
 with scenarios
@@ -309,5 +309,90 @@ test "a revoked worker's waiting trim is dropped, and its seed is handed out aga
     revoke("ann")
     expect shown("waiting_candidates") == 0
     _ = expect_given(bo, s)
+  })
+}
+
+test "a waiting trim is dropped with its seed, but not while that still keeps a branch" {
+  with_two_seeds((ann, bo, _, s) => {
+    id = add_trim(ann, s, [1, 3, 4, 9])
+    expect start_check(bo, "v1").text_at("id") == id
+    _ = admit("y", [4, 5])
+    expect shown("waiting_candidates") == 1
+    _ = admit("z", [3, 6])
+    expect status_of(s) == "retired" and shown("waiting_candidates") == 0
+    expect finish_check(bo, "v1", id, [1, 3, 4, 9]).status() == 404
+  })
+}
+
+test "a seed's other variations outlast its trim" {
+  with_two_seeds((ann, bo, _, s) => {
+    _ = add_trim(ann, s, [3, 4])
+    _ = new_claim(ann, "v1")
+    claimed = new_claim(ann, "v1")
+    expect claimed.text_at("seed") == s
+    _ = report_finds(ann, "v1", claimed.int_at("id"), [(2, [8])])
+    expect run_check(bo, "v1", [3, 4]) == "admitted" and run_check(bo, "v1", [8]) == "admitted"
+  })
+}
+
+// Whichever is saved first, the other either finds the seed gone or retires the trim in turn.
+test "a trim and a shorter seed that are confirmed at once leave the same collection" {
+  with_two_seeds((ann, bo, cy, s) => {
+    ids = [add_trim(ann, s, [3, 4]), add_starter("v1", spelled("y"))]
+    _ = run_check(ann, "v1", [3, 4, 5])
+    workers = [bo, cy]
+    for i, worker in workers { expect start_check(worker, "v1").text_at("id") == ids[i] }
+    statuses = simulate(
+      only: [],
+      () => tasks.map_index(2, i => finish_check(workers[i], "v1", ids[i], [3, 4, 5]).status()),
+    )
+
+    expect statuses is [200 | 404, 200]
+    expect shown("retired_seeds") == if statuses[0] == 200 { 2 } else { 1 }
+    expect ["seeds", "operations", "covered_branches", "waiting_candidates"].map(
+      field => shown(field)
+    ) == [2, 2, 5, 0]
+  })
+}
+
+test "a trim takes a place among its worker's 500, after its report's finds" {
+  with_two_seeds((ann, bo, cy, s) => {
+    (u, v) = (admit("b c d", [6]), admit("a b d", [7]))
+    for count in [100, 100, 100, 100, 98] {
+      _ = report_finds(ann, "v1", new_claim(ann, "v1").int_at("id"), List.filled(count, (1, [8])))
+    }
+
+    body = `{"effort":1,"trimmed":{"operations":["b"],"branches":[3,4,6,7]},`
+      + `"finds":[{"operations":["z"],"branches":[9]}]}`
+    expect ann.post("/builds/v1/trims/{expect_given(ann, s)}", body).text_at("trimmed.outcome")
+      == "queued"
+
+    // There's one find to replace, and the report's own find gets its place.
+    expect run_check(bo, "v1", []) == "awaiting_third_run"
+    receipt = ann.post("/builds/v1/trims/{expect_given(ann, u)}", body)
+    expect receipt.text_at("finds.0.outcome") == "queued"
+    expect receipt.json_at("trimmed") == `{"outcome":"too_many_waiting"}`
+    expect shown("waiting_candidates") == 500
+
+    replaced = start_check(bo, "v1").text_at("id")
+    _ = finish_check(bo, "v1", replaced, [])
+    _ = add_trim(ann, v, [7])
+    expect shown("waiting_candidates") == 500
+    expect maintainer().delete("/builds/v1/candidates/{replaced}").status() == 404
+    _ = expect_given(cy, u)
+  })
+}
+
+test "a trim that's waiting for a third run can be replaced, which frees its seed" {
+  with_two_seeds((ann, bo, cy, s) => {
+    _ = add_trim(ann, s, [3, 4])
+    expect run_check(bo, "v1", []) == "awaiting_third_run"
+    for _ in 0..5 {
+      expect_no_trim(cy)
+      _ = report_finds(ann, "v1", new_claim(ann, "v1").int_at("id"), List.filled(100, (1, [8])))
+    }
+
+    expect shown("waiting_candidates") == 500
+    _ = expect_given(cy, s)
   })
 }
