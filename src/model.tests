@@ -3,7 +3,7 @@
 import json { Json }
 import server/scenarios { Reply, TestClient, move_clock, power_loss, start }
 import ./scenes {
-  add_build, maintainer, new_claim, new_worker, start_check, with_server, worker_id,
+  add_build, ask_for_trim, maintainer, new_claim, new_worker, start_check, with_server, worker_id,
 }
 
 with scenarios
@@ -15,7 +15,8 @@ type Someone = Int where 0 <= it <= 3
 type Age = Int where 0 <= it <= 2  // 0 is the latest
 type Location = inode | journal
 
-// No sum of these falls on a deadline, so the milliseconds that requests take don't matter.
+// No sum of these falls just short of a deadline, so the milliseconds that requests take don't
+// matter.
 table Delay | minutes: Int {
   short     | 6
   long      | 780
@@ -38,6 +39,9 @@ type Crashes = List<(Location, Length)> where it.size <= 2
 // What a worker reports on a claim.
 data Work { effort: Effort = :all, finds: Samples = [], failures: Crashes = [] }
 
+// What a worker sends as a trimmed sequence. A faithful one reaches all that its seed does.
+type Cut = nothing | faithful | reaching(List<Branch>) | only_kept | whole | foreign
+
 // How a worker's run of a check goes. A wrong one has nothing to do with the sequence.
 type Ending = steady | flaky(Branch) | wrong(List<Branch>) | failed(Location)
 
@@ -46,6 +50,9 @@ type Action =
   | claim(Which, Someone)
   | report(Which, Age, Someone?, Work)  // by the claim's own worker, unless another is named
   | vary(Which, Someone, Work)          // a claim and its report
+  | ask_for_trim(Which, Someone)
+  | report_trim(Which, Age, Someone?, Work, Cut)
+  | trim(Which, Someone, Cut)  // both of those
   | start_check(Which, Someone)
   | finish_check(Which, Age, Ending)  // by the worker that was given it
   | check(Which, Someone, Ending)     // both of those
@@ -90,11 +97,21 @@ type Situation =
   | refused_after_revoking
   | find_revoked
   | run_revoked
+  | trim_admitted
+  | trim_with_a_new_branch
+  | trim_of_a_trim
+  | trim_loses_branches
+  | trim_of_retired_seed
+  | trim_dropped_with_seed
+  | trimmed_twice
+  | trimmer_revoked
+  | not_a_trim
 
 data Volunteer { id: Text, client: TestClient, is_revoked: Bool = false }
 data ModelCheck { who: Int, id: Text, always: Set<Int>, is_finished: Bool = false }
 data ModelRun { worker: Text, reached: Set<Int>, has_failed: Bool = false }
 data ModelClaim { who: Int, seed: Int, made_at: Int, is_reported: Bool = false }
+data ModelTrim { id: Text, given: ModelClaim }
 data ModelFailure { location: Text, operations: List<Text>, worker: Text }
 
 data Waiting {
@@ -102,6 +119,7 @@ data Waiting {
   operations: List<Text>,
   always: Set<Int>,
   parent: Int? = none,
+  is_trim: Bool = false,
   runs: List<ModelRun> = [],
   checker: Int? = none,
   ready_at: Int,
@@ -112,6 +130,7 @@ data ModelSeed {
   operations: List<Text>,
   branches: Set<Int>,
   parent: Int?,
+  is_trim: Bool,
   workers: (Text, Text),
   ran_by: List<Text>,
   turns: Int = 0,
@@ -135,6 +154,7 @@ data Model {
   waiting: List<Waiting> = [],
   seeds: List<ModelSeed> = [],
   claims: List<ModelClaim> = [],
+  trims: List<ModelTrim> = [],
   checks: List<ModelCheck> = [],  // one for each time that a candidate was handed out
   failures: List<ModelFailure> = [],
   points: List<ShownPoint> = [],
@@ -148,6 +168,27 @@ fn Model.is_retired(self, i: Int) -> Bool {
   @seeds[i].branches.all(branch => {
     @seeds.any(other => other.operations.size < length and other.branches.has(branch))
       or @seeds[..i].any(older => older.operations.size == length and older.branches.has(branch))
+  })
+}
+
+// The branches for which it's the shortest seed, or the oldest of several.
+fn Model.kept(self, i: Int) -> Set<Int> {
+  Set.of(
+    @seeds[i].branches
+      .filter(branch => {
+        reaching = List.filled_by(@seeds.size, j => j).filter(j => @seeds[j].branches.has(branch))
+        reaching.min_by(j => (@seeds[j].operations.size, j)) == i
+      })
+      .keys()
+  )
+}
+
+fn Model.operations(self) -> Int { @collection().sum(i => @seeds[i].operations.size) }
+
+fn Model.seed_count(self, branch: Int) -> Int {
+  @seeds.count(seed => {
+    is_inherited = seed.is_trim and seed.parent is some(i) and @seeds[i].branches.has(branch)
+    seed.branches.has(branch) and not is_inherited
   })
 }
 
@@ -173,7 +214,7 @@ fn Model.turns_away(edit self, who: Int, reply: Reply) -> Bool {
 // No two are alike, so one can't be taken for another.
 fn Model.new_sequence(edit self, length: Length) -> List<Text> {
   @sequences_made += 1
-  List.filled(length, "touch /{@name}/{@sequences_made}")
+  List.filled_by(length, i => "touch /{@name}/{@sequences_made}/{i}")
 }
 
 fn reached_by(always: Set<Int>, flaky: Branch?) -> Set<Int> {
@@ -217,6 +258,10 @@ fn Model.note_revoked(edit self, who: Int) {
   (worker, count) = (copy @workers[who].id, @waiting.size)
   @waiting.retain(candidate => candidate.parent is none or candidate.runs[0].worker != worker)
   if @waiting.size < count { @met.add(:find_revoked) }
+  if @trims.any(trim => trim.given.who == who and trim.given.is_reported) {
+    @met.add(:trimmer_revoked)
+  }
+
   if @waiting.any(it => it.runs.any(run => run.worker == worker)) { @met.add(:run_revoked) }
   for edit candidate in @waiting { candidate.runs.retain(run => run.worker != worker) }
 }
@@ -255,6 +300,7 @@ data SentReport is Json {
   effort: Int,
   finds: List<SentFind> = [],
   failures: List<SentFailure> = [],
+  trimmed: SentFind? = none,
 }
 
 fn Model.write_report(edit self, work: Work) -> SentReport {
@@ -271,10 +317,16 @@ fn Model.write_report(edit self, work: Work) -> SentReport {
   sent
 }
 
-fn Model.why_refuse_report(self, claimed: ModelClaim, who: Int, effort: Int) -> Situation? {
+fn Model.why_refuse_report(
+  self,
+  claimed: ModelClaim,
+  hours: Int,
+  who: Int,
+  effort: Int,
+) -> Situation? {
   if who != claimed.who { return :report_by_another }
   if claimed.is_reported { return :second_report }
-  if @now - claimed.made_at >= 24 * 60 { return :late_report }
+  if @now - claimed.made_at >= hours * 60 { return :late_report }
   if effort > budget { :over_budget } else { none }
 }
 
@@ -285,18 +337,24 @@ fn Model.report(edit self, age: Age, sender: Someone?, work: Work) {
   sent = @write_report(work)
   reply = @workers[who].client.post("/builds/{@name}/claims/{number}", json.encode(sent))
   if @turns_away(who, reply) { return }
-  if @why_refuse_report(claimed, who, sent.effort) is some(reason) {
+  if @why_refuse_report(claimed, 24, who, sent.effort) is some(reason) {
     expect reply.status() == if reason is :over_budget { 400 } else { 404 }
     @met.add(reason)
     return
   }
 
-  expect reply.int_at("finds.size") == sent.finds.size
   @claims[number - 1].is_reported = true
-  @effort += sent.effort
   @seeds[claimed.seed].fruitless_effort += sent.effort
   @seeds[claimed.seed].is_resting = @seeds[claimed.seed].fruitless_effort >= @rest_after
   if @is_retired(claimed.seed) { @met.add(:report_on_retired_seed) }
+  @take_report(claimed, work, sent, reply)
+}
+
+// What a claim's report and a trim's have in common.
+fn Model.take_report(edit self, claimed: ModelClaim, work: Work, sent: SentReport, reply: Reply) {
+  expect reply.int_at("finds.size") == sent.finds.size
+  who = claimed.who
+  @effort += sent.effort
   for failure in sent.failures { @note_failure(who, failure.location, failure.operations) }
 
   for i, find in sent.finds {
@@ -311,6 +369,98 @@ fn Model.report(edit self, age: Age, sender: Someone?, work: Work) {
       always,
       parent: claimed.seed,
       runs: [first],
+      ready_at: @now,
+    })
+  }
+}
+
+// The trims of this seed that count, whether they're out or reported.
+fn Model.trims_of(self, seed: Int) -> List<ModelClaim> {
+  @trims.map(trim => trim.given).filter(given => {
+    given.seed == seed
+      and not @workers[given.who].is_revoked
+      and (given.is_reported or @now - given.made_at < 60)
+  })
+}
+
+fn Model.may_trim(self, who: Int, seed: Int) -> Bool {
+  @seeds[seed].operations.size >= 2
+    and @trims_of(seed).all(given => given.is_reported and given.who != who)
+    and @trims_of(seed).size < 2
+    and not @waiting.any(candidate => candidate.is_trim and candidate.parent == seed)
+}
+
+// Returns true if the worker was given a seed.
+fn Model.ask_for_trim(edit self, who: Int) -> Bool {
+  reply = ask_for_trim(@workers[who].client, @name, budget)
+  if @turns_away(who, reply) { return false }
+  if @collection().any(i => @trims_of(i).count(given => given.is_reported) == 2) {
+    @met.add(:trimmed_twice)
+  }
+
+  allowed = @collection().filter(i => not @is_full() and @may_trim(who, i))
+  expect reply.status() == if allowed.is_empty() { 204 } else { 201 }
+  seed = allowed.min_by(i => (-@seeds[i].operations.size, i)) else return false
+  expect reply.text_at("seed") == @seeds[seed].id and reply.int_at("budget") == budget
+  expect reply.json_at("operations") == json.encode(@seeds[seed].operations)
+  expect reply.json_at("keep") == json.encode(@kept(seed).keys().sorted())
+  @trims.push(ModelTrim { id: reply.text_at("id"), given: ModelClaim { who, seed, made_at: @now } })
+  true
+}
+
+fn Model.write_trim(self, i: Int, cut: Cut) -> SentFind? {
+  (operations, branches) = (@seeds[i].operations, @seeds[i].branches.keys())
+  shorter = copy operations[1..]
+  match cut {
+    :nothing => none
+    :faithful => SentFind { operations: shorter, branches }
+    :reaching(reached) => SentFind { operations: shorter, branches: reached.map(it => Int(it)) }
+    :only_kept => SentFind { operations: copy operations[..1], branches: @kept(i).keys() }
+    :whole => SentFind { operations, branches }
+    :foreign => SentFind { operations: ["mount"], branches }
+  }
+}
+
+fn Model.report_trim(edit self, age: Age, sender: Someone?, work: Work, cut: Cut) {
+  position = @trims.size - 1 - age
+  ModelTrim { id, given } = copy @trims.get(position) else return
+  who: Int = if sender is some(other) { other } else { given.who }
+  trimmed = @write_trim(given.seed, cut)
+  sent = SentReport { ..@write_report(work), trimmed }
+  reply = @workers[who].client.post("/builds/{@name}/trims/{id}", json.encode(sent))
+  if @turns_away(who, reply) { return }
+  if @why_refuse_report(given, 1, who, sent.effort) is some(reason) {
+    expect reply.text_at("error")
+      == if reason is :over_budget { "over_budget" } else { "not_found" }
+    @met.add(reason)
+  } else if cut is :whole | :foreign {
+    expect reply.text_at("error") == "not_a_trim"
+    @met.add(:not_a_trim)
+  } else {
+    @trims[position].given.is_reported = true
+    @take_report(given, work, sent, reply)
+    expect reply.contains("trimmed") == (sent.trimmed is not none)
+    @take_trim(given, sent.trimmed else return, reply)
+  }
+}
+
+fn Model.take_trim(edit self, given: ModelClaim, trimmed: SentFind, reply: Reply) {
+  (outcome, reached) = (reply.text_at("trimmed.outcome"), Set.of(trimmed.branches))
+  if @is_retired(given.seed) {
+    expect outcome == "nothing_new"
+    @met.add(:trim_of_retired_seed)
+  } else if not reached.has_all(@kept(given.seed)) {
+    expect outcome == "loses_branches"
+    @met.add(:trim_loses_branches)
+  } else {
+    expect outcome == "queued"
+    @waiting.push(Waiting {
+      id: reply.text_at("trimmed.id"),
+      operations: trimmed.operations,
+      always: reached,
+      parent: given.seed,
+      is_trim: true,
+      runs: [ModelRun { worker: @workers[given.who].id, reached }],
       ready_at: @now,
     })
   }
@@ -335,6 +485,7 @@ fn Model.has_nothing_new(self, run: ModelRun) -> Bool {
 }
 
 fn Model.is_spent(self, candidate: Waiting) -> Bool {
+  if candidate.is_trim { return candidate.runs.size == 3 }
   candidate.runs.size == 3
     or candidate.runs.count(run => @has_nothing_new(run)) >= 2
     or (candidate.parent is not none and @has_nothing_new(candidate.runs[0]))
@@ -430,18 +581,24 @@ fn Model.check(edit self, who: Int, ending: Ending) {
   if @start_check(who) { @finish_check(0, ending) }
 }
 
-fn Model.agree(self, a: ModelRun, b: ModelRun) -> Bool {
+fn Model.agree(self, candidate: Waiting, a: ModelRun, b: ModelRun) -> Bool {
   shared = a.reached.intersection(b.reached)
+  is_enough = if candidate.is_trim and candidate.parent is some(seed) {
+    shared.has_all(@kept(seed))
+  } else {
+    not @covered().has_all(shared)
+  }
+
   not a.has_failed
     and not b.has_failed
-    and not @covered().has_all(shared)
+    and is_enough
     and shared.size >= a.reached.difference(shared).size
     and shared.size >= b.reached.difference(shared).size
 }
 
 // Returns the outcome.
 fn Model.take_run(edit self, candidate: Waiting, run: ModelRun) -> Text {
-  if candidate.runs.find_where(earlier => @agree(earlier, run)) is some(i) {
+  if candidate.runs.find_where(earlier => @agree(candidate, earlier, run)) is some(i) {
     if candidate.runs.size == 2 {
       @met.add(if i == 0 { :first_and_third_agree } else { :second_and_third_agree })
     }
@@ -473,18 +630,30 @@ fn Model.admit(edit self, candidate: Waiting, first: ModelRun, run: ModelRun) {
     @seeds[parent].is_resting = false
   }
 
-  Waiting { id, operations, parent, .. } = candidate
+  (covered, seeds, total) = (@covered(), @collection().size, @operations())
+  Waiting { id, operations, parent, is_trim, .. } = candidate
   ran_by = (candidate.runs + [run]).map(made => copy made.worker)
   @seeds.push(ModelSeed {
     id,
     operations,
     branches,
     parent,
+    is_trim,
     workers: (first.worker, run.worker),
     ran_by,
   })
 
   if @collection().size < @seeds.size { @met.add(:retirement) }
+  if is_trim and parent is some(i) {
+    expect @is_retired(i) and @collection().size <= seeds and @operations() < total
+    @met.add(if @covered() == covered { :trim_admitted } else { :trim_with_a_new_branch })
+    if @seeds[i].is_trim { @met.add(:trim_of_a_trim) }
+  }
+
+  left = @waiting.filter(it => not (it.is_trim and it.parent is some(i) and @is_retired(i)))
+  if left.size < @waiting.size { @met.add(:trim_dropped_with_seed) }
+  @waiting = left
+  if @covered() == covered { return }
   @points.push(ShownPoint {
     covered_branches: @covered().size,
     seed: id,
@@ -568,7 +737,7 @@ fn Model.expect_same(self) {
     is_full: @is_full(),
     covered_branches: @covered().size,
     seeds: collection.size,
-    operations: collection.sum(i => @seeds[i].operations.size),
+    operations: @operations(),
     retired_seeds: @seeds.size - collection.size,
     waiting_candidates: @waiting.size,
     failure_locations: groups.size,
@@ -578,9 +747,10 @@ fn Model.expect_same(self) {
 
   expect @listed<ShownGroup>("/failures") == groups
   expect @listed<ShownPoint>("/coverage") == @points
-  expect @listed<ShownBranch>("/branches") == @covered().keys().sorted().map(branch => {
-    ShownBranch { branch, seed_count: @seeds.count(seed => seed.branches.has(branch)) }
-  })
+  expect @listed<ShownBranch>("/branches") == @covered()
+    .keys()
+    .sorted()
+    .map(branch => { ShownBranch { branch, seed_count: @seed_count(branch) } })
 
   expect @listed<ShownCandidate>("/candidates") == @waiting.sorted_by(it => it.id[..]).map(it => {
     ShownCandidate { id: it.id, operations: it.operations, first_worker: it.runs.first()?.worker }
@@ -614,6 +784,11 @@ fn act(edit builds: List<Model>, action: Action) {
     :report(which, age, sender, work) => builds[which].report(age, sender, work)
     :vary(which, who, work) => if builds[which].claim_seed(who) {
       builds[which].report(0, none, work)
+    }
+    :ask_for_trim(which, who) => _ = builds[which].ask_for_trim(who)
+    :report_trim(which, age, sender, work, cut) => builds[which].report_trim(age, sender, work, cut)
+    :trim(which, who, cut) => if builds[which].ask_for_trim(who) {
+      builds[which].report_trim(0, none, Work {}, cut)
     }
     :start_check(which, who) => _ = builds[which].start_check(who)
     :finish_check(which, age, ending) => builds[which].finish_check(age, ending)
@@ -696,6 +871,22 @@ fn busy_start() -> List<Action> {
 test "it also agrees when the actions start in the middle of things" (actions: Actions) {
   set_time_limit(120s)
   with_server(() => _ = play(busy_start() + actions))
+}
+
+// Leaves a trim waiting in each build, and another out in the first.
+fn trimming_start() -> List<Action> {
+  [
+    :add_starter(0, Sample { length: 3, always: [0, 1, 2] }),
+    :settle(0),
+    :trim(0, 0, :faithful),
+    :trim(1, 1, :faithful),
+    :ask_for_trim(0, 1),
+  ]
+}
+
+test "it also agrees when they start in the middle of trimming" (actions: Actions) {
+  set_time_limit(120s)
+  with_server(() => _ = play(trimming_start() + actions))
 }
 
 // Generated actions seldom line up for the rarer situations, so these stories do.
@@ -908,6 +1099,66 @@ test "they agree on candidates that a revoked worker had run, even once the buil
       :raise_turn_within(1),
       :finish_check(1, 1, :wrong([])),
       :settle(1),
+    ],
+  )
+}
+
+test "they agree on trims that are admitted, with or without a new branch, and trimmed again" {
+  expect_to_meet(
+    [:trim_admitted, :trim_with_a_new_branch, :trim_of_a_trim, :second_and_third_agree],
+    trimming_start() + [
+      :report_trim(0, 0, none, finding(1, [4]), :reaching([1, 2, 5])),
+      :crash,
+      :settle(0),
+      :settle(0),
+      :trim(0, 0, :only_kept),
+      :check(0, 1, :failed(:inode)),
+      :settle(0),
+      :check(1, 0, :wrong([0, 1, 2])),
+      :check(1, 2, :wrong([0, 1, 2, 3])),
+    ],
+  )
+}
+
+test "they agree on trims that are refused, lose branches or have had both their reports" {
+  expect_to_meet(
+    [
+      :not_a_trim,
+      :over_budget,
+      :report_by_another,
+      :late_report,
+      :second_report,
+      :trim_loses_branches,
+      :trimmed_twice,
+      :trimmer_revoked,
+    ],
+    [
+      :ask_for_trim(0, 0),
+      :report_trim(0, 0, none, finding(1, [1]), :whole),
+      :report_trim(0, 0, none, Work { effort: :too_much }, :faithful),
+      :report_trim(0, 0, 1, Work {}, :faithful),
+      :wait(:long),
+      :report_trim(0, 0, none, Work {}, :faithful),
+      :trim(0, 0, :reaching([1])),
+      :report_trim(0, 0, none, Work {}, :faithful),
+      :trim(0, 1, :nothing),
+      :ask_for_trim(0, 2),
+      :revoke(0),
+      :trim(0, 2, :faithful),
+    ],
+  )
+}
+
+test "they agree on trims whose seeds are retired while they're out or waiting" {
+  expect_to_meet(
+    [:trim_dropped_with_seed, :trim_of_retired_seed],
+    trimming_start() + [
+      :start_check(0, 3),
+      :add_starter(0, Sample { length: 1, always: [0, 1, 2, 3] }),
+      :check(0, 0, :steady),
+      :check(0, 1, :steady),
+      :finish_check(0, 2, :steady),
+      :report_trim(0, 0, none, finding(2, [4]), :faithful),
     ],
   )
 }
