@@ -5,7 +5,7 @@ import server/request_search
 import server/scenarios { Reply, TestClient }
 import ./scenes {
   add_build, add_seed, add_starter, ask_for_trim, covered_branches, finish_check, maintainer,
-  new_claim, new_worker, report_finds, run_check, start_check, with_server,
+  new_claim, new_worker, report_finds, report_trim, run_check, start_check, with_server,
 }
 
 with scenarios
@@ -51,6 +51,43 @@ fn send_result(
     report_finds(finder.with_header("idempotency-key", "k"), "v1", claimed, [(2, [1, 9])])
   } else {
     finish_check(checker.with_header("idempotency-key", "k"), "v1", candidate, [1, 2])
+  }
+}
+
+test "whatever fails, an acknowledged trim is kept, and a retry doesn't repeat it" {
+  set_time_limit(120s)
+  with_server(() => {
+    add_build("v1")
+    for branch in [1, 2] { _ = add_seed("v1", 3, [branch]) }
+    (ann, bo) = (new_worker("ann"), new_worker("bo"))
+    _ = report_trim(ann, "v1", ask_for_trim(ann, "v1").text_at("id"), ["sync"], [1])
+    ids = [ask_for_trim(ann, "v1"), start_check(bo, "v1")].map(reply => reply.text_at("id"))
+    workers = [ann, bo].map(worker => worker.with_header("idempotency-key", "k"))
+
+    replies = simulate(() => tasks.map_index(2, i => send_trim_result(i, workers[i], ids[i])))
+    if replies[0].end is :status(200) {
+      expect maintainer().get("/builds/v1/candidates").contains(replies[0].text_at("trimmed.id"))
+    }
+
+    if replies[1].end is :status(200) {
+      expect maintainer().get("/builds/v1").int_at("operations") == 4
+    }
+
+    retries = tasks.map_index(2, i => send_trim_result(i, workers[i], ids[i]))
+    expect retries[0].text_at("trimmed.outcome") == "queued"
+    expect retries[1].text_at("outcome") == "admitted"
+    build = maintainer().get("/builds/v1")
+    expect build.int_at("waiting_candidates") == 1 and build.int_at("effort") == 8
+    expect build.int_at("seeds") == 2 and build.int_at("operations") == 4
+  })
+}
+
+// The first result is a report on one seed's trim. The second confirms the other's.
+fn send_trim_result(i: Int, worker: TestClient, id: Str) -> Reply {
+  if i == 0 {
+    report_trim(worker, "v1", id, ["sync"], [2])
+  } else {
+    finish_check(worker, "v1", id, [1])
   }
 }
 
