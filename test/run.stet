@@ -14,6 +14,7 @@ const maintainer_token: Literal = "a-token-for-the-script-only"
 data Run is Json { operations: List<Text>, branches: List<Int> }
 data Failure is Json { operations: List<Text>, location: Text, message: Text }
 data Work is Json { operations: List<Text> }
+data Trim is Json { id: Text, operations: List<Text>, keep: List<Int> }
 
 fn check(holds: Bool, what: Str) {
   if not holds { panic("expected that {what}") }
@@ -92,6 +93,41 @@ fn vary_a_seed(worker: web.Client, edit rng: random.Rng) {
   )
 }
 
+// Leaves out the first operation that the kept branches don't need. Returns false if no seed is
+// given.
+fn trim_a_seed(worker: web.Client) -> Bool {
+  given = send(worker, "/builds/toy/trims", `{"budget":10}`)
+  if given.status == 204 { return false }
+  Trim { id, operations, keep } = given.parse_json<Trim>()
+  var report = json.object().put("effort", operations.size)
+  for i in 0..operations.size {
+    var shorter = copy operations
+    _ = shorter.remove(i)
+    branches = toy_branches(shorter)
+    if keep.all(branch => branches.has(branch)) {
+      report = report.put("trimmed", Run { operations: shorter, branches })
+      break
+    }
+  }
+
+  _ = send(worker, "/builds/toy/trims/{id}", report.finish())
+  true
+}
+
+fn total_of(maintainer: web.Client, build: Str, field: Str) -> Int {
+  maintainer.get("/builds/{build}").json().at(field).int()
+}
+
+fn trim_the_collection(maintainer: web.Client, workers: [web.Client]) {
+  untrimmed = total_of(maintainer, "toy", "operations")
+  _ = tasks.map_index(workers.size, i => {
+    while trim_a_seed(workers[i]) { run_checks(workers[i], "toy", toy_branches) }
+  })
+
+  for worker in workers { run_checks(worker, "toy", toy_branches) }
+  check(total_of(maintainer, "toy", "operations") < untrimmed, "trimming shortens the collection")
+}
+
 fn run_campaign(maintainer: web.Client, workers: [web.Client]) {
   _ = send(maintainer, "/builds", `{"name":"toy","turn_within":100,"rest_after":50}`)
   _ = send(maintainer, "/builds/toy/candidates", `{"sequences":[["0","0","0","0","0","0"]]}`)
@@ -165,6 +201,92 @@ fn dispute_the_largest(maintainer: web.Client, workers: [web.Client]) {
   run_checks(workers[2], "disputed", _ => copy most)
   covered = maintainer.get("/builds/disputed").json().at("covered_branches").int()
   check(covered == 20_000, "the finder's branches are covered, and not {covered}")
+}
+
+// The longest seed keeps as many branches as a run may reach, and its report is as large as any.
+fn trim_the_largest(maintainer: web.Client, workers: [web.Client]) {
+  _ = send(maintainer, "/builds", `{"name":"trimmed"}`)
+  (most, longest) =
+    (List.filled_by(20_000, i => 4_294_967_295 - i), List.filled(256, "x".repeat(256)))
+  _ = send(
+    maintainer,
+    "/builds/trimmed/candidates",
+    json.object().put("sequences", [longest]).finish(),
+  )
+  for worker in workers { run_checks(worker, "trimmed", _ => copy most) }
+
+  given = send(workers[0], "/builds/trimmed/trims", `{"budget":1}`).parse_json<Trim>()
+  check(given.keep == most.sorted(), "the seed keeps all of its branches")
+  finds = List.filled_by(10, i => Run { operations: longest, branches: most[1..] + [i] })
+  failures = List.filled_by(100, i => Failure {
+    operations: longest[..1],
+    location: "a.c:{i}",
+    message: "m".repeat(10_000),
+  })
+
+  report = json.object()
+    .put("effort", 1)
+    .put("finds", finds)
+    .put("failures", failures)
+    .put("trimmed", Run { operations: longest[1..], branches: most })
+  _ = send(workers[0], "/builds/trimmed/trims/{given.id}", report.finish())
+  run_checks(workers[1], "trimmed", _ => copy most)
+  check(total_of(maintainer, "trimmed", "operations") == 255, "the largest trim is admitted")
+}
+
+// Has the worker trim each seed that it's given to its first operation. Returns how many those
+// were.
+fn trim_every_seed(worker: web.Client, build: Str) -> Int {
+  var count = 0
+  loop {
+    given = send(worker, "/builds/{build}/trims", `{"budget":1}`)
+    if given.status == 204 { return count }
+    Trim { id, operations, keep } = given.parse_json<Trim>()
+    trimmed = Run { operations: operations[..1], branches: keep }
+    _ = send(
+      worker,
+      "/builds/{build}/trims/{id}",
+      json.object().put("effort", 1).put("trimmed", trimmed).finish(),
+    )
+    count += 1
+  }
+}
+
+// A revocation undoes more reports than fit in one of its changes, and then one admission retires
+// every seed, along with as many trims as a worker may have waiting.
+fn drop_many_trims(maintainer: web.Client, workers: [web.Client]) {
+  _ = send(maintainer, "/builds", `{"name":"many"}`)
+  batch = List.filled_by(501, i => ["{i}", "sync"])
+  _ = send(maintainer, "/builds/many/candidates", json.object().put("sequences", batch).finish())
+  for worker in workers[..2] {
+    run_checks(worker, "many", operations => [operations[0].to_int() else panic("not a number")])
+  }
+
+  _ = send(maintainer, "/builds/many/candidates", `{"sequences":[["all"]]}`)
+  run_checks(workers[0], "many", _ => List.filled_by(502, i => i))
+  short = workers[1].post("/builds/many/checks", :empty).json().at("id").text()
+  everything = json.object().put("branches", List.filled_by(502, i => i)).finish()
+
+  enrolled = send(maintainer, "/workers", `{"name":"trimmer"}`).json()
+  check(
+    trim_every_seed(client(enrolled.at("key").text()), "many") == 501,
+    "each seed is given once",
+  )
+  check(
+    trim_every_seed(workers[0], "many") == 1,
+    "only the seed with no trim waiting is given again",
+  )
+  _ = maintainer.request("/workers/{enrolled.at("id").text()}", web.Request { method: "DELETE" })
+
+  // With its trim discarded, the last seed is held back only if both of its reports still count.
+  waiting = maintainer.get("/builds/many/candidates").json().at("items").item(1).at("id").text()
+  _ = maintainer.request("/builds/many/candidates/{waiting}", web.Request { method: "DELETE" })
+  check(trim_every_seed(workers[1], "many") == 501, "none of the revoked worker's trims counts")
+
+  confirmed = send(workers[1], "/builds/many/checks/{short}", everything).json()
+  check(confirmed.at("outcome").text() == "admitted", "the short sequence is admitted")
+  check(total_of(maintainer, "many", "operations") == 1, "it retires every other seed")
+  check(total_of(maintainer, "many", "waiting_candidates") == 0, "their trims go with them")
 }
 
 // Sets up a build with one seed, which reaches branch 0.
@@ -273,7 +395,10 @@ fn main() {
   }
 
   run_campaign(maintainer, workers)
+  trim_the_collection(maintainer, workers)
   send_the_largest(maintainer, workers)
+  trim_the_largest(maintainer, workers)
+  drop_many_trims(maintainer, workers)
   dispute_the_largest(maintainer, workers)
   pass_over_own_finds(maintainer, workers)
   builds = maintainer.get("/builds").body
