@@ -216,6 +216,24 @@ fn admit_if_agreed(
       }
   }
 
+  // The store's rules are proved from this, since the whole admission is too long to read through.
+  claim if succeeds and result {
+    state.seeds.row((build, id)) is some(added)
+      and added.operations == candidate.operations
+      and added.parent == candidate.parent
+      and corpus.adds_seed(old state, state, build, id, added)
+  }
+
+  // A trim that's shorter than its seed retires it, and leaves no seed that keeps nothing.
+  claim if succeeds and result and (old state).has_shortest_keepers() {
+    if candidate.trimmed_seed() is some(parent)
+        and (old state).seeds.row((build, parent)) is some(original)
+        and candidate.operations.size < original.operations.size {
+      state.rotation.row((build, parent)) is none
+        and (state.is_compact() or not (old state).is_compact())
+    }
+  }
+
   claim if succeeds and not result { identical(state, old state) }
 
   // Whether it's refused doesn't depend on what any run reached.

@@ -64,9 +64,9 @@ pub type Failures = List<Failure> where it.size <= 100
 pub type Effort = Int where it >= 0
 pub data Report is Json { effort: Effort, finds: Finds = [], failures: Failures = [] }
 
-pub type Outcome = queued | nothing_new | too_many_waiting
+pub type Outcome = queued | nothing_new | loses_branches | too_many_waiting
 pub data FindReceipt is Json { outcome: Outcome, id: Text? = none }
-pub data Receipt is Json { finds: List<FindReceipt> }
+pub data Receipt is Json { finds: List<FindReceipt>, trimmed: FindReceipt? = none }
 
 fn report(caller: SignedIn<Text>, request: Request, build: Str, id: Int, sent: Report) -> Response {
   claim before Run.new(_, reached) {
@@ -99,7 +99,8 @@ pub fn record_failures(edit state: State, build: Str, worker: Str, sent: [Failur
 }
 
 // A project with two workers has nobody to make a third run. So that it doesn't clog, each find
-// that's over the worker's limit replaces one that is waiting for that.
+// that's over the worker's limit replaces one that is waiting for that. A trim counts as the last
+// find.
 pub fn take_finds(
   edit state: State,
   edit tx: Tx,
@@ -107,6 +108,7 @@ pub fn take_finds(
   worker: Str,
   parent: Str,
   finds: [Find],
+  trim: Find? = none,
 ) -> Receipt {
   claim every key: Key {
     if state.candidates.row(key) != (old state).candidates.row(key) {
@@ -115,24 +117,22 @@ pub fn take_finds(
           (old state).candidates.row(key) is none
             and added.parent == parent
             and added.second_run is none
+            and (not added.is_trim
+              or (trim?.operations == added.operations and added.first_run?.worker == tx.user_id))
         }
     }
   }
 
   replaceable = awaiting_third_run(state, build, worker)
   limit = max_waiting_finds + replaceable.size
-  receipt = queue_finds(edit state, edit tx, build, worker, parent, finds, limit)
+  var receipt = queue_finds(edit state, edit tx, build, worker, parent, finds, limit)
+  if trim is some(shorter) {
+    receipt.trimmed = queue_trim(edit state, edit tx, build, worker, parent, shorter, limit)
+  }
+
   excess = waiting_finds(state, build, worker) - max_waiting_finds
   for key in replaceable.first_items(max(excess, 0)) { state.candidates.remove(key) }
   receipt
-}
-
-// The same for one more find. Returns false if the worker is at its limit, with none to replace.
-pub fn make_room(edit state: State, build: Str, worker: Str) -> Bool {
-  if waiting_finds(state, build, worker) < max_waiting_finds { return true }
-  replaceable = awaiting_third_run(state, build, worker)
-  state.candidates.remove(replaceable.first() else return false)
-  true
 }
 
 fn waiting_finds(state: State, build: Str, worker: Str) -> Int {
@@ -171,7 +171,8 @@ fn queue_finds(
         and (old state).candidates.row(key) is none
         and state.candidates.row(key) is some(added)
         and added.parent == parent
-        and added.second_run is none)
+        and added.second_run is none
+        and not added.is_trim)
   }
 
   var receipts = List<FindReceipt>()
@@ -195,6 +196,36 @@ fn queue_find(
     return FindReceipt { outcome: :nothing_new }
   }
 
+  queue(edit state, edit tx, build, worker, parent, find, limit, is_trim: false)
+}
+
+fn queue_trim(
+  edit state: State,
+  edit tx: Tx,
+  build: Str,
+  worker: Str,
+  parent: Str,
+  trim: Find,
+  limit: Int,
+) -> FindReceipt {
+  if not state.rotation.has((build, parent)) { return FindReceipt { outcome: :nothing_new } }
+  if not state.can_be_replaced(build, parent, trim.branches) {
+    return FindReceipt { outcome: :loses_branches }
+  }
+
+  queue(edit state, edit tx, build, worker, parent, trim, limit, is_trim: true)
+}
+
+fn queue(
+  edit state: State,
+  edit tx: Tx,
+  build: Str,
+  worker: Str,
+  parent: Str,
+  find: Find,
+  limit: Int,
+  is_trim: Bool,
+) -> FindReceipt {
   if waiting_finds(state, build, worker) >= limit {
     return FindReceipt { outcome: :too_many_waiting }
   }
@@ -203,6 +234,7 @@ fn queue_find(
   state.candidates.insert((build, id), Candidate {
     operations: find.operations,
     parent,
+    is_trim,
     first_run: Run(tx.user_id, sequences.distinct(find.branches)),
     ready_at: tx.now,
   })

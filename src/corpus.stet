@@ -18,8 +18,15 @@ pub fn has_new_branch(state: State, build: Str, branches: [BranchId]) -> Bool {
 // Adds a seed, and retires those that it makes redundant, along with their waiting trims. Fails if
 // the build is full.
 pub fn admit(edit state: State, build: Str, id: Str, seed: Seed, is_trim: Bool = false) {
-  claim if succeeds and has_new_branch(old state, build, seed.branches) {
+  claim if succeeds { adds_seed(old state, state, build, id, seed) }
+  claim if succeeds and takes_a_branch((old state).branches, build, seed) {
     if (old state).is_compact() { state.is_compact() }
+  }
+
+  claim if succeeds and seed.parent is some(parent) and parent != id {
+    if takes_over((old state).branches, build, seed, parent) {
+      state.rotation.row((build, parent)) is none
+    }
   }
 
   is_gain = has_new_branch(state, build, seed.branches)
@@ -28,11 +35,20 @@ pub fn admit(edit state: State, build: Str, id: Str, seed: Seed, is_trim: Bool =
   state.add_seed(build, id, seed)
   if seed.parent is some(parent) { schedule.record_yield(edit state, build, parent) }
   displaced = cover(edit state.branches, build, id, seed, counted)
-  prove if has_new_branch(old state, build, seed.branches) { is_keeper(state.branches, build, id) }
+  prove if takes_a_branch((old state).branches, build, seed) {
+    is_keeper(state.branches, build, id)
+  }
+
   prove every name: Text, other: Text {
     if is_keeper((old state).branches, name, other) {
       is_keeper(state.branches, name, other) or (name == build and displaced.has(other))
     }
+  }
+
+  prove if seed.parent is some(parent)
+      and parent != id
+      and takes_over((old state).branches, build, seed, parent) {
+    not is_keeper(state.branches, build, parent) and displaced.has(parent)
   }
 
   retire_unneeded(edit state.rotation, state.branches, build, displaced)
@@ -40,14 +56,105 @@ pub fn admit(edit state: State, build: Str, id: Str, seed: Seed, is_trim: Bool =
   if is_gain { add_milestone(edit state, build, id, seed.admitted_at) }
 }
 
+// All that an admission does to the tables, as far as the store's rules care.
+pub spec fn adds_seed(was: State, now: State, build: Str, id: Str, seed: Seed) -> Bool {
+  was.seeds.row((build, id)) is none
+    and now.seeds.row((build, id)) == seed
+    and now.seeds.differs_only_at(was.seeds, (build, id))
+    and records(was.branches, now.branches, build, id, seed.operations.size, seed.branches)
+    and starts_waiting(was, now, build, id)
+    and keeps_other_standings(was, now, build, id, seed.parent)
+    and retires_no_keeper(was, now, build, id)
+    and drops_only_stale_trims(was.candidates, now.candidates, now.rotation, build)
+    and every key: (Text, Int) {
+      now.milestones.row(key) == was.milestones.row(key)
+        or (key.0 == build and was.milestones.row(key) is none)
+    }
+}
+
+spec fn starts_waiting(was: State, now: State, build: Str, id: Str) -> Bool {
+  was.rotation.row((build, id)) is none
+    and if now.rotation.row((build, id)) is some(standing) {
+      was.builds.row(build) is some(current)
+        and standing.waiting_since
+          == current.claims
+          < standing.due
+          <= current.claims + current.turn_within
+        and standing.fruitless_effort == 0
+    } else {
+      true
+    }
+}
+
+spec fn keeps_other_standings(was: State, now: State, build: Str, id: Str, parent: Text?) -> Bool {
+  every key: Key {
+    if key != (build, id) and now.rotation.row(key) is some(standing) {
+      was.rotation.row(key) is some(earlier)
+        and standing.waiting_since == earlier.waiting_since
+        and standing.due == earlier.due
+        and (standing.fruitless_effort == earlier.fruitless_effort
+          or (standing.fruitless_effort == 0 and key.0 == build and parent == key.1))
+    }
+  }
+}
+
+spec fn retires_no_keeper(was: State, now: State, build: Str, id: Str) -> Bool {
+  (every key: Key {
+    if was.rotation.row(key) is not none and now.rotation.row(key) is none {
+      now.branches.count_by(it => it.keeper, key) == 0
+    }
+  })
+    and every name: Text, branch: BranchId {
+      if now.branches.row((name, branch)) is some(row)
+          and (was.rotation.row((name, row.keeper)) is not none
+            or (name == build and row.keeper == id)) {
+        now.rotation.row((name, row.keeper)) is not none
+      }
+    }
+}
+
+spec fn drops_only_stale_trims(
+  was: Candidates,
+  now: Candidates,
+  rotation: Rotation,
+  build: Str,
+) -> Bool {
+  every key: Key {
+    now.row(key) == was.row(key)
+      or (now.row(key) is none
+        and key.0 == build
+        and was.row(key)?.trimmed_seed() is some(seed)
+        and rotation.row((build, seed)) is none)
+  }
+}
+
+// It reaches a branch that's uncovered, or that a longer seed keeps.
+spec fn takes_a_branch(branches: BranchTable, build: Str, seed: Seed) -> Bool {
+  any branch in seed.branches {
+    if branches.row((build, branch)) is some(row) {
+      seed.operations.size < row.keeper_length
+    } else {
+      true
+    }
+  }
+}
+
+// It reaches all that the other seed keeps, and is shorter.
+spec fn takes_over(branches: BranchTable, build: Str, seed: Seed, other: Str) -> Bool {
+  is_keeper(branches, build, other) and every branch: BranchId {
+    if branches.row((build, branch)) is some(row) and row.keeper == other {
+      seed.branches.has(branch) and seed.operations.size < row.keeper_length
+    }
+  }
+}
+
 // A trim takes its parent's place in `seed_count`, or trimming would make rare branches look
 // common.
 fn already_counted(state: State, build: Str, seed: Seed, is_trim: Bool) -> Set<BranchId> {
-  if is_trim and seed.parent is some(parent) {
-    Set.of(state.seed(build, parent).branches)
-  } else {
-    Set()
-  }
+  parent = seed.parent else return Set()
+  if not is_trim { return Set() }
+  state.seeds.read((build, parent), original => Set.of(original.branches))
+    else panic("seeds are never deleted")
 }
 
 fn add_milestone(edit state: State, build: Str, seed: Str, at: Moment) {
@@ -145,6 +252,8 @@ fn retire_unneeded(edit rotation: Rotation, branches: BranchTable, build: Str, i
 
 // Drops the waiting trims of those of these seeds that have been retired.
 fn drop_stale_trims(edit candidates: Candidates, rotation: Rotation, build: Str, ids: Set<Text>) {
+  claim drops_only_stale_trims(old candidates, candidates, rotation, build)
+
   for id in ids {
     if rotation.has((build, id)) { continue }
     for key in candidates.all_with_key(it => it.trimmed_seed, (build, id)).keys() {

@@ -160,7 +160,18 @@ pub State is saved_state.Stored {
         after.has_shortest_keepers() and to_shorter
       }
 
-      proved require if before.is_compact() { after.is_compact() }
+      proved require if before.has_shorter_trims() { after.has_shorter_trims() }
+      proved require if before.has_shortest_keepers()
+          and before.has_shorter_trims()
+          and before.has_exact_coverage() {
+        shrinks
+      }
+
+      proved require if before.has_shortest_keepers()
+          and before.has_shorter_trims()
+          and before.is_compact() {
+        after.is_compact()
+      }
     }
   }
 
@@ -582,7 +593,7 @@ spec fn State.has_exact_coverage(self) -> Bool {
 }
 
 // No seed that reaches a branch, retired or not, is shorter than that branch's keeper.
-spec fn State.has_shortest_keepers(self) -> Bool {
+pub spec fn State.has_shortest_keepers(self) -> Bool {
   (every build: Text, branch: BranchId {
     if @branches.row((build, branch)) is some(covered) {
       @seeds.row((build, covered.keeper)) is some(keeper)
@@ -599,6 +610,15 @@ spec fn State.has_shortest_keepers(self) -> Bool {
     }
 }
 
+// Every waiting trim has fewer operations than its seed.
+spec fn State.has_shorter_trims(self) -> Bool {
+  every build: Text, id: Text {
+    if @candidates.row((build, id)) is some(trim) and trim.trimmed_seed() is some(parent) {
+      @seeds.row((build, parent)) is some(seed) and trim.operations.size < seed.operations.size
+    }
+  }
+}
+
 // Every seed that isn't retired is the keeper of some branch.
 pub spec fn State.is_compact(self) -> Bool {
   every build: Text, id: Text {
@@ -610,7 +630,17 @@ pub spec fn is_keeper(branches: BranchTable, build: Str, id: Str) -> Bool {
   any branch: BranchId { branches.row((build, branch))?.keeper == id }
 }
 
+// The same seeds are in both, with the same waits and effort.
+pub spec fn has_same_schedule(was: Rotation, now: Rotation) -> Bool {
+  every key: Key {
+    now.row(key)?.waiting_since == was.row(key)?.waiting_since
+      and now.row(key)?.due == was.row(key)?.due
+      and now.row(key)?.fruitless_effort == was.row(key)?.fruitless_effort
+  }
+}
+
 pub proof fn new_state_is_valid() {
   claim State {}.has_exact_coverage() and State {}.is_on_schedule()
   claim State {}.has_shortest_keepers() and State {}.is_compact()
+  claim State {}.has_shorter_trims()
 }

@@ -149,6 +149,10 @@ pub data StandingIndexes {
 
 pub StandingIndexes is store.Indexes<Key, Standing> {
   fn add_keys(edit self, key: Key, standing: Standing) {
+    claim every slot: (Text, Int) {
+      @due.has(slot) == ((old @due).has(slot) or slot == (key.0, standing.due))
+    }
+
     @due.add_unique((key.0, standing.due))
     @line.add((key.0, if standing.is_resting { 1 } else { 0 }, standing.place))
     @operations.add_amount(key.0, standing.length)
@@ -260,11 +264,20 @@ pub fn State.standing(self, build: Str, id: Str) -> Standing {
 
 // Returns the branches that this seed keeps, in ascending order. A retired seed keeps none.
 pub fn State.kept_by(self, build: Str, id: Str) -> List<BranchId> {
+  claim every branch: BranchId {
+    result.has(branch) == (@branches.row((build, branch))?.keeper == id)
+  }
+
   @branches.all_with_key(it => it.keeper, (build, id)).keys().map(key => key.1)
 }
 
 // Returns true if this seed keeps some branches, and they're all among those that were reached.
 pub fn State.can_be_replaced(self, build: Str, id: Str, reached: [BranchId]) -> Bool {
+  claim result
+    == (is_keeper(@branches, build, id) and every branch: BranchId {
+      if @branches.row((build, branch))?.keeper == id { reached.has(branch) }
+    })
+
   (kept, found) = (@kept_by(build, id), Set.of(reached))
   not kept.is_empty() and kept.all(branch => found.has(branch))
 }

@@ -2,7 +2,6 @@
 import error
 import json { Json }
 import server/http { Created, Reply, Request, Response, SignedIn }
-import server/saved_state { Tx }
 import server/verbs { Verbs }
 import ./access
 import ./claims { Effort, Failures, Find, FindReceipt, Finds }
@@ -51,14 +50,19 @@ fn hand_out(caller: SignedIn<Text>, request: Request, build: Str, new: NewTrim) 
 
 // Returns the id of the longest seed that this worker may trim, or the oldest of several.
 fn next_seed(state: State, build: Str, worker: Str, now: Moment) -> Text? {
+  claim if result is some(id) and state.trims.row((build, id)) is some(open) {
+    open.expires_at <= now
+  }
+
   for row in state.rotation.all_by(it => it.trimmable).under(build) {
     if state.rotation.read(row.key(), standing => standing.trimmed_by.has(worker)) == true {
       continue
     }
 
-    is_out = state.trims.read(row.key(), open => now < open.expires_at) == true
-    is_waiting = state.candidates.count_by(it => it.trimmed_seed, row.key()) > 0
-    if not is_out and not is_waiting { return row.key().1 }
+    id = row.key().1
+    is_out = state.trims.read((build, id), open => now < open.expires_at) == true
+    is_waiting = state.candidates.count_by(it => it.trimmed_seed, (build, id)) > 0
+    if not is_out and not is_waiting { return id }
   }
 
   none
@@ -79,10 +83,6 @@ pub spec fn TrimReport.lists(self, branches: [BranchId]) -> Bool {
     or any find in @finds { are_same(branches, find.branches) }
 }
 
-type Outcome = queued | nothing_new | loses_branches | too_many_waiting
-data TrimmedReceipt is Json { outcome: Outcome, id: Text? = none }
-data Receipt is Json { finds: List<FindReceipt>, trimmed: TrimmedReceipt? }
-
 fn report(
   caller: SignedIn<Text>,
   request: Request,
@@ -98,16 +98,14 @@ fn report(
     ((_, seed), open) = error.found(state.trims.find(it => it.id, (build, id)))
     if open.worker != worker or open.expires_at <= tx.now { fail error.not_found() }
     error.check(sent.effort <= open.budget, "effort is over the budget", code: "over_budget")
-    shorter = sent.trimmed.map(trim => check_trim(trim, state.seed(build, seed).operations))
+    trim = sent.trimmed.map(trimmed => check_trim(trimmed, state.seed(build, seed).operations))
     state.trims.remove((build, seed))
     schedule.record_build_effort(edit state, build, sent.effort)
 
     // A seed that was retired in the meantime has no standing.
     _ = state.rotation.update((build, seed), standing => standing.trimmed_by.push(worker))
     claims.record_failures(edit state, build, worker, sent.failures, tx.now)
-    finds = claims.take_finds(edit state, edit tx, build, worker, seed, sent.finds).finds
-    trimmed = shorter.map(trim => queue_trim(edit state, edit tx, build, seed, trim))
-    http.json_of(200, Receipt { finds, trimmed })
+    http.json_of(200, claims.take_finds(edit state, edit tx, build, worker, seed, sent.finds, trim))
   })
 }
 
@@ -119,26 +117,4 @@ fn check_trim(trimmed: Trimmed, original: Sequence) -> Find {
   )
 
   Find { operations, branches: trimmed.branches }
-}
-
-fn queue_trim(edit state: State, edit tx: Tx, build: Str, seed: Str, trim: Find) -> TrimmedReceipt {
-  if not state.rotation.has((build, seed)) { return TrimmedReceipt { outcome: :nothing_new } }
-  if not state.can_be_replaced(build, seed, trim.branches) {
-    return TrimmedReceipt { outcome: :loses_branches }
-  }
-
-  if not claims.make_room(edit state, build, tx.user_id) {
-    return TrimmedReceipt { outcome: :too_many_waiting }
-  }
-
-  id = tx.new_id()
-  state.candidates.insert((build, id), Candidate {
-    operations: trim.operations,
-    parent: seed,
-    is_trim: true,
-    first_run: Run(tx.user_id, sequences.distinct(trim.branches)),
-    ready_at: tx.now,
-  })
-
-  TrimmedReceipt { outcome: :queued, id }
 }

@@ -1,6 +1,6 @@
 // Brings the data of a release that had no trims up to date, before any request is served.
 import server/rules
-import ./state { Key, State, database }
+import ./state { Key, Rotation, State, database, has_same_schedule }
 
 const seeds_per_change = 1_000
 
@@ -9,24 +9,32 @@ pub fn complete_standings() {
   for batch in incomplete_standings(database.state()).chunks(seeds_per_change) {
     database.change(rules.no_caller(), (state, tx) => {
       tx.allow_when_full()
-      for (key, rank) in batch {
-        length = state.seed(key.0, key.1).operations.size
-        _ = state.rotation.update(key, standing => {
-          standing.length = length
-          standing.rank = rank
-        })
-      }
+      complete(edit state.rotation, batch)
     })
   }
 }
 
-// Returns each with its rank. Before trims, every seed added a milestone, so those give the order.
-fn incomplete_standings(state: State) -> List<(Key, Int)> {
-  var found = List<(Key, Int)>()
+data Missing { key: Key, length: Size, rank: Int }
+
+fn complete(edit rotation: Rotation, batch: [Missing]) {
+  claim has_same_schedule(old rotation, rotation)
+
+  for missing in batch {
+    _ = rotation.update(missing.key, standing => {
+      standing.length = missing.length
+      standing.rank = missing.rank
+    })
+  }
+}
+
+// Before trims, every seed added a milestone, so those give the seeds' order.
+fn incomplete_standings(state: State) -> List<Missing> {
+  var found = List<Missing>()
   for build in state.builds.all().keys() {
     for rank, milestone in state.milestones.all().under(build).values() {
       if state.rotation.get((build, milestone.seed))?.length == 0 {
-        found.push(((build, milestone.seed), rank))
+        length = state.seed(build, milestone.seed).operations.size
+        found.push(Missing { key: (build, milestone.seed), length, rank })
       }
     }
   }

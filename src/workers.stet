@@ -7,7 +7,7 @@ import server/http { Request, Response }
 import server/verbs { Verbs }
 import ./access { Maintainer }
 import ./pages { Listing, Wanted }
-import ./state { State, Tally, Worker, WorkerName, database }
+import ./state { Key, Rotation, State, Tally, Worker, WorkerName, database, has_same_schedule }
 
 const rows_per_change = 500
 
@@ -77,9 +77,14 @@ fn drop_some_work(edit state: State, id: Str) -> Bool {
   trims = state.trims.all_by(it => it.expiry).under(id).limit(rows_per_change).keys()
   for key in trims { state.trims.remove(key) }
   trimmed = state.rotation.all_with_key(it => it.trimmer, id).limit(rows_per_change).keys()
-  for key in trimmed {
-    _ = state.rotation.update(key, standing => standing.trimmed_by.retain(worker => worker != id))
-  }
-
+  forget_trimmer(edit state.rotation, trimmed, id)
   [finds.size, trims.size, trimmed.size].has(rows_per_change)
+}
+
+fn forget_trimmer(edit rotation: Rotation, seeds: [Key], id: Str) {
+  claim has_same_schedule(old rotation, rotation)
+
+  for key in seeds {
+    _ = rotation.update(key, standing => standing.trimmed_by.retain(worker => worker != id))
+  }
 }
