@@ -177,6 +177,7 @@ fn cover(
   length = seed.operations.size
   var displaced = Set<Text>()
   for done, branch in seed.branches {
+    // Both claims hold of the branches so far.
     invariant records(old branches, branches, build, id, length, seed.branches[..done])
     invariant lists_losers(old branches, branches, build, displaced)
 

@@ -129,8 +129,7 @@ pub data Standing {
   turns: Int = 0,
   fruitless_effort: Int = 0,  // spent on it since one of its variations was last admitted
   is_resting: Bool = false,
-  // the workers that have reported a trim of it, until they're revoked
-  trimmed_by: List<Text> = [],
+  trimmed_by: List<Text> = [],  // the unrevoked workers that have reported a trim of it
 
   // These two are 0 in an older release's rows, until upgrade.stet has filled them in.
   length: Size = 0,  // its number of operations

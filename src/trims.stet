@@ -4,10 +4,10 @@ import json { Json }
 import server/http { Created, Reply, Request, Response, SignedIn }
 import server/verbs { Verbs }
 import ./access
-import ./claims { Effort, Failures, Find, FindReceipt, Finds }
+import ./claims { Effort, Failures, Find, Finds }
 import ./schedule
 import ./sequences { BranchId, Reached, Sequence, are_ascending, are_same }
-import ./state { Budget, Candidate, OpenTrim, Run, State, database }
+import ./state { Budget, OpenTrim, Run, State, database }
 
 const trim_lifetime = 1h
 const max_open_trims = 100  // for each worker in each build
