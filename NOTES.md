@@ -116,4 +116,6 @@
   and its check stays open. Other writes go on until 75%.
 - A worker may have 1,000 unreported claims, and 100 unreported trims in each build. At either limit
   it gets 429, even if there's nothing to give it. There's no limit on the rate of its requests.
+- A worker that holds a trim keeps that seed from others for the hour, and may ask for it again after
+  that. Revoking the worker frees it.
 - A caller may use 100,000 idempotency keys in a day. A write with another then gets 429.
