@@ -1,10 +1,10 @@
 # Notes
 
 ## Open questions
-- **What does a worker get for running a trim whose seed was retired meanwhile?** 404. The trim is
-  dropped in the change that retires its seed, even if its check is out.
-- **Should a trim of a trim count a branch that the first trim lost and it reaches again?** It does,
-  since only its own parent is looked at. That branch's `seed_count` then has both it and the original.
+- **Do the seeds outside a focus wait beyond `turn_within`?** No. The ticket says that they wait, but
+  rule 4 outranks it, so each still gets its promised turn. A build with 2,000 such seeds and a
+  `turn_within` of 10,000 gives them a fifth of its claims. Raising `turn_within` lowers that.
+- **Do repeats count toward a focus's 1,000 branches?** No, only different branches do.
 
 ## Rules that must always hold
 1. A seed is admitted only when runs by two different workers agree, and neither worker has been
@@ -27,6 +27,8 @@
    fewer operations and no more seeds.
 10. A trim is admitted only when runs by two different workers, neither revoked, both reached every
     branch that its seed keeps.
+11. Changing the focus admits nothing, retires nothing, and neither wakes nor rests a seed.
+12. With no focus, claims go just as they did before builds could have one.
 
 ## Other rules
 ### Candidates
@@ -65,16 +67,18 @@
   every branch that the seed keeps then. It's a find of that worker's, with two differences:
   - Two runs have to share every branch that the seed keeps at that moment, in place of an uncovered
     one. Only a new result is compared, so two that didn't agree aren't looked at again.
-  - Having no uncovered branch never drops it, and its seed's retirement does.
+  - Having no uncovered branch never drops it, and its seed's retirement does. It's dropped in that
+    change even if its check is out, and a result for it then gets 404.
 - An admitted trim is a new seed, whose parent is the one that it retires. It adds to `seed_count`
   only for branches that its parent didn't reach, and to coverage over time only if it has a new one.
+  So a trim of a trim counts a branch that the first trim lost and it reaches again.
 
 ### Seeds and claims
 - Of two equally long seeds, the one admitted first is the shorter. So a seed is retired once each of
   its branches is reached by a seed with fewer operations, or an older one with as many.
 - A seed whose rarest branch has a `seed_count` of k gets 1/k of the turns of one that's alone on a
   branch. That count includes retired seeds.
-- A new seed gets the first claim that isn't reserved for another.
+- A new seed gets the first claim that isn't reserved for another, whether or not it's focused.
 - The worker asks for an effort budget, and the build caps it.
 - A claim is a turn even if it's never reported. It expires after a day.
 - A seed rests once `rest_after` runs have been reported since it was admitted, or since a variation
@@ -82,6 +86,15 @@
   A lowered `rest_after` also waits for its next report.
 - A resting seed keeps its promised turn, and gets no others while any seed is awake. If every seed
   is resting, they share the claims.
+
+### Focus
+- A seed is *focused* if it isn't retired and reaches a branch of its build's `focus`. Each seed goes
+  by its own branches, even a trim. `focused_seeds` counts them, resting or not.
+- While any focused seed is awake, those that are share the claims, by the rarest of all their
+  branches. Other seeds get only their first claim and their promised turns.
+- If no focused seed is awake, claims go as they would with no focus.
+- A change of focus applies from the next claim. Nothing is made up for: a seed's wait in line stands
+  still while the focus passes it over, and goes on from there afterwards.
 
 ### Builds
 - `turn_within` can be raised, up to 100,000, but not lowered.
