@@ -1,0 +1,87 @@
+// Compares the schedule with a plain model that says exactly which seed gets each claim. It's
+// written from NOTES.md, and takes only retirements from the real tables.
+import random
+import ./corpus
+import ./schedule
+import ./sequences { BranchId }
+import ./state { State }
+import ./tables { admit_seed, collection, new_state }
+
+data Queued {
+  id: Text,
+  branches: List<BranchId>,
+  due: Int,       // the number of the claim that it's promised
+  wait: Int = 0,  // how far it is from the front, which is below 0 once it has been passed
+  is_resting: Bool = false,
+}
+
+data Line {
+  turn_within: Int,
+  claims: Int = 0,
+  seeds: List<Queued> = [],            // those that aren't retired, oldest first
+  reached: List<List<BranchId>> = [],  // by each seed that was ever admitted
+}
+
+fn Line.admit(edit self, id: Str, branches: List<BranchId>) {
+  var due = @claims + 1
+  while @seeds.any(seed => seed.due == due) { due += 1 }
+  @seeds.push(Queued { id, branches, due })
+  @reached.push(branches)
+}
+
+fn Line.rarest_count(self, branches: [BranchId]) -> Int {
+  branches.map(branch => @reached.count(other => other.has(branch))).min() else panic("no branch")
+}
+
+fn Line.take_turn(edit self) -> Text? {
+  first = copy try @seeds.min_by(seed => (seed.is_resting, seed.wait))
+  for edit seed in @seeds { seed.wait -= max(first.wait, 0) }
+
+  @claims += 1
+  given = copy @seeds.first_where(seed => seed.due == @claims) else first
+  (wait, due) = (@rarest_count(given.branches), @claims + @turn_within)
+  for edit seed in @seeds {
+    if seed.id == given.id { seed = Queued { ..given, wait, due } }
+  }
+
+  given.id
+}
+
+// Each is likelier to be low, so that some branches are common and others rare.
+fn some_branches(edit rng: random.Rng, count: Size) -> List<BranchId> {
+  sequences.distinct(List.filled_by(count, _ => u32(min(rng.below(16), rng.below(16)))))
+}
+
+// Admits a seed, rests or wakes one, or makes some claims.
+fn take_step(edit state: State, edit line: Line, edit rng: random.Rng) {
+  match rng.below(4) {
+    0 => {
+      (id, branches) = (line.reached.size.zero_pad(2), some_branches(edit rng, 3))
+      if schedule.is_full(state, "v1") or not corpus.has_new_branch(state, "v1", branches) {
+        return
+      }
+
+      admit_seed(edit state, id, 1 + rng.below(3), branches)
+      line.admit(id, branches)
+      line.seeds.retain(seed => collection(state).has(seed.id))
+    }
+    1 => if not line.seeds.is_empty() {
+      edit seed = line.seeds[rng.below(line.seeds.size)]
+      seed.is_resting = rng.below(3) > 0
+      if seed.is_resting {
+        schedule.record_effort(edit state, "v1", seed.id, 1_000)
+      } else {
+        schedule.record_yield(edit state, "v1", seed.id)
+      }
+    }
+    else => for _ in 0..rng.below(6) {
+      expect schedule.take_turn(edit state, "v1") == line.take_turn()
+    }
+  }
+}
+
+test "each claim goes to the seed that the plain model names" (seed: u64) {
+  turn_within = each(6, 20, 1_000)
+  var state = new_state(turn_within), line = Line { turn_within }, rng = random.new(seed)
+  for _ in 0..100 { take_step(edit state, edit line, edit rng) }
+}
