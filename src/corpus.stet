@@ -31,7 +31,7 @@ pub fn admit(edit state: State, build: Str, id: Str, seed: Seed, is_trim: Bool =
 
   is_gain = has_new_branch(state, build, seed.branches)
   counted = already_counted(state, build, seed, is_trim)
-  schedule.enter(edit state, build, id, seed.operations.size)
+  schedule.enter(edit state, build, id, seed)
   state.add_seed(build, id, seed)
   if seed.parent is some(parent) { schedule.record_yield(edit state, build, parent) }
   displaced = cover(edit state.branches, build, id, seed, counted)

@@ -7,9 +7,12 @@
 //
 // Resting seeds stand behind all the others, so they get only their reserved claims, unless every
 // seed is resting.
+//
+// While a focused seed is awake, the front moves on for the focused seeds alone. The others stay as
+// far from it as they were, so they have nothing to make up afterwards.
 import error
 import ./sequences { BranchId }
-import ./state { Build, Standing, State }
+import ./state { Build, Focus, Seed, Standing, State }
 
 // Each seed needs a claim of its own to reserve.
 pub fn is_full(state: State, build: Str) -> Bool {
@@ -23,16 +26,18 @@ pub fn refuse_if_full(state: State, build: Str) {
 }
 
 // Puts a new seed at the front of the line, and reserves the first free claim for it.
-pub fn enter(edit state: State, build: Str, id: Str, length: Size) {
+pub fn enter(edit state: State, build: Str, id: Str, seed: Seed) {
   refuse_if_full(state, build)
   current = state.build(build)
+  is_focused = sequences.overlap(seed.branches, state.focus(build))
   for due in current.claims + 1..=current.claims + current.turn_within {
     if state.rotation.count_by(it => it.due, (build, due)) == 0 {
       state.rotation.insert((build, id), Standing {
         waiting_since: current.claims,
         due,
-        place: current.front,
-        length,
+        place: front_for(current, is_focused),
+        is_focused,
+        length: seed.operations.size,
         rank: state.seeds.count_under(build),
       })
 
@@ -46,11 +51,20 @@ pub fn enter(edit state: State, build: Str, id: Str, length: Size) {
 // Counts a claim, and returns the id of its seed. Returns none if the build has no seeds.
 pub fn take_turn(edit state: State, build: Str) -> Text? {
   var current = state.build(build)
-  (_, first_id) = try state.rotation.all_by(it => it.line).under(build).limit(1).keys().first()
-  current.front = max(current.front, state.standing(build, first_id).place)
-  current.claims += 1
+  var next_id = try first_in_line(state, build, current)
+  first = state.standing(build, next_id)
+  advance = max(distance(current, first), 0)
+  if is_favored(first) {
+    current.focus_lead += advance
 
-  id = reserved_by(state, build, current.claims) else first_id
+    // A retirement can free a claim before a new seed's own, and a focus mustn't keep it from that.
+    if first_unclaimed(state, build) is some(new_id) { next_id = new_id }
+  } else {
+    current.front += advance
+  }
+
+  current.claims += 1
+  id = reserved_by(state, build, current.claims) else next_id
   seed = state.seed(build, id)
   was = state.standing(build, id)
   state.rotation.put((build, id), Standing {
@@ -58,10 +72,39 @@ pub fn take_turn(edit state: State, build: Str) -> Text? {
     turns: was.turns + 1,
     waiting_since: current.claims,
     due: current.claims + current.turn_within,
-    place: current.front + rarest_count(state, build, seed.branches),
+    place: front_for(current, was.is_focused) + rarest_count(state, build, seed.branches),
   })
 
   state.builds.put(build, current)
+  id
+}
+
+fn front_for(build: Build, is_focused: Bool) -> Int {
+  if is_focused { build.front + build.focus_lead } else { build.front }
+}
+
+// Returns how far a seed is from the front. That's below 0 if it has been passed while resting.
+fn distance(build: Build, standing: Standing) -> Int {
+  standing.place - front_for(build, standing.is_focused)
+}
+
+fn is_favored(standing: Standing) -> Bool { standing.is_focused and not standing.is_resting }
+
+// Compares the first of the focused seeds with the first of the others.
+fn first_in_line(state: State, build: Str, current: Build) -> Text? {
+  firsts = [true, false].flat_map(is_focused => {
+    state.rotation.all_by(it => it.line).under((build, Int(is_focused))).limit(1).to_list()
+  })
+
+  ((_, id), _) = try firsts.min_by(((key, standing)) => {
+    (not is_favored(standing), standing.is_resting, distance(current, standing), key.1[..])
+  })
+
+  id
+}
+
+fn first_unclaimed(state: State, build: Str) -> Text? {
+  (_, id) = try state.rotation.all_by(it => it.unclaimed).under(build).limit(1).keys().first()
   id
 }
 
@@ -79,6 +122,26 @@ fn rarest_count(state: State, build: Str, branches: [BranchId]) -> Int {
   })
 
   counts.min() else panic("a seed has at least one branch")
+}
+
+// Replaces the build's focus. Each seed stays as far from the front as it was.
+pub fn set_focus(edit state: State, build: Str, branches: [BranchId]) {
+  (current, focus) = (state.build(build), sequences.distinct(branches))
+  if focus == state.focus(build) { return }
+  for key in state.rotation.all().under(build).keys() {
+    is_focused = state.seeds.read(key, seed => sequences.overlap(seed.branches, focus))
+      else panic("seeds are never deleted")
+    was = state.standing(build, key.1)
+    if was.is_focused == is_focused { continue }
+    place = front_for(current, is_focused) + distance(current, was)
+    state.rotation.put(key, Standing { ..was, is_focused, place })
+  }
+
+  state.focuses.put(build, Focus { branches: focus })
+}
+
+pub fn focused_seeds(state: State, build: Str) -> Int {
+  state.rotation.all_by(it => it.line).under((build, Int(true))).count()
 }
 
 pub fn record_build_effort(edit state: State, build: Str, effort: Int) {

@@ -99,9 +99,63 @@ test "a retired seed isn't brought back by a late report or a late yield" {
   expect collection(state) == ["short"] and state.build("v1").effort == 5
 }
 
+test "seeds outside the focus still get their promised turns, and no others" {
+  var state = state_with_a_common_seed(10)
+  _ = take_turns(edit state, 4)
+  set_focus(edit state, "v1", [2])
+  given = take_turns(edit state, 100)
+  expect given.count(id => id == "rare2") == 70
+  for other in ["common", "rare1", "rare3"] { expect given.count(id => id == other) == 10 }
+}
+
+test "a new seed outside the focus gets a claim that a retired seed had reserved" {
+  var state = state_with_a_common_seed(1_000)
+  set_focus(edit state, "v1", [2])
+  _ = take_turns(edit state, 10)
+  admit_seed(edit state, "long", 3, [7])
+  admit_trim(edit state, "short", "long", 1, [7])
+  expect take_turns(edit state, 3) == ["short", "rare2", "rare2"]
+}
+
+test "after a focus, the seeds that waited go on just as they would have" {
+  var state = state_with_a_common_seed(1_000)
+  _ = take_turns(edit state, each(4..17))
+  var unfocused = copy state
+  set_focus(edit state, "v1", [2])
+  _ = take_turns(edit state, 100)
+  set_focus(edit state, "v1", [])
+  given = take_turns(edit state, 130)
+  expect 39 <= given.count(id => id == "rare2") <= 41
+  expect given.filter(id => id != "rare2")[..80]
+    == take_turns(edit unfocused, 130).filter(id => id != "rare2")[..80]
+}
+
+test "a focus that comes and goes at every claim starves none of its seeds" {
+  var state = state_with_a_common_seed(1_000), given = List<Text>()
+  _ = take_turns(edit state, 4)
+  for _ in 0..20 {
+    set_focus(edit state, "v1", [1, 2])
+    given += take_turns(edit state, 1)
+    set_focus(edit state, "v1", [3])
+    expect take_turns(edit state, 1) == ["rare3"]
+  }
+
+  expect given.count(id => id == "rare1") == 10 and given.count(id => id == "rare2") == 10
+}
+
+test "when every seed is resting, a focus makes no difference" {
+  var state = state_with_a_common_seed(1_000)
+  set_focus(edit state, "v1", [2])
+  _ = take_turns(edit state, 50)
+  for id in collection(state) { record_effort(edit state, "v1", id, 1_000) }
+  var cleared = copy state
+  set_focus(edit cleared, "v1", [])
+  expect take_turns(edit state, 50) == take_turns(edit cleared, 50)
+}
+
 type Small = Int where 1 <= it <= 6
 type FewBranches = Int where 0 <= it <= 15
-type Step = admit(Small, List<FewBranches>) | turn | rest(Small) | raise_limit
+type Step = admit(Small, List<FewBranches>) | turn | rest(Small) | raise_limit | focus(FewBranches)
 
 test "no seed waits longer than the set number of claims" (limit: Small, steps: List<Step>) {
   var state = new_state(limit), waited = Map<Text, Int>()
@@ -118,6 +172,7 @@ test "no seed waits longer than the set number of claims" (limit: Small, steps: 
         record_effort(edit state, "v1", id, build.rest_after)
       }
       :raise_limit => state.builds.put("v1", Build { ..build, turn_within: build.turn_within + 1 })
+      :focus(branch) => set_focus(edit state, "v1", [u32(branch)])
       :turn => if take_turn(edit state, "v1") is some(given) {
         expect collection(state).has(given)
         for id in collection(state) { waited.increment(id) }

@@ -37,6 +37,12 @@ pub fn distinct(reached: [BranchId]) -> List<BranchId> {
 
 expect distinct([7, 2, 7, 0, 2]) == [0, 2, 7]
 
+// Returns true if the lists have a branch in common. Both have to be in ascending order.
+pub fn overlap(a: [BranchId], b: [BranchId]) -> Bool {
+  (fewer, more) = if a.size <= b.size { (a, b) } else { (b, a) }
+  fewer.any(branch => more.get(more.partition_point(other => other < branch)) == branch)
+}
+
 // Returns none unless these are the original's operations, in order, with at least one left out.
 // An empty list is no sequence, and so no trim.
 pub fn as_trim_of(sent: [Text], original: [Operation]) -> Sequence? {

@@ -31,3 +31,10 @@ test "a trim is exactly what's left once some operations are deleted" {
     }
   }
 }
+
+type FewBranches = u32 where it <= 20
+
+test "two lists overlap if a branch is in both" (a: List<FewBranches>, b: List<FewBranches>) {
+  (first, second) = (distinct(a.map(it => u32(it))), distinct(b.map(it => u32(it))))
+  expect overlap(first, second) == a.any(branch => b.has(branch))
+}

@@ -28,10 +28,15 @@ pub data Build {
   max_budget: Budget,      // the most effort that one claim is given
   rest_after: Budget,      // A seed rests after this much effort has yielded nothing.
   is_open: Bool = true,
-  claims: Int = 0,  // how many have been made, which is also the latest one's number
-  effort: Int = 0,  // the total that has been reported
-  front: Int = 0,   // the place that the front of the line has reached
+  claims: Int = 0,      // how many have been made, which is also the latest one's number
+  effort: Int = 0,      // the total that has been reported
+  front: Int = 0,       // the place that the front of the line has reached
+  focus_lead: Int = 0,  // how much further it has reached for focused seeds
 }
+
+// The branches that a build's claims are steered to, in ascending order. They're kept apart from
+// the Build, which every claim writes again.
+pub data Focus { branches: List<BranchId> }
 
 pub type WorkerName = Text where 1 <= it.size <= 200
 
@@ -129,6 +134,7 @@ pub data Standing {
   turns: Int = 0,
   fruitless_effort: Int = 0,  // spent on it since one of its variations was last admitted
   is_resting: Bool = false,
+  is_focused: Bool = false,     // Its place then includes its build's focus_lead.
   trimmed_by: List<Text> = [],  // the unrevoked workers that have reported a trim of it
 
   // These two are 0 in an older release's rows, until upgrade.stet has filled them in.
@@ -140,7 +146,8 @@ const max_trimmers = 2  // for each seed
 
 pub data StandingIndexes {
   due: store.Index<(Text, Int)>,
-  line: store.Index<(Text, Int, Int)>,       // by build, with resting seeds last, and then by place
+  line: store.Index<(Text, Int, Int, Int)>,  // by build, is_focused, is_resting and place
+  unclaimed: store.Index<(Text, Int)>,       // by build and due, for seeds that have had no turn
   operations: store.Index<Text>,             // by build, with each seed's length as its amount
   trimmable: store.Index<(Text, Int, Int)>,  // by build, longest first, and then oldest first
   trimmer: store.Index<Text>,
@@ -153,7 +160,8 @@ pub StandingIndexes is store.Indexes<Key, Standing> {
     }
 
     @due.add_unique((key.0, standing.due))
-    @line.add((key.0, if standing.is_resting { 1 } else { 0 }, standing.place))
+    @line.add((key.0, Int(standing.is_focused), Int(standing.is_resting), standing.place))
+    if standing.turns == 0 { @unclaimed.add((key.0, standing.due)) }
     @operations.add_amount(key.0, standing.length)
     for worker in standing.trimmed_by { @trimmer.add(worker) }
 
@@ -220,6 +228,7 @@ pub type Rotation = store.Table<Key, Standing, store.InMemory, StandingIndexes>
 
 pub type State {
   pub builds: store.Table<Text, Build> = store.Table(),  // by name
+  pub focuses: store.Table<Text, Focus> = store.Table(),  // by build, once it has been given one
   pub workers: store.Table<Text, Worker, store.InMemory, WorkerIndexes> = store.Table(),  // by id
   pub tallies: Tallies = store.Table(),  // by worker, once it has any counts
   pub candidates: Candidates = store.Table(),
@@ -249,6 +258,8 @@ pub fn State.open_build(self, name: Str) -> Build {
 
   build
 }
+
+pub fn State.focus(self, build: Str) -> List<BranchId> { @focuses.get(build)?.branches else [] }
 
 pub fn State.seed(self, build: Str, id: Str) -> Seed { error.found(@seeds.get((build, id))) }
 

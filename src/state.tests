@@ -209,7 +209,7 @@ test "a retired seed can't come back, and nor can one that was never admitted ge
   admit_seed(edit before, "c", 1, [1, 2])
   expect collection(before) == ["c"]
   id = each("s", "nobody")
-  expect broken_by("bo", state => schedule.enter(edit state, "v1", id, 2), before)
+  expect broken_by("bo", state => schedule.enter(edit state, "v1", id, seed_of(2, [1])), before)
     .contains("a retired seed never comes back")
 }
 
