@@ -137,5 +137,6 @@ test "a worker is refused by every route that isn't for workers, and a stranger 
 }
 
 test "no sequence of requests breaks a rule or causes a panic" (seed: request_search.Seed) {
+  set_time_limit(120s)
   request_search.run(with_server, seed, set_up_build)
 }
