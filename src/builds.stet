@@ -6,6 +6,7 @@ import server/verbs { Verbs }
 import ./access { Maintainer }
 import ./pages { Listing, Wanted }
 import ./schedule
+import ./sequences { BranchId }
 import ./state { Budget, Build, BuildName, State, TurnLimit, database }
 
 pub fn add_routes(edit router: http.Router<Text>) {
@@ -15,11 +16,15 @@ pub fn add_routes(edit router: http.Router<Text>) {
   router.write("PATCH /builds/:build", change)
 }
 
+// As a maintainer sends it: in any order, and perhaps with repeats.
+type NewFocus = List<BranchId> where Set.of(it).size <= 1_000, "must be at most 1,000 branches"
+
 data NewBuild is Json {
   name: BuildName,
   turn_within: TurnLimit = 10_000,
   max_budget: Budget = 10_000,
   rest_after: Budget = 100_000,
+  focus: NewFocus = [],
 }
 
 data BuildView is Json {
@@ -27,10 +32,12 @@ data BuildView is Json {
   turn_within: Int,
   max_budget: Int,
   rest_after: Int,
+  focus: List<BranchId>,
   is_open: Bool,
   is_full: Bool,
   covered_branches: Int,
   seeds: Int,
+  focused_seeds: Int,
   operations: Int,
   retired_seeds: Int,
   waiting_candidates: Int,
@@ -46,10 +53,12 @@ fn view_of(state: State, name: Str) -> BuildView {
     turn_within: build.turn_within,
     max_budget: build.max_budget,
     rest_after: build.rest_after,
+    focus: state.focus(name),
     is_open: build.is_open,
     is_full: schedule.is_full(state, name),
     covered_branches: state.branches.count_under(name),
     seeds: state.rotation.count_under(name),
+    focused_seeds: schedule.focused_seeds(state, name),
     operations: state.rotation.sum_by(it => it.operations, name),
     retired_seeds: state.seeds.count_under(name) - state.rotation.count_under(name),
     waiting_candidates: state.candidates.count_under(name),
@@ -60,13 +69,14 @@ fn view_of(state: State, name: Str) -> BuildView {
 }
 
 fn create(caller: Maintainer, request: Request, new: NewBuild) -> Response {
-  NewBuild { name, turn_within, max_budget, rest_after } = new
+  NewBuild { name, turn_within, max_budget, rest_after, focus } = new
   database.write(request, caller, (state, _) => {
     if state.builds.has(name) {
       fail error.conflict("a build has that name", code: "name_taken")
     }
 
     state.builds.insert(name, Build { turn_within, max_budget, rest_after })
+    schedule.set_focus(edit state, name, focus)
     Created(view_of(state, name)).respond()
   })
 }
@@ -85,6 +95,7 @@ data BuildChanges is Json {
   turn_within: TurnLimit?,
   max_budget: Budget?,
   rest_after: Budget?,
+  focus: NewFocus?,
   is_open: Bool?,
 }
 
@@ -105,6 +116,7 @@ fn change(caller: Maintainer, request: Request, build: Str, changes: BuildChange
     }
 
     state.builds.put(build, changed)
+    if changes.focus is some(focus) { schedule.set_focus(edit state, build, focus) }
     http.json_of(200, view_of(state, build))
   })
 }

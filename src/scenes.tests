@@ -82,6 +82,27 @@ pub fn add_seed(build: Str, length: Size, branches: List<Int>) -> Text {
   id
 }
 
+// Each letter is one operation.
+pub fn spelled(letters: Str) -> List<Text> { letters.words().map(letter => Text(letter)) }
+
+// The same as add_seed, for these operations in build "v1".
+pub fn admit(letters: Str, branches: List<Int>) -> Text {
+  id = add_starter("v1", spelled(letters))
+  expect run_check(new_worker("first"), "v1", branches) == "awaiting_second_run"
+  expect run_check(new_worker("second"), "v1", branches) == "admitted"
+  id
+}
+
+pub fn status_of(seed: Str) -> Text {
+  maintainer().get("/builds/v1/seeds/{seed}").text_at("status")
+}
+
+pub fn shown(field: Str) -> Int { maintainer().get("/builds/v1").int_at(field) }
+
+pub fn set_focus(build: Str, branches: List<Int>) -> Reply {
+  maintainer().patch("/builds/{build}", json.object().put("focus", branches).finish())
+}
+
 pub fn covered_branches(build: Str) -> Int {
   maintainer().get("/builds/{build}").int_at("covered_branches")
 }

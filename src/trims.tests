@@ -2,22 +2,12 @@ import json
 import tasks
 import server/scenarios { TestClient, kill, start, wait }
 import ./scenes {
-  add_build, add_seed, add_starter, ask_for_trim, finish_check, maintainer, new_claim, new_worker,
-  report_finds, report_trim, run_check, start_check, with_server, worker_id,
+  add_build, add_seed, add_starter, admit, ask_for_trim, finish_check, maintainer, new_claim,
+  new_worker, report_finds, report_trim, run_check, shown, spelled, start_check, status_of,
+  with_server, worker_id,
 }
 
 with scenarios
-
-// Each letter is one operation.
-fn spelled(letters: Str) -> List<Text> { letters.words().map(letter => Text(letter)) }
-
-// Has two new workers confirm a maintainer's sequence, and returns the seed's id.
-fn admit(letters: Str, branches: List<Int>) -> Text {
-  id = add_starter("v1", spelled(letters))
-  expect run_check(new_worker("first"), "v1", branches) == "awaiting_second_run"
-  expect run_check(new_worker("second"), "v1", branches) == "admitted"
-  id
-}
 
 // Plays a scene with Ann, Bo, Cy and the id of seed S, which keeps 3 and 4.
 fn with_two_seeds(
@@ -53,10 +43,6 @@ fn add_trim(worker: TestClient, seed: Str, branches: List<Int>) -> Text {
   receipt.text_at("trimmed.id")
 }
 
-fn status_of(seed: Str) -> Text {
-  maintainer().get("/builds/v1/seeds/{seed}").text_at("status")
-}
-
 fn expect_seed(id: Str, parent: Str, branches: Str, first: Str, second: Str) {
   seed = maintainer().get("/builds/v1/seeds/{id}")
   expect seed.text_at("parent") == parent and seed.json_at("branches") == branches
@@ -69,8 +55,6 @@ fn column(path: Str, field: Str) -> List<Int> {
   listed = maintainer().get(path)
   List.filled_by(listed.int_at("items.size"), i => listed.int_at("items.{i}.{field}"))
 }
-
-fn shown(field: Str) -> Int { maintainer().get("/builds/v1").int_at(field) }
 
 fn revoke(name: Str) {
   expect maintainer().delete("/workers/{worker_id(name)}").status() == 204

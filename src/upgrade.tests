@@ -1,5 +1,7 @@
 import server/scenarios { kill, start }
-import ./scenes { add_seed, ask_for_trim, maintainer, new_worker, with_files }
+import ./scenes {
+  add_seed, ask_for_trim, maintainer, new_claim, new_worker, set_focus, shown, with_files,
+}
 
 with scenarios
 
@@ -26,5 +28,16 @@ test "those seeds are handed out for trimming in the order of their admission, b
     expect List.filled_by(3, _ => ask_for_trim(ann, "v1").text_at("operations.0"))
       == ["p", "a", "sync"]
     expect ask_for_trim(ann, "v1").status() == 204
+  })
+}
+
+test "a build that was stored before there were focuses has none, and can be given one" {
+  with_old_data(() => {
+    expect maintainer().get("/builds/v1").json_at("focus") == "[]" and shown("focused_seeds") == 0
+    (ann, seed) = (new_worker("ann"), maintainer().get("/builds/v1/seeds").text_at("items.0.id"))
+    for _ in 0..4 { _ = new_claim(ann, "v1") }
+    branch = maintainer().get("/builds/v1/seeds/{seed}").int_at("branches.3")  // No other has it.
+    expect set_focus("v1", [branch]).int_at("focused_seeds") == 1
+    for _ in 0..4 { expect new_claim(ann, "v1").text_at("seed") == seed }
   })
 }
