@@ -13,7 +13,10 @@ pub fn add_routes(edit router: http.Router<Text>) {
   router.write("POST /builds", create)
   router.read("GET /builds", list)
   router.read("GET /builds/:build", show)
-  router.write("PATCH /builds/:build", change)
+
+  // A new focus takes effect all at once, so one change looks at every seed. For 100,000, that's
+  // more than the second that a change usually gets.
+  router.with(http.Options { cpu: 30s }, group => group.write("PATCH /builds/:build", change))
 }
 
 // As a maintainer sends it: in any order, and perhaps with repeats.

@@ -324,6 +324,52 @@ fn pass_over_own_finds(maintainer: web.Client, workers: [web.Client]) {
   check(long < short * 3 + 1ms, "long finds cost no more than short ones: {long} against {short}")
 }
 
+// Returns how many seeds are then focused.
+fn set_focus(maintainer: web.Client, build: Str, branches: [Int]) -> Int {
+  request = web.Request {
+    method: "PATCH",
+    body: :json(json.object().put("focus", branches).finish()),
+  }
+
+  maintainer.request("/builds/{build}", request).json().at("focused_seeds").int()
+}
+
+fn time_to_claim(worker: web.Client, build: Str) -> Duration {
+  began = Clock.monotonic()
+  _ = send(worker, "/builds/{build}/claims", `{"budget":1}`)
+  Clock.monotonic() - began
+}
+
+// Two builds have the same 1,000 seeds, and one has the largest focus, which only its last reaches.
+// As above, only their best times count.
+fn claim_with_a_focus(maintainer: web.Client, workers: [web.Client]) {
+  batch = json.object().put("sequences", List.filled_by(1_000, i => ["{i}"])).finish()
+  for name in ["spread", "focused"] {
+    _ = send(maintainer, "/builds", json.object().put("name", name).finish())
+    _ = send(maintainer, "/builds/{name}/candidates", batch)
+    for worker in workers[..2] {
+      run_checks(worker, name, operations => [operations[0].to_int() else panic("not a number")])
+    }
+  }
+
+  focus = List.filled_by(999, i => 4_294_967_295 - i) + [999]
+  check(set_focus(maintainer, "focused", focus) == 1, "one seed is focused")
+  for i in 0..1_000 {
+    for name in ["spread", "focused"] { _ = time_to_claim(workers[i % 4], name) }
+  }
+
+  var spread = 1h, focused = 1h
+  for i in 0..300 {
+    spread = min(spread, time_to_claim(workers[i % 4], "spread"))
+    focused = min(focused, time_to_claim(workers[i % 4], "focused"))
+  }
+
+  check(focused < spread * 2 + 200us, "a focus doesn't slow a claim: {focused} against {spread}")
+  given = send(workers[0], "/builds/focused/claims", `{"budget":1}`).parse_json<Work>()
+  check(given.operations == ["999"], "the focused seed gets the claim")
+  check(set_focus(maintainer, "trimmed", focus) == 1, "the seed with most branches is focused")
+}
+
 // Like `send`, but returns none if there's no room for the request.
 fn send_if_room(from: web.Client, path: Url, body: json.Whole) -> web.Response? {
   request = web.Request { method: "POST", body: :json(body) }
@@ -401,6 +447,7 @@ fn main() {
   drop_many_trims(maintainer, workers)
   dispute_the_largest(maintainer, workers)
   pass_over_own_finds(maintainer, workers)
+  claim_with_a_focus(maintainer, workers)
   builds = maintainer.get("/builds").body
 
   _ = exec.stop(server, :kill, 0s)
