@@ -5,7 +5,8 @@ import server/request_search
 import server/scenarios { Reply, TestClient }
 import ./scenes {
   add_build, add_seed, add_starter, ask_for_trim, covered_branches, finish_check, maintainer,
-  new_claim, new_worker, report_finds, report_trim, run_check, start_check, with_server,
+  new_claim, new_worker, report_finds, report_trim, run_check, set_focus, shown, start_check,
+  with_server,
 }
 
 with scenarios
@@ -102,6 +103,27 @@ test "claims made at once each count, and between them give every seed its turn"
   })
 }
 
+test "whatever fails, a focus that's set during an admission has all of its seeds or none" {
+  set_time_limit(120s)
+  with_server(() => {
+    add_build("v1")
+    for branch in [1, 2] { _ = add_seed("v1", 1, [branch]) }
+    (ann, bo, candidate) = (new_worker("ann"), new_worker("bo"), add_starter("v1", ["mount"]))
+    _ = run_check(ann, "v1", [2, 3])
+    _ = start_check(bo, "v1")
+
+    replies = simulate(() => tasks.map_index(3, i => match i {
+      0 => set_focus("v1", [2])
+      1 => finish_check(bo, "v1", candidate, [2, 3])
+      else => new_claim(ann, "v1")
+    }))
+
+    is_set = maintainer().get("/builds/v1").json_at("focus") == "[2]"
+    if replies[0].end is :status(200) { expect is_set }
+    expect shown("focused_seeds") == if is_set { shown("seeds") - 1 } else { 0 }
+  })
+}
+
 // A build that has passed through each kind of work, and has some of each still open.
 fn set_up_build(name: Str) -> Customer {
   add_build(name, turn_within: 3, rest_after: 100)
@@ -115,6 +137,7 @@ fn set_up_build(name: Str) -> Customer {
   _ = new_claim(first, name)
   _ = ask_for_trim(second, name)
   _ = add_starter(name, ["mount"])
+  _ = set_focus(name, [3, 5])
 
   spare = maintainer().post("/workers", `{"name":"spare"}`)
   _ = maintainer().delete("/workers/{spare.text_at("id")}")

@@ -3,7 +3,8 @@
 import json { Json }
 import server/scenarios { Reply, TestClient, move_clock, power_loss, start }
 import ./scenes {
-  add_build, ask_for_trim, maintainer, new_claim, new_worker, start_check, with_server, worker_id,
+  add_build, ask_for_trim, maintainer, new_claim, new_worker, set_focus, start_check, with_server,
+  worker_id,
 }
 
 with scenarios
@@ -63,6 +64,7 @@ type Action =
   | open_or_close(Which)
   | raise_turn_within(Which)
   | set_rest_after(Which, Effort)
+  | set_focus(Which, List<Branch>)
   | wait(Delay)
   | crash
 
@@ -106,6 +108,10 @@ type Situation =
   | trimmed_twice
   | trimmer_revoked
   | not_a_trim
+  | first_turn_outside_focus
+  | reserved_turn_outside_focus
+  | focus_all_resting
+  | focused_seed_retired
 
 data Volunteer { id: Text, client: TestClient, is_revoked: Bool = false }
 data ModelCheck { who: Int, id: Text, always: Set<Int>, is_finished: Bool = false }
@@ -148,6 +154,7 @@ data Model {
   turn_within: Int,
   is_open: Bool = true,
   rest_after: Int = 150,
+  focus: Set<Int> = Set(),
   now: Int = 0,
   sequences_made: Int = 0,
   effort: Int = 0,
@@ -194,6 +201,10 @@ fn Model.seed_count(self, branch: Int) -> Int {
 
 fn Model.collection(self) -> List<Int> {
   List.filled_by(@seeds.size, i => i).filter(i => not @is_retired(i))
+}
+
+fn Model.focused(self) -> List<Int> {
+  @collection().filter(i => @seeds[i].branches.has_any(@focus))
 }
 
 fn Model.is_full(self) -> Bool { @collection().size == @turn_within }
@@ -253,6 +264,11 @@ fn Model.send_settings(self) {
   expect maintainer().patch("/builds/{@name}", body).status() == 200
 }
 
+fn Model.set_focus(edit self, branches: List<Int>) {
+  expect set_focus(@name, branches).status() == 200
+  @focus = Set.of(branches)
+}
+
 fn Model.note_revoked(edit self, who: Int) {
   @workers[who].is_revoked = true
   (worker, count) = (copy @workers[who].id, @waiting.size)
@@ -279,6 +295,15 @@ fn Model.claim_seed(edit self, who: Int) -> Bool {
   if @seeds[given].is_resting and @collection().any(i => not @seeds[i].is_resting) {
     expect @seeds[given].waited + 1 == @seeds[given].promised_within
     @met.add(:reserved_turn_while_resting)
+  }
+
+  awake = @focused().filter(i => not @seeds[i].is_resting)
+  if awake.is_empty() {
+    if not @focused().is_empty() { @met.add(:focus_all_resting) }
+  } else if not awake.has(given) {
+    is_first = @seeds[given].turns == 0
+    expect is_first or @seeds[given].waited + 1 == @seeds[given].promised_within
+    @met.add(if is_first { :first_turn_outside_focus } else { :reserved_turn_outside_focus })
   }
 
   @seeds[given].turns += 1
@@ -631,6 +656,7 @@ fn Model.admit(edit self, candidate: Waiting, first: ModelRun, run: ModelRun) {
   }
 
   (covered, seeds, total) = (@covered(), @collection().size, @operations())
+  focused = @focused()
   Waiting { id, operations, parent, is_trim, .. } = candidate
   ran_by = (candidate.runs + [run]).map(made => copy made.worker)
   @seeds.push(ModelSeed {
@@ -644,6 +670,7 @@ fn Model.admit(edit self, candidate: Waiting, first: ModelRun, run: ModelRun) {
   })
 
   if @collection().size < @seeds.size { @met.add(:retirement) }
+  if focused.any(i => @is_retired(i)) { @met.add(:focused_seed_retired) }
   if is_trim and parent is some(i) {
     expect @is_retired(i) and @collection().size <= seeds and @operations() < total
     @met.add(if @covered() == covered { :trim_admitted } else { :trim_with_a_new_branch })
@@ -664,10 +691,12 @@ fn Model.admit(edit self, candidate: Waiting, first: ModelRun, run: ModelRun) {
 }
 
 data ShownBuild is Json {
+  focus: List<Int>,
   is_open: Bool,
   is_full: Bool,
   covered_branches: Int,
   seeds: Int,
+  focused_seeds: Int,
   operations: Int,
   retired_seeds: Int,
   waiting_candidates: Int,
@@ -733,10 +762,12 @@ fn Model.expect_same(self) {
   collection = @collection()
   groups = Location.all.filter_map(location => @shown_group(location.name))
   expect json.decode<ShownBuild>(@get("").body) == ShownBuild {
+    focus: @focus.keys().sorted(),
     is_open: @is_open,
     is_full: @is_full(),
     covered_branches: @covered().size,
     seeds: collection.size,
+    focused_seeds: @focused().size,
     operations: @operations(),
     retired_seeds: @seeds.size - collection.size,
     waiting_candidates: @waiting.size,
@@ -812,6 +843,7 @@ fn act(edit builds: List<Model>, action: Action) {
       builds[which].rest_after = effort.runs * 2
       builds[which].send_settings()
     }
+    :set_focus(which, branches) => builds[which].set_focus(branches.map(branch => Int(branch)))
     :wait(delay) => {
       move_clock(1m * delay.minutes)
       for edit build in builds { build.now += delay.minutes }
@@ -887,6 +919,22 @@ fn trimming_start() -> List<Action> {
 test "it also agrees when they start in the middle of trimming" (actions: Actions) {
   set_time_limit(120s)
   with_server(() => _ = play(trimming_start() + actions))
+}
+
+// Leaves the first build focused on one of its three seeds.
+fn focused_start() -> List<Action> {
+  [
+    :add_starter(0, Sample { length: 3, always: [1] }),
+    :add_starter(0, Sample { length: 2, always: [2] }),
+    :settle(0),
+    :settle(0),
+    :set_focus(0, [1, 5]),
+  ]
+}
+
+test "it also agrees when they start with a focus" (actions: Actions) {
+  set_time_limit(120s)
+  with_server(() => _ = play(focused_start() + actions))
 }
 
 // Generated actions seldom line up for the rarer situations, so these stories do.
@@ -1160,5 +1208,26 @@ test "they agree on trims whose seeds are retired while they're out or waiting" 
       :finish_check(0, 2, :steady),
       :report_trim(0, 0, none, finding(2, [4]), :faithful),
     ],
+  )
+}
+
+test "they agree on a focus whose seed rests, and is then retired" {
+  claims = List<Action>.filled(6, :claim(0, 1))
+  tiring = List<Action>.filled(5, :vary(0, 0, Work {}))
+  replacing: List<Action> = [
+    :set_focus(0, [1]),
+    :crash,
+    :add_starter(0, Sample { length: 1, always: [1, 3] }),
+    :settle(0),
+  ]
+
+  expect_to_meet(
+    [
+      :first_turn_outside_focus,
+      :reserved_turn_outside_focus,
+      :focus_all_resting,
+      :focused_seed_retired,
+    ],
+    focused_start() + claims + tiring + claims + replacing + claims,
   )
 }
