@@ -117,6 +117,12 @@ pub State is saved_state.Stored {
     )
     proved require revocable
 
+    only_steers = tx.keeps_rule(
+      "a change of focus admits nothing, retires nothing, and neither wakes nor rests a seed",
+      focus_only_steers(before, after),
+    )
+    proved require only_steers
+
     if tx.role < access.maintainer_role {
       set_up = tx.keeps_rule(
         "only a maintainer changes workers and builds' settings",
@@ -551,8 +557,18 @@ fn workers_change_alone(before: State, after: State) -> Bool {
       and after.trims.all_changes(before.trims, (_, _, _) => false))
 }
 
+// A seed that enters or leaves the collection has a standing on only one side, so that fails too.
+fn focus_only_steers(before: State, after: State) -> Bool {
+  after.focuses.all_changes(before.focuses, (_, _, _) => false)
+    or (after.seeds.all_changes(before.seeds, (_, _, _) => false)
+      and after.rotation.all_changes(before.rotation, (_, was, now) => {
+        was?.is_resting == now?.is_resting and was?.fruitless_effort == now?.fruitless_effort
+      }))
+}
+
 fn set_up_is_unchanged(before: State, after: State) -> Bool {
   after.workers.all_changes(before.workers, (_, _, _) => false)
+    and after.focuses.all_changes(before.focuses, (_, _, _) => false)
     and after.builds.all_changes(
       before.builds,
       (_, was, now) => was.map(build => build.settings()) == now.map(build => build.settings()),

@@ -12,7 +12,7 @@
 // far from it as they were, so they have nothing to make up afterwards.
 import error
 import ./sequences { BranchId }
-import ./state { Build, Focus, Seed, Standing, State }
+import ./state { Build, Focus, Key, Seed, Standing, State, has_same_schedule }
 
 // Each seed needs a claim of its own to reserve.
 pub fn is_full(state: State, build: Str) -> Bool {
@@ -126,6 +126,11 @@ fn rarest_count(state: State, build: Str, branches: [BranchId]) -> Int {
 
 // Replaces the build's focus. Each seed stays as far from the front as it was.
 pub fn set_focus(edit state: State, build: Str, branches: [BranchId]) {
+  claim has_same_schedule(old state.rotation, state.rotation)
+  claim every key: Key {
+    state.rotation.row(key)?.is_resting == (old state).rotation.row(key)?.is_resting
+  }
+
   (current, focus) = (state.build(build), sequences.distinct(branches))
   if focus == state.focus(build) { return }
   for key in state.rotation.all().under(build).keys() {

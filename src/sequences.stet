@@ -39,6 +39,14 @@ expect distinct([7, 2, 7, 0, 2]) == [0, 2, 7]
 
 // Returns true if the lists have a branch in common. Both have to be in ascending order.
 pub fn overlap(a: [BranchId], b: [BranchId]) -> Bool {
+  claim if result {
+    any branch in a { b.has(branch) }
+  }
+
+  claim if are_ascending(a) and are_ascending(b) and not result {
+    every branch in a { not b.has(branch) }
+  }
+
   (fewer, more) = if a.size <= b.size { (a, b) } else { (b, a) }
   fewer.any(branch => more.get(more.partition_point(other => other < branch)) == branch)
 }

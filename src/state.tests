@@ -410,6 +410,34 @@ test "only a maintainer changes workers and builds' settings" {
   expect (broken_by(user, state => state.workers.remove("bo")) == "") == is_allowed
   expect (broken_by(user, state => state.builds.put("v1", closed)) == "") == is_allowed
   expect (broken_by(user, state => state.builds.put("v2", closed)) == "") == is_allowed
+  expect (broken_by(user, state => schedule.set_focus(edit state, "v1", [1])) == "") == is_allowed
+}
+
+test "a change of focus can't also admit, retire, wake or rest a seed" {
+  also = each("nothing", "admit", "retire", "wake", "rest")
+
+  // Seed "t" keeps no branch, so no other rule is against retiring it.
+  var before = starting_state()
+  admit_seed(edit before, "t", 2, [1])
+  schedule.record_effort(edit before, "v1", "t", 1_000)
+  broken = broken_by(
+    if also == "admit" { "bo" } else { "mia" },
+    state => {
+      schedule.set_focus(edit state, "v1", [1])
+      if also == "admit" { admit_seed(edit state, "c", 1, [1, 2]) }
+      if also == "retire" { state.rotation.remove(("v1", "t")) }
+      if also == "wake" {
+        _ = state.rotation.update(("v1", "t"), row => row.is_resting = false)
+      }
+
+      if also == "rest" {
+        _ = state.rotation.update(("v1", "s"), row => row.is_resting = true)
+      }
+    },
+    before,
+  )
+
+  expect if also == "nothing" { broken == "" } else { broken.contains("a change of focus") }
 }
 
 test "a claim is ended only by its worker or a maintainer" {
