@@ -6,6 +6,7 @@ import ./schedule
 import ./sequences { BranchId }
 import ./state {
   Branch, BranchTable, Build, Candidates, Key, Milestone, Rotation, Seed, State, is_keeper,
+  is_true_mark,
 }
 
 // More than the memory that one admission takes, even with 20,000 new branches.
@@ -81,6 +82,8 @@ spec fn starts_waiting(was: State, now: State, build: Str, id: Str) -> Bool {
           < standing.due
           <= current.claims + current.turn_within
         and standing.fruitless_effort == 0
+        and now.seeds.row((build, id)) is some(seed)
+        and is_true_mark(standing.is_focused, seed, was.focuses.row(build))
     } else {
       true
     }
@@ -92,6 +95,7 @@ spec fn keeps_other_standings(was: State, now: State, build: Str, id: Str, paren
       was.rotation.row(key) is some(earlier)
         and standing.waiting_since == earlier.waiting_since
         and standing.due == earlier.due
+        and standing.is_focused == earlier.is_focused
         and (standing.fruitless_effort == earlier.fruitless_effort
           or (standing.fruitless_effort == 0 and key.0 == build and parent == key.1))
     }

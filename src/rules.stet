@@ -161,6 +161,7 @@ pub State is saved_state.Stored {
     // These are about every row, so they're proved and never run.
     if not tx.skips_proof {
       proved require if before.is_on_schedule() { after.is_on_schedule() }
+      proved require if before.has_true_focus() { after.has_true_focus() }
       proved require if before.has_exact_coverage() { after.has_exact_coverage() }
       proved require if before.has_exact_coverage() and before.has_shortest_keepers() {
         after.has_shortest_keepers() and to_shorter
@@ -626,6 +627,28 @@ pub spec fn State.has_shortest_keepers(self) -> Bool {
     }
 }
 
+// Each seed's standing is in step with its own build's focus.
+pub spec fn State.has_true_focus(self) -> Bool {
+  every build: Text, id: Text {
+    if @rotation.row((build, id)) is some(standing) {
+      @seeds.row((build, id)) is some(seed)
+        and is_true_mark(standing.is_focused, seed, @focuses.row(build))
+    }
+  }
+}
+
+// A seed is marked as focused only if it reaches a branch of the focus. One that does is marked,
+// given that both lists are in order.
+pub spec fn is_true_mark(is_focused: Bool, seed: Seed, focus: Focus?) -> Bool {
+  wanted = focus else return not is_focused
+  reaches = any branch in seed.branches { wanted.branches.has(branch) }
+  if are_ascending(seed.branches) and are_ascending(wanted.branches) {
+    is_focused == reaches
+  } else {
+    reaches or not is_focused
+  }
+}
+
 // Every waiting trim has fewer operations than its seed.
 spec fn State.has_shorter_trims(self) -> Bool {
   every build: Text, id: Text {
@@ -658,5 +681,5 @@ pub spec fn has_same_schedule(was: Rotation, now: Rotation) -> Bool {
 pub proof fn new_state_is_valid() {
   claim State {}.has_exact_coverage() and State {}.is_on_schedule()
   claim State {}.has_shortest_keepers() and State {}.is_compact()
-  claim State {}.has_shorter_trims()
+  claim State {}.has_shorter_trims() and State {}.has_true_focus()
 }

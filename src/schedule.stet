@@ -12,7 +12,7 @@
 // far from it as they were, so they have nothing to make up afterwards.
 import error
 import ./sequences { BranchId }
-import ./state { Build, Focus, Key, Seed, Standing, State, has_same_schedule }
+import ./state { Build, Focus, Key, Seed, Standing, State, has_same_schedule, is_true_mark }
 
 // Each seed needs a claim of its own to reserve.
 pub fn is_full(state: State, build: Str) -> Bool {
@@ -131,10 +131,23 @@ pub fn set_focus(edit state: State, build: Str, branches: [BranchId]) {
     state.rotation.row(key)?.is_resting == (old state).rotation.row(key)?.is_resting
   }
 
-  (current, focus) = (state.build(build), sequences.distinct(branches))
-  if focus == state.focus(build) { return }
-  for key in state.rotation.all().under(build).keys() {
-    is_focused = state.seeds.read(key, seed => sequences.overlap(seed.branches, focus))
+  claim if succeeds and (old state).has_true_focus() { state.has_true_focus() }
+
+  (current, focus) = (state.build(build), Focus { branches: sequences.distinct(branches) })
+  if focus.branches == state.focus(build) { return }
+  keys = state.rotation.all().under(build).keys()
+  for done, key in keys {
+    invariant every other: Key {
+      if keys[..done].has(other) {
+        state.rotation.row(other) is some(standing)
+          and state.seeds.row(other) is some(seed)
+          and is_true_mark(standing.is_focused, seed, focus)
+      } else {
+        state.rotation.row(other)?.is_focused == (old state).rotation.row(other)?.is_focused
+      }
+    }
+
+    is_focused = state.seeds.read(key, seed => sequences.overlap(seed.branches, focus.branches))
       else panic("seeds are never deleted")
     was = state.standing(build, key.1)
     if was.is_focused == is_focused { continue }
@@ -142,7 +155,7 @@ pub fn set_focus(edit state: State, build: Str, branches: [BranchId]) {
     state.rotation.put(key, Standing { ..was, is_focused, place })
   }
 
-  state.focuses.put(build, Focus { branches: focus })
+  state.focuses.put(build, focus)
 }
 
 pub fn focused_seeds(state: State, build: Str) -> Int {

@@ -6,7 +6,7 @@ import json { Json }
 import server/saved_state { Tx }
 import server/store
 import ./access
-import ./sequences { BranchId, Sequence }
+import ./sequences { BranchId, Sequence, are_ascending }
 
 const name_characters =
   ascii_set_where(c => c is 'a'..='z' | 'A'..='Z' | '0'..='9' | '.' | '_' | '-')
