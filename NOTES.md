@@ -78,7 +78,9 @@
   its branches is reached by a seed with fewer operations, or an older one with as many.
 - A seed whose rarest branch has a `seed_count` of k gets 1/k of the turns of one that's alone on a
   branch. That count includes retired seeds.
-- A new seed gets the first claim that isn't reserved for another, whether or not it's focused.
+- A new seed gets the first claim that isn't reserved for another, whether or not it's focused. If a
+  retirement has just freed that claim, and no focused seed is awake, an older seed that's also at
+  the front of the line gets it, and the new one keeps the claim that it had reserved.
 - The worker asks for an effort budget, and the build caps it.
 - A claim is a turn even if it's never reported. It expires after a day.
 - A seed rests once `rest_after` runs have been reported since it was admitted, or since a variation
