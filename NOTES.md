@@ -1,10 +1,7 @@
 # Notes
 
 ## Open questions
-- **Do the seeds outside a focus wait beyond `turn_within`?** No. The ticket says that they wait, but
-  rule 4 outranks it, so each still gets its promised turn. A build with 2,000 such seeds and a
-  `turn_within` of 10,000 gives them a fifth of its claims. Raising `turn_within` lowers that.
-- **Do repeats count toward a focus's 1,000 branches?** No, only different branches do.
+None.
 
 ## Rules that must always hold
 1. A seed is admitted only when runs by two different workers agree, and neither worker has been
@@ -93,8 +90,10 @@
 - A seed is *focused* if it isn't retired and reaches a branch of its build's `focus`. Each seed goes
   by its own branches, even a trim. `focused_seeds` counts them, resting or not.
 - While any focused seed is awake, those that are share the claims, by the rarest of all their
-  branches. Other seeds get only their first claim and their promised turns.
+  branches. Other seeds get only their first claim and their promised turns. They keep those turns
+  even where they come all in a row, and a new seed waits behind them.
 - If no focused seed is awake, claims go as they would with no focus.
+- Only different branches count toward a focus's 1,000.
 - A change of focus applies from the next claim. Nothing is made up for: a seed's wait in line stands
   still while the focus passes it over, and goes on from there afterwards.
 
