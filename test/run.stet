@@ -3,6 +3,7 @@
 //
 // It starts in an empty folder, with the program's path in PROGRAM and its address in URL.
 import exec
+import io
 import json { Json }
 import random
 import settings
@@ -264,7 +265,7 @@ fn drop_many_trims(maintainer: web.Client, workers: [web.Client]) {
 
   _ = send(maintainer, "/builds/many/candidates", `{"sequences":[["all"]]}`)
   run_checks(workers[0], "many", _ => List.filled_by(502, i => i))
-  short = workers[1].post("/builds/many/checks", :empty).json().at("id").text()
+  short = start_check(workers[1], "many")
   everything = json.object().put("branches", List.filled_by(502, i => i)).finish()
 
   enrolled = send(maintainer, "/workers", `{"name":"trimmer"}`).json()
@@ -377,14 +378,19 @@ fn send_if_room(from: web.Client, path: Url, body: json.Whole) -> web.Response? 
   if sent.status() is some(503 | 507) { none } else { sent.require_success(request) }
 }
 
-// Reports large failures until there's no room even for a claim.
-fn fill_memory(worker: web.Client, build: Str) {
+// Reports a failure of 80 KB at this line. Returns false if there's no room even for a claim.
+fn report_large_failure(worker: web.Client, build: Str, line: Int) -> Bool {
+  claimed = send_if_room(worker, "/builds/{build}/claims", `{"budget":1}`) else return false
   operations = List.filled(8, "x".repeat(8_192))
+  failure = Failure { operations, location: "a.c:{line}", message: "m".repeat(16_384) }
+  report = json.object().put("effort", 1).put("failures", [failure]).finish()
+  _ = send_if_room(worker, "/builds/{build}/claims/{claimed.json().at("id").int()}", report)
+  true
+}
+
+fn fill_memory(worker: web.Client, build: Str) {
   for line in 0..1_000 {
-    claimed = send_if_room(worker, "/builds/{build}/claims", `{"budget":1}`) else return
-    failure = Failure { operations, location: "a.c:{line}", message: "m".repeat(16_384) }
-    report = json.object().put("effort", 1).put("failures", [failure]).finish()
-    _ = send_if_room(worker, "/builds/{build}/claims/{claimed.json().at("id").int()}", report)
+    if not report_large_failure(worker, build, line) { return }
   }
 
   panic("expected that the store fills up")
@@ -411,9 +417,7 @@ fn guess_while_short_of_memory(maintainer: web.Client, workers: [web.Client]) {
   report_on(workers[0], "tight", report)
   run_checks(workers[2], "tight", _ => [])
   report_on(workers[0], "tight", report)
-  ids = List.filled_by(4, _ => {
-    workers[1].post("/builds/tight/checks", :empty).json().at("id").text()
-  })
+  ids = List.filled_by(4, _ => start_check(workers[1], "tight"))
 
   fill_memory(workers[1], "tight")
   outcomes = guess(workers[1], "tight", ids, right)
@@ -430,16 +434,86 @@ fn guess_while_short_of_memory(maintainer: web.Client, workers: [web.Client]) {
   _ = exec.stop(server, :kill, 0s)
 }
 
-fn main() {
-  var server = start()
-  maintainer = client(maintainer_token)
-  var workers = List<web.Client>()
-  for _ in 0..4 {
-    workers.push(
-      client(send(maintainer, "/workers", `{"name":"volunteer"}`).json().at("key").text())
-    )
+fn new_workers(maintainer: web.Client) -> List<web.Client> {
+  List.filled_by(4, _ => {
+    client(send(maintainer, "/workers", `{"name":"volunteer"}`).json().at("key").text())
+  })
+}
+
+fn start_check(worker: web.Client, build: Str) -> Text {
+  worker.post("/builds/{build}/checks", :empty).json().at("id").text()
+}
+
+// Reports large failures until a second run is refused. Returns how many there were.
+fn nearly_fill_memory(maintainer: web.Client, workers: [web.Client]) -> Int {
+  add_build(maintainer, workers, "junk")
+  for line in 0..1_000 {
+    _ = report_large_failure(workers[0], "junk", line)
+    _ = send(maintainer, "/builds/junk/candidates", `{"sequences":[["sync"]]}`)
+    run_checks(workers[0], "junk", _ => [0])
+    if guess(workers[1], "junk", [start_check(workers[1], "junk")], [0]) == ["no_room"] {
+      return line + 1
+    }
   }
 
+  panic("expected that second runs are refused")
+}
+
+fn discard_junk(maintainer: web.Client, first: Int, end: Int) {
+  for line in first..end {
+    _ = maintainer.request("/builds/junk/failures?location=a.c:{line}", web.Request {
+      method: "DELETE",
+    })
+  }
+}
+
+fn becomes_true<E>(holds: fn() -> Bool fails E) -> Bool {
+  for _ in 0..600 {
+    if holds() { return true }
+    _ = tasks.sleep(100ms)
+  }
+
+  false
+}
+
+// There's memory for a run of 20,000 branches, but not for its seed. Returns true if a run that
+// reached those from `first` on was taken.
+fn guess_with_a_little_memory(maintainer: web.Client, discarded: Int, first: Int) -> Bool {
+  var server = start(memory: "100M")
+  (workers, build) = (new_workers(maintainer), "b".repeat(40))
+  _ = send(maintainer, "/builds", json.object().put("name", build).finish())
+  _ = send(maintainer, "/builds/{build}/candidates", `{"sequences":[["x"]]}`)
+  run_checks(workers[0], build, _ => List.filled_by(20_000, i => i))
+  id = start_check(workers[1], build)
+  groups = nearly_fill_memory(maintainer, workers)
+  discard_junk(maintainer, 0, discarded)
+
+  is_taken = guess(workers[1], build, [id], List.filled_by(20_000, i => first + i)) != ["no_room"]
+  discard_junk(maintainer, discarded, groups)
+  if is_taken {
+    again = web.Request { method: "POST", body: :json(`{"branches":[0]}`) }
+    check(workers[1].send("/builds/{build}/checks/{id}", again).status() == 404, "it's one try")
+    if first == 0 {
+      check(becomes_true(() => total_of(maintainer, build, "seeds") == 1), "room admits the seed")
+    } else {
+      check(start_check(workers[2], build) == id, "a wrong run leaves it waiting for a third")
+    }
+  }
+
+  _ = exec.stop(server, :kill, 0s)
+  io.remove_tree("data")
+  is_taken
+}
+
+fn main() {
+  maintainer = client(maintainer_token)
+  for discarded in [3, 10, 20] {
+    taken = [0, 30_000].map(first => guess_with_a_little_memory(maintainer, discarded, first))
+    check(taken[0] == taken[1], "a right run and a wrong one are both taken, or both refused")
+  }
+
+  var server = start()
+  workers = new_workers(maintainer)
   run_campaign(maintainer, workers)
   trim_the_collection(maintainer, workers)
   send_the_largest(maintainer, workers)
