@@ -46,6 +46,10 @@ claim before Run.new(_, branches) inside http.run_route { are_ascending(branches
 claim never uses Run.is_overtaken except [checks.is_hopeless]
 claim never uses Run.agreement except [checks.admit_if_agreed]
 
+// A change can be refused for what it adds, and a worker may send a refused result again. So the
+// change that takes a request's run never compares it with another.
+claim before Run.agreement inside saved_state.Database.write { false }
+
 // The store refuses a change by what it adds, so no route compares two runs until it knows that
 // there's room for any outcome.
 claim before checks.admit_if_agreed inside http.run_route {

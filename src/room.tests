@@ -1,6 +1,6 @@
 // Checks' results on a disk that has little or no room. A scene has no limit on its memory, so
 // test/run.stet tries that.
-import server/scenarios { TestClient, kill, main_host, start }
+import server/scenarios { TestClient, becomes_true, kill, main_host, start }
 import ./scenes {
   add_build, add_seed, add_starter, finish_check, new_claim, new_worker, run_check, shown,
   start_check, with_server,
@@ -51,5 +51,50 @@ test "on a full disk, a run that agrees and a wrong one are refused alike" {
 
     make_room()
     expect finish_check(bo, "v1", id, branches_from(0, count)).text_at("outcome") == "admitted"
+  })
+}
+
+// These take as many bytes in the journal as each other, so only agreeing tells them apart.
+fn guess_of(is_right: Bool, count: Size) -> List<Int> {
+  branches_from(if is_right { 0x0101_0000 } else { 0x0202_0000 }, count)
+}
+
+type BranchCount = Int where 1 <= it <= 600
+type FreeBlocks = Int where 0 <= it <= 16
+type FewClaims = Int where 0 <= it <= 30  // These use up some of the room that's left.
+
+data Shortage {
+  branches: BranchCount,
+  free_blocks: FreeBlocks,
+  claims: FewClaims,
+  is_disputed: Bool,
+  is_first_guess_right: Bool,
+  restarts: Bool,
+}
+
+// Bo sends a right guess and a wrong one, in either order, and the first again once there's room.
+test "however little room there is, only a worker's first guess at a check counts" (
+  shortage: Shortage,
+) {
+  set_time_limit(120s)
+  Shortage { branches, is_disputed, is_first_guess_right, .. } = shortage
+  with_check(guess_of(true, branches), is_disputed, (ann, bo, id) => {
+    leave_free(shortage.free_blocks * 4_096)
+    for _ in 0..shortage.claims { _ = new_claim(ann, "v1") }
+    statuses = [is_first_guess_right, not is_first_guess_right].map(is_right => {
+      finish_check(bo, "v1", id, guess_of(is_right, branches)).status()
+    })
+
+    expect statuses == [200, 404] or statuses == [507, 507]
+    if shortage.restarts {
+      kill()
+      start([])
+    }
+
+    make_room()
+    again = finish_check(bo, "v1", id, guess_of(is_first_guess_right, branches))
+    expect again.status() == if statuses[0] == 200 { 404 } else { 200 }
+    expected = if is_first_guess_right { (2, 0) } else if is_disputed { (1, 0) } else { (1, 1) }
+    expect becomes_true(5s, () => (shown("seeds"), shown("waiting_candidates")) == expected)
   })
 }
