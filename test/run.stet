@@ -60,19 +60,23 @@ fn toy_branches(operations: [Text]) -> List<Int> {
   List.filled_by(numbers.size - 1, i => numbers[i] * 8 + numbers[i + 1])
 }
 
-// Runs checks until there are none, with `run` standing in for the file system.
-fn run_checks(worker: web.Client, build: Str, run: fn([Text]) -> List<Int>) {
+// Runs checks until there are none, with `run` standing in for the file system. Returns the ids of
+// those whose results got 404.
+fn try_checks(worker: web.Client, build: Str, run: fn([Text]) -> List<Int>) -> List<Text> {
+  var lost = List<Text>()
   loop {
     given = worker.post("/builds/{build}/checks", :empty)
-    if given.status == 204 { return }
+    if given.status == 204 { return lost }
     id = given.json().at("id").text()
-    branches = run(given.parse_json<Work>().operations)
-    _ = send(
-      worker,
-      "/builds/{build}/checks/{id}",
-      json.object().put("branches", branches).finish(),
-    )
+    body = json.object().put("branches", run(given.parse_json<Work>().operations)).finish()
+    request = web.Request { method: "POST", body: :json(body) }
+    sent = worker.send("/builds/{build}/checks/{id}", request)
+    if sent.status() == 404 { lost.push(id) } else { _ = sent.require_success(request) }
   }
+}
+
+fn run_checks(worker: web.Client, build: Str, run: fn([Text]) -> List<Int>) {
+  check(try_checks(worker, build, run).is_empty(), "every result is taken")
 }
 
 fn vary_a_seed(worker: web.Client, edit rng: random.Rng) {
@@ -94,9 +98,12 @@ fn vary_a_seed(worker: web.Client, edit rng: random.Rng) {
   )
 }
 
+// The seed of each trim that a worker queued, and the checks for which its result got 404.
+data TrimLog { seeds: Map<Text, Text> = Map(), lost: List<Text> = [] }
+
 // Leaves out the first operation that the kept branches don't need. Returns false if no seed is
 // given.
-fn trim_a_seed(worker: web.Client) -> Bool {
+fn trim_a_seed(worker: web.Client, edit log: TrimLog) -> Bool {
   given = send(worker, "/builds/toy/trims", `{"budget":10}`)
   if given.status == 204 { return false }
   Trim { id, operations, keep } = given.parse_json<Trim>()
@@ -111,7 +118,11 @@ fn trim_a_seed(worker: web.Client) -> Bool {
     }
   }
 
-  _ = send(worker, "/builds/toy/trims/{id}", report.finish())
+  receipt = send(worker, "/builds/toy/trims/{id}", report.finish()).json()
+  if receipt.at("trimmed").at("id").as_text() is some(queued) {
+    log.seeds[queued] = given.json().at("seed").text()
+  }
+
   true
 }
 
@@ -121,9 +132,23 @@ fn total_of(maintainer: web.Client, build: Str, field: Str) -> Int {
 
 fn trim_the_collection(maintainer: web.Client, workers: [web.Client]) {
   untrimmed = total_of(maintainer, "toy", "operations")
-  _ = tasks.map_index(workers.size, i => {
-    while trim_a_seed(workers[i]) { run_checks(workers[i], "toy", toy_branches) }
+  logs = tasks.map_index(workers.size, i => {
+    var log = TrimLog {}
+    while trim_a_seed(workers[i], edit log) {
+      log.lost += try_checks(workers[i], "toy", toy_branches)
+    }
+
+    log
   })
+
+  // One worker's admission may retire a seed while another is checking its trim.
+  for id in logs.flat_map(log => copy log.lost) {
+    [seed] =
+      logs.filter_map(log => copy log.seeds.get(id)) else panic("only a trim's check is lost")
+    status = maintainer.get("/builds/toy/seeds/{seed}").json().at("status").text()
+    check(status == "retired", "a trim's check is lost only with its seed")
+    check(maintainer.send("/builds/toy/seeds/{id}", web.Request {}).status() == 404, "it's no seed")
+  }
 
   for worker in workers { run_checks(worker, "toy", toy_branches) }
   check(total_of(maintainer, "toy", "operations") < untrimmed, "trimming shortens the collection")
