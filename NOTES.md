@@ -18,7 +18,8 @@ None.
 7. A check is blind. While a candidate waits, a worker learns nothing of the branches of anyone
    else's run of it, except whether any is still uncovered, and whether its own one run agreed. A
    check doesn't say whether it's of a trim. A worker may be told which branches a seed keeps,
-   although the first run of its trim has to reach those.
+   although the first run of its trim has to reach those. However short the disk or memory is, a
+   worker gets one try: no refusal tells it whether its run agreed and then lets it send another.
 8. One worker's results are never enough to drop a maintainer's sequence or another worker's find.
 9. An admitted trim retires its seed and loses no covered branch, so it leaves the collection with
    fewer operations and no more seeds.
@@ -49,6 +50,12 @@ None.
 - A worker may have 500 finds waiting in each build. A new one then replaces the one that has waited
   longest for a third run, counting from its second. If there's none, it gets `too_many_waiting`.
   A find can be replaced while a third worker is running it, and that result then gets 404.
+- A second or third run is saved, which ends its check, and then judged. If there's no room for that,
+  its outcome is `awaiting_room`, and it's judged by how things stand once there is, even in a closed
+  build. Until then its candidate is listed as waiting, but isn't handed out or replaced.
+- Such a run counts for nothing if its worker is revoked first, or its candidate is dropped.
+- A repeat of that result, with its `Idempotency-Key`, gets `awaiting_room` or `admitted` if that's so
+  by then. Otherwise it gets the outcome that a run that didn't agree had when it was saved.
 
 ### Trims
 - A seed *keeps* the branches for which it's the shortest seed, or the oldest of several.
@@ -103,6 +110,7 @@ None.
   even a seed that would retire others, so it never shrinks by itself.
 - A full build hands out no checks, and refuses every second or third run with `build_full`, whatever
   it reached. The check stays open. It still takes a first run, or a result that reports a failure.
+- A run that's waiting to be judged holds a place, so `build_full` can come before `is_full` does.
 - A closed build can be read and reopened, but takes no claims, trims, checks, results or sequences.
   Builds and seeds are never deleted.
 
@@ -127,7 +135,7 @@ None.
 
 ### Limits
 - Once memory is about 70% full, every second or third run is refused with 507, whatever it reached,
-  and its check stays open. Other writes go on until 75%.
+  and its check stays open. Other writes go on until 75%. It's refused on a full disk too.
 - A worker may have 1,000 unreported claims, and 100 unreported trims in each build. At either limit
   it gets 429, even if there's nothing to give it. There's no limit on the rate of its requests.
 - A worker that holds a trim keeps that seed from others for the hour, and may ask for it again after

@@ -4,8 +4,9 @@ import json
 import server/scenarios { Reply, TestClient, anonymous, set_disk_fault, wait }
 import server/two_worlds
 import ./scenes {
-  add_build, add_seed, add_starter, ask_for_trim, cut_off_revocation, finish_check, maintainer,
-  new_claim, new_worker, report_finds, report_trim, run_check, start_check, with_server,
+  fill_disk, make_room, add_build, add_seed, add_starter, ask_for_trim, cut_off_revocation,
+  finish_check, maintainer, new_claim, new_worker, report_finds, report_trim, run_check,
+  start_check, with_server,
 }
 
 with scenarios
@@ -167,5 +168,18 @@ test "nor does a result that's refused because the disk is full" {
     set_disk_fault(:full)
     for id in ids { expect finish_check(bo, "v1", id, [2, 11]).status() == 507 }
     set_disk_fault(:ok)
+  }, except: meant_to_tell)
+}
+
+// The store still has its reserve here, which is room for some changes and not for others.
+test "nor does a result that's refused because the disk has no free block" {
+  set_time_limit(5m)
+  two_worlds.run(with_server, worlds => {
+    bo = new_worker("bo")
+    keep_runs_from(edit worlds, bo)
+    ids = start_checks(bo)
+    fill_disk(bo)
+    for id in ids { expect finish_check(bo, "v1", id, [2, 11]).status() == 507 }
+    make_room()
   }, except: meant_to_tell)
 }

@@ -1,10 +1,15 @@
 // A check is one run of a candidate, as it's written. The worker isn't told what anyone else
 // reached, so it has nothing to copy.
+//
+// Nor does it get a second guess. An admission takes far more room than a disagreement, so the
+// store may refuse one and not the other. A second or third run is therefore saved in one change,
+// which ends the check, and only then judged in another, which can be tried until there's room.
 import error
 import json { Json }
+import tasks
 import server/config
 import server/http { Created, Reply, Request, Response, SignedIn }
-import server/saved_state { Tx }
+import server/rules
 import server/verbs { Verbs }
 import ./access
 import ./corpus
@@ -20,11 +25,21 @@ const check_lease = 10m
 // more, the next is handed out, and its result drops it.
 const max_dropped = 10
 
+// Second and third runs stop being taken this long before memory is 70% full, since few of their
+// seeds would fit.
+const spare_memory = 8 << 20
+
+const time_between_tries = 500ms  // at judging the runs that there was no room for
+
 pub fn add_routes(edit router: http.Router<Text>) {
   router.write("POST /builds/:build/checks", start)
-  router.with(http.Options { max_body: sequences.max_upload }, group => {
+
+  // An admission may retire 20,000 seeds, which takes about the second that a change usually gets.
+  router.with(http.Options { max_body: sequences.max_upload, cpu: 30s }, group => {
     group.write("POST /builds/:build/checks/:id", finish)
   })
+
+  router.background(judge_leftovers)
 }
 
 data Check is Json { id: Text, operations: List<Text> }
@@ -52,7 +67,7 @@ fn next_candidate(state: State, build: Str, worker: Str, now: Moment) -> Text? {
   for row in state.candidates.all_by(it => it.ready_at).under(build).through((build, now)) {
     // This may pass over hundreds of large rows, so it reads each without copying it.
     is_own = state.candidates.read(row.key(), candidate => candidate.was_run_by(worker)) == true
-    if not is_own { return row.key().1 }
+    if not is_own and not state.unjudged.has(row.key()) { return row.key().1 }
   }
 
   none
@@ -84,11 +99,19 @@ fn is_hopeless(state: State, build: Str, candidate: Candidate) -> Bool {
 pub data CheckFailure is Json { location: Location, message: Message = "" }
 pub data CheckResult is Json { branches: Reached, failure: CheckFailure? }
 
-pub spec fn CheckResult.confirms(self, seed: Seed) -> Bool {
-  @failure is none and every branch in seed.branches { @branches.has(branch) }
+// The result reports no failure, and the run has exactly its branches.
+pub spec fn CheckResult.matches(self, run: Run) -> Bool {
+  @failure is none and every branch: BranchId { run.reached(branch) == @branches.has(branch) }
 }
 
-type Outcome = awaiting_second_run | awaiting_third_run | admitted | nothing_new | failed
+type Outcome =
+  | awaiting_second_run
+  | awaiting_third_run
+  | awaiting_room
+  | admitted
+  | nothing_new
+  | failed
+
 data Verdict is Json { outcome: Outcome }
 
 fn finish(
@@ -98,62 +121,141 @@ fn finish(
   id: Str,
   sent: CheckResult,
 ) -> Response {
-  claim before State.add_seed(_, to_build, seed_id, seed) {
-    to_build == build and seed_id == id and sent.confirms(seed)
+  claim before State.add_unjudged(_, to_build, to_id, run) {
+    to_build == build and to_id == id and sent.matches(run)
   }
 
   claim before Run.new(_, reached) { are_same(reached, sent.branches) and are_ascending(reached) }
 
-  claim before admit_if_agreed {
-    any config.has_memory_for_growth(bytes) returned true { bytes >= corpus.max_admission_bytes }
-  }
-
-  claim before admit_if_agreed { Tx.allow_when_full called }
-
-  // Nothing that the worker reached is left out, either.
-  claim before admit_if_agreed(run: run) {
-    every branch: BranchId { run.reached(branch) == sent.branches.has(branch) }
-  }
-
-  // This turns false a while before the store refuses anything. Left to itself, the store would
-  // refuse an admission but take a wrong guess, and so tell the worker which it had sent.
-  has_room = config.has_memory_for_growth(corpus.max_admission_bytes)
-
+  has_room = config.has_memory_for_growth(spare_memory)
   branches = sequences.distinct(sent.branches)
-  database.write(request, caller, (state, tx) => {
+  response = database.write(request, caller, (state, tx) => {
     run = Run(access.worker_for(state, tx), branches)
     _ = state.open_build(build)
-    stored = error.found(state.candidates.get((build, id)))
-    is_theirs = stored.checker == run.worker and not stored.was_run_by(run.worker)
-    if not is_theirs or state.is_withdrawn(stored) { fail error.not_found() }
+    candidate = error.found(checked_by(state, build, id, run.worker))
+    if state.unjudged.has((build, id)) { fail error.not_found() }
 
-    candidate = state.without_revoked_runs(stored)
-    state.candidates.remove((build, id))
     outcome: Outcome = if sent.failure is some(CheckFailure { location, message }) {
       failure = Failure { operations: candidate.operations, location, message }
       failures.record(edit state, build, run.worker, failure, tx.now)
+      state.candidates.remove((build, id))
       _ = requeue_or_drop(edit state, build, id, candidate, Run.failed(run.worker), tx.now)
       :failed
     } else if candidate.first_run is none {
+      state.candidates.remove((build, id))
       requeue_or_drop(edit state, build, id, candidate, run, tx.now)
     } else {
       if not has_room {
         fail error.new(507, "there's no room for another seed", code: "memory")
       }
 
-      // On a full disk, the store keeps its reserve for changes that remove a row. So left to
-      // itself, it would take an admission but refuse a wrong guess, and leave that check open.
-      tx.allow_when_full()
-      if admit_if_agreed(edit state, build, id, candidate, run, tx.now) {
-        count_runs(edit state.tallies, candidate, state.seed(build, id))
-        :admitted
-      } else {
-        requeue_or_drop(edit state, build, id, candidate, run, tx.now)
-      }
+      save_for_judging(edit state, build, id, run)
+      outcome_unless_agreed(state, build, candidate, run)
     }
 
     http.json_of(200, Verdict { outcome })
   })
+
+  // The response that's kept for a repeat was made before the run was judged, so a repeat has to
+  // ask this too.
+  outcome = judged_outcome(build, id, caller.id) else return response
+  verdict = http.json_of(200, Verdict { outcome })
+  if response.is_repeat { verdict.as_repeat() } else { verdict }
+}
+
+// Returns the candidate, without revoked workers' runs, if this worker has its check.
+fn checked_by(state: State, build: Str, id: Str, worker: Str) -> Candidate? {
+  stored = try state.candidates.get((build, id))
+  is_theirs = stored.checker == worker and not stored.was_run_by(worker)
+  if not is_theirs or state.is_revoked(worker) or state.is_withdrawn(stored) { return none }
+  state.without_revoked_runs(stored)
+}
+
+// Each run that's waiting to be judged holds a place in its build, in case it agrees.
+fn save_for_judging(edit state: State, build: Str, id: Str, run: Run) {
+  claim if (old state).builds.row(build) is some(settings) {
+    fails
+      == ((old state).rotation.count_under(build) + (old state).unjudged.count_under(build)
+        >= settings.turn_within)
+  }
+
+  schedule.refuse_if_full(state, build, held: state.unjudged.count_under(build))
+  state.add_unjudged(build, id, run)
+}
+
+// Judges the worker's run if that's still to be done, and returns what came of it. Returns none if
+// that had been done, and the run hadn't admitted the candidate.
+fn judged_outcome(build: Str, id: Str, worker: Str) -> Outcome? {
+  is_waiting = database.state().unjudged.read((build, id), run => run.worker == worker) == true
+  if is_waiting {
+    match try_to_judge(build, id) {
+      :judged(outcome) => return outcome
+      :put_off => return :awaiting_room
+      :void => fail error.not_found()
+      :already_judged => {}
+    }
+  }
+
+  is_admitted = database.state().seeds.read((build, id), seed => seed.second_worker == worker)
+  if is_admitted == true { :admitted } else { none }
+}
+
+// Judges the runs that their own requests couldn't, for lack of room or because of a crash.
+fn judge_leftovers() {
+  while not tasks.is_canceled() {
+    // These are listed before the wait, which gives their own requests the first try.
+    leftovers = database.state().unjudged.all().keys()
+    _ = tasks.sleep(time_between_tries)
+    for (build, id) in leftovers {
+      if not database.state().unjudged.has((build, id)) { continue }
+
+      // A try holds up other writers, even if it fails.
+      if try_to_judge(build, id) is :put_off { _ = tasks.sleep(time_between_tries) }
+    }
+  }
+}
+
+type Judgment =
+  | judged(Outcome)
+  | already_judged
+  | put_off  // The run is still saved, and will be tried again.
+  | void     // Since it was saved, its candidate has been dropped or its worker revoked.
+
+// Running out of memory stops a task, so this has one of its own.
+fn try_to_judge(build: Str, id: Str) -> Judgment {
+  tasks.isolated(() => {
+    database.change(rules.no_caller(), (state, tx) => judge(edit state, build, id, tx.now))
+  }) catch _ {
+    :put_off
+  }
+}
+
+fn judge(edit state: State, build: Str, id: Str, now: Moment) -> Judgment {
+  claim before admit_if_agreed(run: judged) { (old state).unjudged.row((build, id)) == judged }
+
+  run = state.unjudged.get((build, id)) else return :already_judged
+  state.remove_unjudged(build, id)
+  candidate = checked_by(state, build, id, run.worker) else return :void
+  state.candidates.remove((build, id))
+  if not admit_if_agreed(edit state, build, id, candidate, run, now) {
+    return :judged(requeue_or_drop(edit state, build, id, candidate, run, now))
+  }
+
+  count_runs(edit state.tallies, candidate, state.seed(build, id))
+  :judged(:admitted)
+}
+
+// Returns what comes of a run that agrees with no earlier one.
+fn outcome_unless_agreed(state: State, build: Str, candidate: Candidate, run: Run) -> Outcome {
+  if candidate.second_run is not none { return :nothing_new }
+  if is_hopeless(state, build, with_run(candidate, run)) { return :nothing_new }
+  if candidate.first_run is none { :awaiting_second_run } else { :awaiting_third_run }
+}
+
+fn with_run(take candidate: Candidate, take run: Run) -> Candidate {
+  var ran = candidate
+  if ran.first_run is none { ran.first_run = run } else { ran.second_run = run }
+  ran
 }
 
 // Takes a run that hasn't admitted its candidate, and puts that at the back of the queue if it's
@@ -180,14 +282,11 @@ fn requeue_or_drop(
     state.candidates.row((build, id)) is some(left) and left.was_run_by(run.worker)
   }
 
-  if candidate.second_run is not none { return :nothing_new }
-
-  var waiting = Candidate { ..candidate, checked_at: now, checker: none, ready_at: now }
-  if candidate.first_run is none { waiting.first_run = run } else { waiting.second_run = run }
-  if is_hopeless(state, build, waiting) { return :nothing_new }
-
+  outcome = outcome_unless_agreed(state, build, candidate, run)
+  if outcome == :nothing_new { return outcome }
+  waiting = Candidate { ..with_run(candidate, run), checked_at: now, checker: none, ready_at: now }
   state.candidates.insert((build, id), waiting)
-  if candidate.first_run is none { :awaiting_second_run } else { :awaiting_third_run }
+  outcome
 }
 
 // Compares a second or third run with those before it. Returns true if that admits the candidate.
@@ -236,14 +335,9 @@ fn admit_if_agreed(
 
   claim if succeeds and not result { identical(state, old state) }
 
-  // Whether it's refused doesn't depend on what any run reached.
-  claim if (old state).builds.row(build) is some(settings) {
-    fails == ((old state).rotation.count_under(build) >= settings.turn_within)
+  claim if fails and (old state).builds.row(build) is some(settings) {
+    (old state).rotation.count_under(build) >= settings.turn_within
   }
-
-  // This comes before the runs are compared. A refusal leaves the check open, so one that depended
-  // on them would let the worker test one guess after another.
-  schedule.refuse_if_full(state, build)
 
   trimmed = candidate.trimmed_seed()
   agreement = run.agreement(candidate.first_run, state, build, trimmed)

@@ -123,14 +123,16 @@ pub fn take_finds(
     }
   }
 
-  replaceable = awaiting_third_run(state, build, worker)
-  limit = max_waiting_finds + replaceable.size
+  // One whose third run has been saved is about to leave, and so makes way without being replaced.
+  disputed = awaiting_third_run(state, build, worker)
+  replaceable = disputed.filter(key => not state.unjudged.has(key))
+  limit = max_waiting_finds + disputed.size
   var receipt = queue_finds(edit state, edit tx, build, worker, parent, finds, limit)
   if trim is some(shorter) {
     receipt.trimmed = queue_trim(edit state, edit tx, build, worker, parent, shorter, limit)
   }
 
-  excess = waiting_finds(state, build, worker) - max_waiting_finds
+  excess = waiting_finds(state, build, worker) + replaceable.size - limit
   for key in replaceable.first_items(max(excess, 0)) { state.candidates.remove(key) }
   receipt
 }

@@ -9,9 +9,6 @@ import ./state {
   is_true_mark,
 }
 
-// More than the memory that one admission takes, even with 20,000 new branches.
-pub const max_admission_bytes = 8 << 20
-
 pub fn has_new_branch(state: State, build: Str, branches: [BranchId]) -> Bool {
   branches.any(branch => not state.branches.has((build, branch)))
 }
@@ -33,7 +30,7 @@ pub fn admit(edit state: State, build: Str, id: Str, seed: Seed, is_trim: Bool =
   is_gain = has_new_branch(state, build, seed.branches)
   counted = already_counted(state, build, seed, is_trim)
   schedule.enter(edit state, build, id, seed)
-  state.add_seed(build, id, seed)
+  state.seeds.insert((build, id), seed)
   if seed.parent is some(parent) { schedule.record_yield(edit state, build, parent) }
   displaced = cover(edit state.branches, build, id, seed, counted)
   prove if takes_a_branch((old state).branches, build, seed) {

@@ -11,7 +11,6 @@ import ./builds
 import ./candidates
 import ./checks
 import ./claims
-import ./corpus
 import ./coverage
 import ./failures
 import ./sequences { are_ascending, are_same }
@@ -20,12 +19,12 @@ import ./trims
 import ./upgrade
 import ./workers
 
-// Whichever route adds a seed, its request is a check's result for that build and that candidate.
-// The result reports no failure, and lists every branch that the seed is given.
-claim before State.add_seed(_, build, id, seed) inside http.run_route {
+// Whichever route saves a run for judging, its request is a check's result for that build and that
+// candidate. The result reports no failure, and lists exactly the run's branches.
+claim before State.add_unjudged(_, build, id, run) inside http.run_route {
   is_in_path("build", build)
     and is_in_path("id", id)
-    and any http.has_read<checks.CheckResult>(_, _, sent) returned _ { sent.confirms(seed) }
+    and any http.has_read<checks.CheckResult>(_, _, sent) returned _ { sent.matches(run) }
 }
 
 // A run has exactly the branches that its request listed, as a check's result, a find or a trim.
@@ -49,12 +48,6 @@ claim never uses Run.agreement except [checks.admit_if_agreed]
 // A change can be refused for what it adds, and a worker may send a refused result again. So the
 // change that takes a request's run never compares it with another.
 claim before Run.agreement inside saved_state.Database.write { false }
-
-// The store refuses a change by what it adds, so no route compares two runs until it knows that
-// there's room for any outcome.
-claim before checks.admit_if_agreed inside http.run_route {
-  any config.has_memory_for_growth(bytes) returned true { bytes >= corpus.max_admission_bytes }
-}
 
 spec fn is_in_path(name: Str, value: Str) -> Bool {
   any http.has_read<Text>(_, read_name, read_value) returned _ {

@@ -2,7 +2,7 @@
 import tasks
 import server/access_test { Customer }
 import server/request_search
-import server/scenarios { Reply, TestClient }
+import server/scenarios { Reply, TestClient, wait }
 import ./scenes {
   add_build, add_seed, add_starter, ask_for_trim, covered_branches, finish_check, maintainer,
   new_claim, new_worker, report_finds, report_trim, run_check, set_focus, shown, start_check,
@@ -27,7 +27,11 @@ test "whatever fails, an acknowledged find or seed is kept, and a retry doesn't 
       expect maintainer().get("/builds/v1/candidates").contains(replies[0].text_at("finds.0.id"))
     }
 
-    if replies[1].end is :status(200) { expect covered_branches("v1") == 2 }
+    if replies[1].end is :status(200) {
+      wait_until_judged(replies[1])
+      expect covered_branches("v1") == 2
+    }
+
     expect maintainer().get("/builds/v1").int_at("seeds") == 1
 
     retries = tasks.map_index(2, i => send_result(i, ann, claimed, bo, candidate))
@@ -38,6 +42,11 @@ test "whatever fails, an acknowledged find or seed is kept, and a retry doesn't 
     expect build.int_at("seeds") == 1 and build.int_at("retired_seeds") == 1
     expect maintainer().get("/workers").int_at("items.3.agreed") == 1
   })
+}
+
+// If the disk failed just after a result was saved, its seed follows once that works again.
+fn wait_until_judged(result: Reply) {
+  if result.text_at("outcome") == "awaiting_room" { wait(2s) }
 }
 
 // The first result is a report with a find. The second confirms a seed, which retires another.
@@ -71,6 +80,7 @@ test "whatever fails, an acknowledged trim is kept, and a retry doesn't repeat i
     }
 
     if replies[1].end is :status(200) {
+      wait_until_judged(replies[1])
       expect maintainer().get("/builds/v1").int_at("operations") == 4
     }
 

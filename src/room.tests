@@ -1,9 +1,12 @@
 // Checks' results on a disk that has little or no room. A scene has no limit on its memory, so
 // test/run.stet tries that.
-import server/scenarios { TestClient, becomes_true, kill, main_host, start }
+import tasks
+import server/scenarios {
+  TestClient, becomes_true, kill, main_host, move_clock, power_loss, start, stored_rows, wait,
+}
 import ./scenes {
-  add_build, add_seed, add_starter, finish_check, new_claim, new_worker, run_check, shown,
-  start_check, with_server,
+  fill_disk, leave_free, make_room, add_build, add_seed, add_starter, finish_check, new_claim,
+  new_worker, run_check, shown, start_check, with_server, maintainer, worker_id,
 }
 
 with scenarios
@@ -24,16 +27,6 @@ fn with_check(reached: List<Int>, is_disputed: Bool, scene: fn(TestClient, TestC
   })
 }
 
-// Unlike `set_disk_fault(:full)`, this lets the server use the space that it frees.
-fn leave_free(bytes: Int) { main_host().edit_disk(disk => disk.free_bytes = bytes) }
-
-fn fill_disk(worker: TestClient) {
-  leave_free(0)
-  while new_claim(worker, "v1").status() != 507 {}
-}
-
-fn make_room() { leave_free(1 << 30) }
-
 test "on a full disk, a run that agrees and a wrong one are refused alike" {
   (count, is_disputed) = each((20, false), (400, false), (2_000, true))
   with_check(branches_from(0, count), is_disputed, (ann, bo, id) => {
@@ -51,6 +44,124 @@ test "on a full disk, a run that agrees and a wrong one are refused alike" {
 
     make_room()
     expect finish_check(bo, "v1", id, branches_from(0, count)).text_at("outcome") == "admitted"
+  })
+}
+
+// Bo's run agrees with Ann's, and there's room to save it but not to admit its seed.
+fn leave_unjudged(bo: TestClient, id: Str) {
+  leave_free(30_000)
+  expect finish_check(bo, "v1", id, branches_from(0, 2_000)).text_at("outcome") == "awaiting_room"
+}
+
+fn with_unjudged_run(scene: fn(TestClient, Text)) {
+  with_check(branches_from(0, 2_000), each(false, true), (_, bo, id) => {
+    leave_unjudged(bo.with_header("idempotency-key", "k"), id)
+    scene(bo, id)
+  })
+}
+
+fn make_room_and_wait() {
+  make_room()
+  wait(2s)
+}
+
+test "a run that's taken with no room for its seed is admitted later, even after a power failure" {
+  with_unjudged_run((bo, id) => {
+    power_loss()
+    leave_free(0)  // The power failure may have freed the store's reserve.
+    start([])
+    wait(2s)
+    expect shown("seeds") == 1 and shown("waiting_candidates") == 1
+
+    // A store that started on a full disk takes a while to notice that there's room.
+    make_room()
+    expect becomes_true(20s, () => shown("covered_branches") == 2_001)
+    expect shown("waiting_candidates") == 0
+    expect maintainer().get("/builds/v1/seeds/{id}").text_at("second_worker") == worker_id("bo")
+    expect maintainer().get("/workers").int_at("items.1.agreed") == 1
+  })
+}
+
+test "no other result counts meanwhile, and a repeat is told what has come of the first" {
+  with_unjudged_run((bo, id) => {
+    (keyed, same) = (bo.with_header("idempotency-key", "k"), branches_from(0, 2_000))
+    expect finish_check(bo, "v1", id, same).status() == 404
+    expect bo.post("/builds/v1/checks/{id}", `{"branches":[],"failure":{"location":"a.c:1"}}`)
+        .status()
+      == 404
+    expect finish_check(keyed, "v1", id, same).text_at("outcome") == "awaiting_room"
+    make_room_and_wait()
+    expect finish_check(keyed, "v1", id, same).text_at("outcome") == "admitted"
+  })
+}
+
+test "its check doesn't pass to another worker, and closing its build doesn't keep the seed out" {
+  with_check(branches_from(0, 2_000), false, (_, bo, id) => {
+    cy = new_worker("cy")
+    leave_unjudged(bo, id)
+    move_clock(11m)
+    expect start_check(cy, "v1").status() == 204
+    expect maintainer().patch("/builds/v1", `{"is_open":false}`).status() == 200
+    make_room_and_wait()
+    expect shown("seeds") == 2
+  })
+}
+
+test "it admits nothing if a worker that agreed is revoked first, or its sequence is discarded" {
+  (ended, runs_left) = each(("ann", "bo"), ("bo", "ann"), ("sequence", ""))
+  with_check(branches_from(0, 2_000), false, (_, bo, id) => {
+    leave_unjudged(bo, id)
+    path = if runs_left == "" {
+      "/builds/v1/candidates/{id}"
+    } else {
+      "/workers/{worker_id(ended)}"
+    }
+
+    expect maintainer().delete(path).status() == 204
+    make_room_and_wait()
+    expect shown("seeds") == 1 and stored_rows("unjudged").is_empty()
+    if runs_left == "" { return }
+
+    move_clock(11m)
+    expect run_check(new_worker("cy"), "v1", branches_from(0, 2_000)) == "admitted"
+    expect maintainer().get("/builds/v1/seeds/{id}").text_at("first_worker") == worker_id(runs_left)
+  })
+}
+
+test "of two runs that arrive at once for a build's last place, one is refused and can come again" {
+  with_server(() => {
+    add_build("v1", turn_within: 1)
+    (ann, others) = (new_worker("ann"), [new_worker("bo"), new_worker("cy")])
+    for branch in 0..2 {
+      _ = (add_starter("v1", ["x"]), run_check(ann, "v1", [branch]))
+    }
+
+    ids = others.map(worker => start_check(worker, "v1").text_at("id"))
+    replies =
+      simulate(only: [], () => tasks.map_index(2, i => finish_check(others[i], "v1", ids[i], [i])))
+    late = replies.find_where(reply => reply.status() == 409) else panic("one has to be refused")
+    expect replies[1 - late].text_at("outcome") == "admitted"
+
+    _ = maintainer().patch("/builds/v1", `{"turn_within":2}`)
+    expect finish_check(others[late], "v1", ids[late], [late]).text_at("outcome") == "admitted"
+  })
+}
+
+test "of two guesses that a worker sends at once, only one counts" {
+  with_check([1], false, (_, bo, id) => {
+    replies = simulate(only: [], () => tasks.map_index(2, i => finish_check(bo, "v1", id, [i])))
+    expect replies.map(reply => reply.status()).sorted() == [200, 404]
+    expect shown("seeds") == if replies[1].status() == 200 { 2 } else { 1 }
+  })
+}
+
+test "a repeat of a run that didn't agree gets its first reply, whatever a third run has done" {
+  third = each(1, 3)
+  with_check([1], false, (_, bo, id) => {
+    keyed = bo.with_header("idempotency-key", "k")
+    expect finish_check(keyed, "v1", id, [2]).text_at("outcome") == "awaiting_third_run"
+    _ = run_check(new_worker("cy"), "v1", [third])
+    expect finish_check(keyed, "v1", id, [2]).text_at("outcome") == "awaiting_third_run"
   })
 }
 

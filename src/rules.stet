@@ -6,13 +6,13 @@ pub State is saved_state.Stored {
   fn rules(before: State, after: State, edit tx: Tx) {
     confirmed = tx.keeps_rule(
       "a seed is added only when a second worker confirms a new branch or a trim, and never changes",
-      seeds_are_confirmed(before, after, tx.user_id),
+      seeds_are_confirmed(before, after),
     )
     proved require confirmed
 
     traceable = tx.keeps_rule(
       "a seed names the two workers that ran it, and the seed that it was varied from",
-      seeds_are_traceable(before, after, tx.user_id),
+      seeds_are_traceable(before, after),
     )
     proved require traceable
 
@@ -39,6 +39,12 @@ pub State is saved_state.Stored {
       runs_are_first_hand(before, after, tx.user_id),
     )
     proved require own_runs
+
+    one_try = tx.keeps_rule(
+      "a run is saved for judging only by the worker that has its check, and never changes",
+      unjudged_runs_are_first_hand(before, after, tx.user_id),
+    )
+    proved require one_try
 
     same_sequence = tx.keeps_rule(
       "a candidate keeps its operations, its parent and whether it's a trim",
@@ -190,14 +196,16 @@ pub State is saved_state.Stored {
   }
 }
 
-fn seeds_are_confirmed(before: State, after: State, user: Str) -> Bool {
+// Both runs were saved before this change, so the worker can't take one back if it's refused.
+fn seeds_are_confirmed(before: State, after: State) -> Bool {
   after.seeds.all_changes(before.seeds, (key, old_seed, new_seed) => {
     seed = new_seed else return false
     candidate = before.candidates.get(key) else return false
+    later = before.unjudged.get(key) else return false
     old_seed is none
-      and before.workers.has(user)
-      and candidate.checker == user
-      and not candidate.was_run_by(user)
+      and candidate.checker == later.worker
+      and not candidate.was_run_by(later.worker)
+      and vouches_for(later, seed)
       and seed.operations == candidate.operations
       and (vouches_for(candidate.first_run, seed) or vouches_for(candidate.second_run, seed))
       and (candidate.trimmed_seed() is not none
@@ -206,19 +214,19 @@ fn seeds_are_confirmed(before: State, after: State, user: Str) -> Bool {
 }
 
 // The run reached each of the seed's branches, and no more than as many others.
-fn vouches_for(earlier: Run?, seed: Seed) -> Bool {
-  run = earlier else return false
+fn vouches_for(made: Run?, seed: Seed) -> Bool {
+  run = made else return false
   reached = Set.of(run.branches)
   seed.branches.all(branch => reached.has(branch)) and seed.branches.size * 2 >= run.branches.size
 }
 
-fn seeds_are_traceable(before: State, after: State, user: Str) -> Bool {
+fn seeds_are_traceable(before: State, after: State) -> Bool {
   after.seeds.all_changes(before.seeds, (key, _, new_seed) => {
     seed = new_seed else return true
     Candidate { first_run, second_run, parent, .. } = before.candidates.get(key) else return false
     ((first_run?.worker == seed.first_worker and vouches_for(first_run, seed))
         or (second_run?.worker == seed.first_worker and vouches_for(second_run, seed)))
-      and seed.second_worker == user
+      and before.unjudged.get(key)?.worker == seed.second_worker
       and seed.parent == parent
   })
 }
@@ -280,16 +288,17 @@ fn waiting_trims_have_a_source(before: State, after: State, user: Str) -> Bool {
 }
 
 fn runs_are_first_hand(before: State, after: State, user: Str) -> Bool {
-  after.candidates.all_changes(before.candidates, (_, was, now) => {
+  after.candidates.all_changes(before.candidates, (key, was, now) => {
     candidate = now else return true
-    is_first_hand(candidate.first_run, candidate, was, before, user)
-      and is_first_hand(candidate.second_run, candidate, was, before, user)
+    is_first_hand(candidate.first_run, key, candidate, was, before, user)
+      and is_first_hand(candidate.second_run, key, candidate, was, before, user)
   })
 }
 
-// Either the run was already there, for the same operations, or it's the user's.
+// Either the run was already saved, for the same operations, or it's the user's.
 fn is_first_hand(
   stored: Run?,
+  key: Key,
   candidate: Candidate,
   was: Candidate?,
   before: State,
@@ -297,10 +306,26 @@ fn is_first_hand(
 ) -> Bool {
   run = stored else return true
   is_unchanged = was is some(earlier)
-    and (earlier.first_run == run or earlier.second_run == run)
+    and (earlier.first_run == run or earlier.second_run == run or before.unjudged.get(key) == run)
     and earlier.operations == candidate.operations
   is_unchanged or (run.worker == user and before.workers.has(user))
 }
+
+fn unjudged_runs_are_first_hand(before: State, after: State, user: Str) -> Bool {
+  after.unjudged.all_changes(before.unjudged, (key, was, now) => {
+    run = now else return true
+    was is none
+      and run.worker == user
+      and before.workers.has(user)
+      and before.candidates.get(key) is some(candidate)
+      and candidate.checker == user
+      and not candidate.was_run_by(user)
+  })
+}
+
+// Returns the worker whose run of this candidate a change may record. One that's waiting to be
+// judged comes before the user's.
+fn State.runner(self, key: Key, user: Str) -> Text { @unjudged.get(key)?.worker else user }
 
 // A candidate that isn't admitted leaves only once two workers have run it, not counting its
 // finder, or for a reason that lies with its finder. A trim also leaves once its seed is retired.
@@ -314,8 +339,10 @@ fn drops_take_two_workers(before: State, after: State, user: Str) -> Bool {
 
     by_first = candidate.parent is none and before.is_enrolled_run(candidate.first_run)
     by_second = before.is_enrolled_run(candidate.second_run)
-    by_user = candidate.checker == user and not candidate.was_run_by(user)
-    if (by_first and by_second) or (by_user and (by_first or by_second)) { return true }
+    runner = before.runner(key, user)
+    by_runner =
+      candidate.checker == runner and not candidate.was_run_by(runner) and before.has_key(runner)
+    if (by_first and by_second) or (by_runner and (by_first or by_second)) { return true }
     if candidate.parent is none { return false }
 
     found = candidate.first_run else return true
@@ -444,13 +471,13 @@ fn effort_has_a_source(before: State, after: State, user: Str, now: Moment) -> B
 // A run is either the result of that candidate's check, or a new find in a report, which may
 // replace others in its build.
 fn runs_have_a_source(before: State, after: State, user: Str, now: Moment) -> Bool {
-  are_checks = after.candidates.all_changes(before.candidates, (_, was, changed) => {
+  are_checks = after.candidates.all_changes(before.candidates, (key, was, changed) => {
     candidate = changed else return true
     if was?.first_run == candidate.first_run and was?.second_run == candidate.second_run {
       return true
     }
 
-    was is some(earlier) and adds_a_run(before, earlier, candidate, user)
+    was is some(earlier) and adds_a_run(before, earlier, candidate, before.runner(key, user))
   })
 
   if are_checks { return true }
@@ -475,8 +502,8 @@ fn runs_have_a_source(before: State, after: State, user: Str, now: Moment) -> Bo
 }
 
 // The worker that has the check adds its one run, after any that still counts.
-fn adds_a_run(before: State, was: Candidate, now: Candidate, user: Str) -> Bool {
-  if was.checker != user or was.was_run_by(user) { return false }
+fn adds_a_run(before: State, was: Candidate, now: Candidate, worker: Str) -> Bool {
+  if was.checker != worker or was.was_run_by(worker) { return false }
 
   // A find has to keep its finder's run, or it would pass for someone else's.
   if was.parent is not none and was.first_run is not none and now.first_run != was.first_run {
@@ -484,9 +511,9 @@ fn adds_a_run(before: State, was: Candidate, now: Candidate, user: Str) -> Bool 
   }
 
   match (before.is_enrolled_run(was.first_run), before.is_enrolled_run(was.second_run)) {
-    (false, false) => now.first_run?.worker == user and now.second_run is none
-    (true, false) => now.first_run == was.first_run and now.second_run?.worker == user
-    (false, true) => now.first_run == was.second_run and now.second_run?.worker == user
+    (false, false) => now.first_run?.worker == worker and now.second_run is none
+    (true, false) => now.first_run == was.first_run and now.second_run?.worker == worker
+    (false, true) => now.first_run == was.second_run and now.second_run?.worker == worker
     (true, true) => false
   }
 }

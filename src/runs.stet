@@ -56,7 +56,7 @@ pub fn Run.agreement(self, earlier: Run?, state: State, build: Str, trimmed: Tex
   claim if result is some(found) {
     earlier is some(run)
       and found.first_worker == run.worker
-      and found.branches.size * 2 >= run.branches.size
+      and found.branches.size * 2 >= max(run.branches.size, @branches.size)
       and every branch: BranchId {
         found.branches.has(branch) == (run.reached(branch) and @reached(branch))
       }

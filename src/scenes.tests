@@ -1,6 +1,6 @@
 // Helpers for the tests that run the real server on a simulated network, disk and clock.
 import json { Json }
-import server/scenarios { Reply, TestClient, as_user, power_loss, set_disk_fault, start }
+import server/scenarios { Reply, TestClient, as_user, main_host, power_loss, set_disk_fault, start }
 import ./main
 
 const maintainer_token = "a-token-for-the-tests-only"
@@ -46,6 +46,16 @@ pub fn cut_off_revocation(sender: TestClient, name: Str) {
   set_disk_fault(:ok)
   start([])
 }
+
+// Unlike `set_disk_fault(:full)`, this lets the server use the space that it frees.
+pub fn leave_free(bytes: Int) { main_host().edit_disk(disk => disk.free_bytes = bytes) }
+
+pub fn fill_disk(worker: TestClient) {
+  leave_free(0)
+  while new_claim(worker, "v1").status() != 507 {}
+}
+
+pub fn make_room() { leave_free(1 << 30) }
 
 pub fn add_build(name: Str, turn_within: Int = 1_000, rest_after: Int = 1_000) {
   body =

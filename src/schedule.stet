@@ -19,8 +19,9 @@ pub fn is_full(state: State, build: Str) -> Bool {
   state.rotation.count_under(build) >= state.build(build).turn_within
 }
 
-pub fn refuse_if_full(state: State, build: Str) {
-  if is_full(state, build) {
+// `held` is how many places are being kept for seeds that may be admitted first.
+pub fn refuse_if_full(state: State, build: Str, held: Int = 0) {
+  if state.rotation.count_under(build) + held >= state.build(build).turn_within {
     fail error.conflict("the build has as many seeds as its turn_within allows", code: "build_full")
   }
 }

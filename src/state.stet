@@ -58,7 +58,7 @@ WorkerIndexes is store.Indexes<Text, Worker> {
 }
 
 // A sequence that may become a seed, once two workers' runs of it agree. A third run is never
-// stored, since it either admits the candidate or drops it.
+// stored here, since it either admits the candidate or drops it.
 pub data Candidate {
   operations: Sequence,
   parent: Text? = none,  // the seed that it's a variation of, unless it's a maintainer's
@@ -232,11 +232,14 @@ pub type State {
   pub workers: store.Table<Text, Worker, store.InMemory, WorkerIndexes> = store.Table(),  // by id
   pub tallies: Tallies = store.Table(),  // by worker, once it has any counts
   pub candidates: Candidates = store.Table(),
+
+  // By candidate, a second or third run that has yet to be compared with those before it.
+  pub readonly unjudged: store.Table<Key, Run> = store.Table(),
   pub claims: store.Table<(Text, Int), OpenClaim, store.InMemory, ClaimIndexes> = store.Table(),
   pub trims: store.Table<Key, OpenTrim, store.InMemory, TrimIndexes> = store.Table(),
   pub failures: store.Table<Key, FailureGroup, store.InMemory, FailureIndexes> = store.Table(),
   pub milestones: store.Table<(Text, Int), Milestone> = store.Table(),
-  pub readonly seeds: store.Table<Key, Seed> = store.Table(),  // written only by add_seed
+  pub seeds: store.Table<Key, Seed> = store.Table(),
   pub branches: BranchTable = store.Table(),
   pub rotation: Rotation = store.Table(),  // the seeds that aren't retired
 }
@@ -264,9 +267,11 @@ pub fn State.focus(self, build: Str) -> List<BranchId> { @focuses.get(build)?.br
 pub fn State.seed(self, build: Str, id: Str) -> Seed { error.found(@seeds.get((build, id))) }
 
 // main.stet has a claim about every call of this.
-pub fn State.add_seed(edit self, build: Str, id: Str, seed: Seed) {
-  @seeds.insert((build, id), seed)
+pub fn State.add_unjudged(edit self, build: Str, id: Str, run: Run) {
+  @unjudged.insert((build, id), run)
 }
+
+pub fn State.remove_unjudged(edit self, build: Str, id: Str) { @unjudged.remove((build, id)) }
 
 pub fn State.standing(self, build: Str, id: Str) -> Standing {
   @rotation.get((build, id)) else panic("the caller knows that this seed isn't retired")

@@ -32,19 +32,83 @@ fn broken_by<E>(
   tx.broken_rule.map(broken => "{broken.text()}") else ""
 }
 
+// Returns the state once this worker's run of "c" has been saved for judging.
+fn with_unjudged(state: State, branches: List<BranchId> = [1, 2], worker: Str = "bo") -> State {
+  var saved = copy state
+  saved.add_unjudged("v1", "c", Run { worker, branches })
+  saved
+}
+
+// The same as broken_by, for an edit that's made for nobody once Bo's run has been saved.
+fn broken_by_judging<E>(
+  make_edit: fn(edit State) fails E,
+  before: State = starting_state(),
+  reached: List<BranchId> = [1, 2],
+) -> Text {
+  broken_by("", make_edit, with_unjudged(before, reached))
+}
+
 test "a seed needs a second worker, and a new branch that the first reached" {
   rule = "a seed is added only"
-  expect broken_by("bo", state => admit_seed(edit state, "c", 1, [1, 2])) == ""
-  expect broken_by("cy", state => admit_seed(edit state, "c", 1, [1, 2])).contains(rule)
-  expect broken_by("bo", state => admit_seed(edit state, "d", 1, [1, 2])).contains(rule)
-  expect broken_by("bo", state => admit_seed(edit state, "c", 2, [1, 2])).contains(rule)
-  expect broken_by("bo", state => admit_seed(edit state, "c", 1, [2, 3])).contains(rule)
-  expect broken_by("bo", state => state.seeds.insert(("v1", "c"), seed_of(1, [1]))).contains(rule)
-  expect broken_by("bo", state => state.seeds.remove(("v1", "s"))).contains(rule)
+  expect broken_by_judging(state => admit_seed(edit state, "c", 1, [1, 2])) == ""
+  expect broken_by_judging(state => admit_seed(edit state, "d", 1, [1, 2])).contains(rule)
+  expect broken_by_judging(state => admit_seed(edit state, "c", 2, [1, 2])).contains(rule)
+  expect broken_by_judging(state => admit_seed(edit state, "c", 1, [2, 3]), reached: [2, 3])
+    .contains(rule)
+  expect broken_by_judging(state => state.seeds.insert(("v1", "c"), seed_of(1, [1]))).contains(rule)
+  expect broken_by_judging(state => state.seeds.remove(("v1", "s"))).contains(rule)
+
+  run_by_cy = with_unjudged(starting_state(), worker: "cy")
+  expect broken_by("", state => admit_seed(edit state, "c", 1, [1, 2]), run_by_cy).contains(rule)
 
   var found_by_bo = starting_state()
   found_by_bo.candidates.put(("v1", "c"), candidate_run_by("bo"))
-  expect broken_by("bo", state => admit_seed(edit state, "c", 1, [2]), found_by_bo).contains(rule)
+  expect broken_by_judging(state => admit_seed(edit state, "c", 1, [2]), found_by_bo).contains(rule)
+}
+
+test "a seed needs a later run that an earlier change saved, and half or more of its branches" {
+  rule = "a seed is added only"
+  expect broken_by("bo", state => {
+    state.add_unjudged("v1", "c", Run { worker: "bo", branches: [1, 2] })
+    admit_seed(edit state, "c", 1, [1, 2])
+  }).contains(rule)
+
+  (reached, is_allowed) =
+    each<(List<BranchId>, Bool)>(([1, 2, 3, 4], true), ([1, 2, 3, 4, 5], false), ([2], false))
+
+  broken = broken_by_judging(state => admit_seed(edit state, "c", 1, [1, 2]), reached: reached)
+  expect if is_allowed { broken == "" } else { broken.contains(rule) }
+}
+
+test "a run is saved for judging only once, by the worker that has the check, in its own name" {
+  rule = "a run is saved for judging only"
+  (user, worker, checker, is_allowed) = each(
+    ("bo", "bo", "bo", true),
+    ("bo", "cy", "bo", false),
+    ("cy", "cy", "bo", false),
+    ("ann", "ann", "ann", false),
+  )
+
+  var before = starting_state()
+  _ = before.candidates.update(("v1", "c"), candidate => candidate.checker = checker)
+  run = Run { worker, branches: [1] }
+  broken = broken_by(user, state => state.add_unjudged("v1", "c", run), before)
+  expect if is_allowed { broken == "" } else { broken.contains(rule) }
+
+  other = Run { worker: "bo", branches: [3] }
+  expect broken_by(
+    "bo",
+    state => state.unjudged.put(("v1", "c"), other),
+    with_unjudged(starting_state()),
+  ).contains(rule)
+}
+
+test "a run that's been judged is recorded just as it was saved" {
+  (branch, is_allowed) = each((7, true), (8, false))
+  second_run = Run { worker: "bo", branches: [u32(branch)] }
+  disputed = Candidate { ..candidate_run_by("ann"), second_run, checker: none }
+  broken = broken_by_judging(state => state.candidates.put(("v1", "c"), disputed), reached: [7])
+  expect if is_allowed { broken == "" } else { broken.contains("a run is recorded only") }
 }
 
 test "a seed needs at least half of the earlier run's branches" {
@@ -52,7 +116,7 @@ test "a seed needs at least half of the earlier run's branches" {
   var before = starting_state()
   first_run = Run { worker: "ann", branches: List.filled_by(reached, i => u32(i)) }
   before.candidates.put(("v1", "c"), Candidate { ..candidate_run_by("ann"), first_run })
-  broken = broken_by("bo", state => admit_seed(edit state, "c", 1, [1, 2]), before)
+  broken = broken_by_judging(state => admit_seed(edit state, "c", 1, [1, 2]), before)
   expect if is_allowed { broken == "" } else { broken.contains("a seed is added only") }
 }
 
@@ -74,7 +138,9 @@ test "a third run's seed has the branches of one earlier run, and names that run
   )
 
   seed = Seed { ..seed_of(1, branches.map(branch => u32(branch))), first_worker }
-  broken = broken_by("bo", state => corpus.admit(edit state, "v1", "c", seed), disputed_state())
+  broken = broken_by_judging(state => corpus.admit(edit state, "v1", "c", seed), disputed_state(), [
+    1, 2, 3,
+  ])
   expect if rule == "" { broken == "" } else { broken.contains(rule) }
 }
 
@@ -83,7 +149,8 @@ test "a worker that made either earlier run can't admit the candidate" {
   var before = disputed_state()
   _ = before.candidates.update(("v1", "c"), candidate => candidate.checker = user)
   seed = Seed { ..seed_of(1, [1, 2]), second_worker: user }
-  expect broken_by(user, state => corpus.admit(edit state, "v1", "c", seed), before)
+  before = with_unjudged(before, worker: user)
+  expect broken_by("", state => corpus.admit(edit state, "v1", "c", seed), before)
     .contains("a seed is added only")
 }
 
@@ -96,7 +163,7 @@ test "a seed can't name other workers or another parent" {
     Seed { ..seed, parent: "s" },
   )
 
-  expect broken_by("bo", state => corpus.admit(edit state, "v1", "c", wrong))
+  expect broken_by_judging(state => corpus.admit(edit state, "v1", "c", wrong))
     .contains("a seed names the two workers")
 }
 
@@ -109,7 +176,7 @@ test "a find can't be admitted once its worker has been revoked" {
   }
 
   seed = Seed { ..seed_of(1, [1, 2]), parent: "s" }
-  broken = broken_by("bo", state => corpus.admit(edit state, "v1", "c", seed), before)
+  broken = broken_by_judging(state => corpus.admit(edit state, "v1", "c", seed), before)
   expect if is_revoked { broken.contains("a revoked worker's find") } else { broken == "" }
 }
 
@@ -125,7 +192,7 @@ test "a seed can't rest on a revoked worker's run, or be a revoked worker's find
   _ = before.candidates.update(("v1", "c"), candidate => candidate.parent = parent)
   _ = before.workers.update(revoked, worker => worker.key_hash = none)
   seed = Seed { ..seed_of(1, [1, 3]), first_worker: "cy", parent }
-  broken = broken_by("bo", state => corpus.admit(edit state, "v1", "c", seed), before)
+  broken = broken_by_judging(state => corpus.admit(edit state, "v1", "c", seed), before, [1, 3])
   expect if is_allowed { broken == "" } else { broken.contains("a revoked worker's find") }
 }
 
@@ -195,7 +262,7 @@ test "a branch can't pass to a seed that's as long or longer, whatever length is
   var before = starting_state()
   operations = seed_of(length, []).operations
   before.candidates.put(("v1", "c"), Candidate { ..candidate_run_by("ann"), operations })
-  broken = broken_by("bo", state => {
+  broken = broken_by_judging(state => {
     admit_seed(edit state, "c", length, [1, 2])
     state.branches.put(("v1", 1), Branch { keeper: "c", keeper_length: 1, seed_count: 2 })
     state.rotation.remove(("v1", "s"))
@@ -216,7 +283,7 @@ test "a retired seed can't come back, and nor can one that was never admitted ge
 test "a seed of one build can't change another's coverage" {
   var before = starting_state()
   before.branches.put(("v2", 1), Branch { keeper: "t", keeper_length: 1, seed_count: 1 })
-  broken = broken_by("bo", state => {
+  broken = broken_by_judging(state => {
     admit_seed(edit state, "c", 1, [1, 2])
     _ = state.branches.update(("v2", 1), branch => branch.seed_count += 1)
   }, before)
@@ -227,7 +294,7 @@ test "a seed of one build can't change another's coverage" {
 test "coverage over time gets a point only from a seed of its own build, and keeps those it has" {
   key = each(("v2", 2), ("v1", 1))
   point = Milestone { at: Moment.epoch(), seed: "c", seeds: 1, claims: 0, effort: 0 }
-  broken = broken_by("bo", state => {
+  broken = broken_by_judging(state => {
     admit_seed(edit state, "c", 1, [1, 2])
     state.milestones.put(key, point)
   })
@@ -327,7 +394,7 @@ test "an admission clears the effort of no seed but its parent" {
   var before = state_with_claims()
   for id in ["s", "t"] { schedule.record_effort(edit before, "v1", id, 5) }
   before.candidates.put(("v1", "c"), Candidate { ..candidate_run_by("ann"), parent: "s" })
-  broken = broken_by("bo", state => {
+  broken = broken_by_judging(state => {
     corpus.admit(edit state, "v1", "c", Seed { ..seed_of(1, [2]), parent: "s" })
     schedule.record_yield(edit state, "v1", woken)
   }, before)
@@ -420,22 +487,19 @@ test "a change of focus can't also admit, retire, wake or rest a seed" {
   var before = starting_state()
   admit_seed(edit before, "t", 2, [1])
   schedule.record_effort(edit before, "v1", "t", 1_000)
-  broken = broken_by(
-    if also == "admit" { "bo" } else { "mia" },
-    state => {
-      schedule.set_focus(edit state, "v1", [1])
-      if also == "admit" { admit_seed(edit state, "c", 1, [1, 2]) }
-      if also == "retire" { state.rotation.remove(("v1", "t")) }
-      if also == "wake" {
-        _ = state.rotation.update(("v1", "t"), row => row.is_resting = false)
-      }
+  before = with_unjudged(before)
+  broken = broken_by("mia", state => {
+    schedule.set_focus(edit state, "v1", [1])
+    if also == "admit" { admit_seed(edit state, "c", 1, [1, 2]) }
+    if also == "retire" { state.rotation.remove(("v1", "t")) }
+    if also == "wake" {
+      _ = state.rotation.update(("v1", "t"), row => row.is_resting = false)
+    }
 
-      if also == "rest" {
-        _ = state.rotation.update(("v1", "s"), row => row.is_resting = true)
-      }
-    },
-    before,
-  )
+    if also == "rest" {
+      _ = state.rotation.update(("v1", "s"), row => row.is_resting = true)
+    }
+  }, before)
 
   expect if also == "nothing" { broken == "" } else { broken.contains("a change of focus") }
 }
@@ -537,18 +601,18 @@ fn anns_trim() -> Candidate {
 
 test "only a trim is admitted with no new branch, and only with all that its seed keeps" {
   var before = state_with_a_trim()
-  expect broken_by("bo", state => admit_trim(edit state, "c", "s", 1, [1, 2]), before) == ""
-  expect broken_by("bo", state => admit_trim(edit state, "c", "s", 1, [1]), before)
+  expect broken_by_judging(state => admit_trim(edit state, "c", "s", 1, [1, 2]), before) == ""
+  expect broken_by_judging(state => admit_trim(edit state, "c", "s", 1, [1]), before)
     .contains("a trim is admitted only with")
 
   _ = before.candidates.update(("v1", "c"), candidate => candidate.is_trim = false)
-  expect broken_by("bo", state => admit_trim(edit state, "c", "s", 1, [1, 2]), before)
+  expect broken_by_judging(state => admit_trim(edit state, "c", "s", 1, [1, 2]), before)
     .contains("a seed is added only")
 }
 
 test "a trim can't be admitted beside its seed, or after that has been retired" {
   (rule, standing) = ("an admitted trim retires", state_with_a_trim().standing("v1", "s"))
-  expect broken_by("bo", state => {
+  expect broken_by_judging(state => {
     admit_trim(edit state, "c", "s", 1, [1, 2])
     state.rotation.put(("v1", "s"), standing)
   }, state_with_a_trim()).contains(rule)
@@ -556,7 +620,7 @@ test "a trim can't be admitted beside its seed, or after that has been retired" 
   var before = state_with_a_trim()
   admit_seed(edit before, "t", 1, [1, 2, 3])
   before.candidates.put(("v1", "c"), anns_trim())
-  expect broken_by("bo", state => admit_trim(edit state, "c", "s", 1, [1, 2]), before)
+  expect broken_by_judging(state => admit_trim(edit state, "c", "s", 1, [1, 2]), before)
     .contains(rule)
 }
 

@@ -469,27 +469,39 @@ fn start_check(worker: web.Client, build: Str) -> Text {
   worker.post("/builds/{build}/checks", :empty).json().at("id").text()
 }
 
-// Reports large failures until a second run is refused. Returns how many there were.
-fn nearly_fill_memory(maintainer: web.Client, workers: [web.Client]) -> Int {
-  add_build(maintainer, workers, "junk")
-  for line in 0..1_000 {
-    _ = report_large_failure(workers[0], "junk", line)
-    _ = send(maintainer, "/builds/junk/candidates", `{"sequences":[["sync"]]}`)
-    run_checks(workers[0], "junk", _ => [0])
-    if guess(workers[1], "junk", [start_check(workers[1], "junk")], [0]) == ["no_room"] {
-      return line + 1
-    }
-  }
-
-  panic("expected that second runs are refused")
+fn takes_second_runs(maintainer: web.Client, workers: [web.Client]) -> Bool {
+  _ = send(maintainer, "/builds/junk/candidates", `{"sequences":[["sync"]]}`)
+  run_checks(workers[0], "junk", _ => [0])
+  guess(workers[1], "junk", [start_check(workers[1], "junk")], [0]) != ["no_room"]
 }
 
+// The server's measure of its memory lags by some milliseconds, so this waits for it.
 fn discard_junk(maintainer: web.Client, first: Int, end: Int) {
   for line in first..end {
     _ = maintainer.request("/builds/junk/failures?location=a.c:{line}", web.Request {
       method: "DELETE",
     })
   }
+
+  _ = tasks.sleep(100ms)
+}
+
+// Reports large failures until a second run is refused. That comes a few too late, so it discards
+// the last of them until one is taken. Returns how many are left.
+fn nearly_fill_memory(maintainer: web.Client, workers: [web.Client]) -> Int {
+  add_build(maintainer, workers, "junk")
+  var groups = 0
+  while takes_second_runs(maintainer, workers) {
+    check(report_large_failure(workers[0], "junk", groups), "second runs are refused first")
+    groups += 1
+  }
+
+  while not takes_second_runs(maintainer, workers) {
+    groups -= 1
+    discard_junk(maintainer, groups, groups + 1)
+  }
+
+  groups
 }
 
 fn becomes_true<E>(holds: fn() -> Bool fails E) -> Bool {
