@@ -1,6 +1,8 @@
+import json { Json }
 import server/scenarios { wait }
 import ./scenes {
-  add_build, add_seed, maintainer, new_claim, new_worker, report_finds, with_server,
+  add_starter, finish_check, run_check, start_check, add_build, add_seed, maintainer, new_claim,
+  new_worker, report_finds, with_server,
 }
 
 with scenarios
@@ -37,5 +39,42 @@ test "coverage over time has a point for each admission in that build" {
     expect points.int_at("items.1.covered_branches") == 5 and points.int_at("items.1.effort") == 60
     expect points.int_at("items.1.seeds") == 1 and points.int_at("items.1.claims") == 1
     expect points.text_at("items.1.seed") == short
+  })
+}
+
+data Listed is Json { id: Text }
+data Page is Json { items: List<Listed>, next: Text? }
+
+// A copy of the collection, as far as it has been read.
+data Pages { ids: List<Text> = [], next: Text? = "" }
+
+fn Pages.read_page(edit self, limit: Int) {
+  from = copy @next else return
+  page = json.decode<Page>(maintainer().get("/builds/v1/seeds?limit={limit}&from={from}").body)
+  @ids += page.items.map(seed => copy seed.id)
+  @next = page.next
+}
+
+fn Pages.read_rest(edit self, limit: Int) {
+  while @next is not none { @read_page(limit) }
+}
+
+test "a copy has a seed that was queued early, and retired another while the pages were read" {
+  with_server(() => {
+    add_build("v1")
+    (ann, bo, cy) = (new_worker("ann"), new_worker("bo"), new_worker("cy"))
+    short = add_starter("v1", ["short"])
+    _ = start_check(cy, "v1")
+    var seeds = List<Text>(), copied = Pages {}
+    for n in 0..=100 {
+      seeds.push(add_starter("v1", ["{n}", "x"]))
+      for worker in [ann, bo] { _ = run_check(worker, "v1", [n]) }
+    }
+
+    copied.read_page(100)
+    _ = finish_check(cy, "v1", short, [100, 500])
+    expect run_check(ann, "v1", [100, 500]) == "admitted"
+    copied.read_rest(100)
+    expect copied.ids == seeds[..100] + [short]
   })
 }
