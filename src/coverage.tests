@@ -1,4 +1,5 @@
 import json { Json }
+import random
 import server/scenarios { wait }
 import ./scenes {
   add_starter, finish_check, run_check, start_check, add_build, add_seed, maintainer, new_claim,
@@ -76,5 +77,49 @@ test "a copy has a seed that was queued early, and retired another while the pag
     expect run_check(ann, "v1", [100, 500]) == "admitted"
     copied.read_rest(100)
     expect copied.ids == seeds[..100] + [short]
+  })
+}
+
+fn branches_of(seeds: [Text]) -> Set<Int> {
+  Set.of(seeds.flat_map(id => {
+    json.decode<List<Int>>(maintainer().get("/builds/v1/seeds/{id}").json_at("branches"))
+  }))
+}
+
+fn collection() -> List<Text> {
+  var whole = Pages {}
+  whole.read_page(1_000)
+  whole.ids
+}
+
+// Sequences are confirmed in any order, before the pages or between them, and claims are made too.
+test "a copy has each seed that's there at its last page, once, and all that was covered at first" (
+  seed: u64,
+) {
+  set_time_limit(120s)
+  with_server(() => {
+    add_build("v1")
+    (ann, bo) = (new_worker("ann"), new_worker("bo"))
+    var rng = random.new(seed), held = List<(Text, List<Int>)>(), copied = Pages {}
+    for n in 0..10 {
+      branches: List<Int> = [n, rng.below(10), rng.below(10)]
+      id = add_starter("v1", List.filled(1 + rng.below(3), "x"))
+      _ = (run_check(ann, "v1", branches), start_check(bo, "v1"))
+      held.push((id, branches))
+    }
+
+    rng.shuffle(edit held)
+    for (id, branches) in held[..4] { _ = finish_check(bo, "v1", id, branches) }
+    covered = branches_of(collection())
+    for (id, branches) in held[4..] {
+      if rng.below(3) > 0 { copied.read_page(1) }
+      if copied.next is none { break }
+      _ = (finish_check(bo, "v1", id, branches), new_claim(ann, "v1"))
+    }
+
+    copied.read_rest(1 + rng.below(3))
+    expect Set.of(copied.ids).size == copied.ids.size
+    expect Set.of(copied.ids).has_all(Set.of(collection()))
+    expect branches_of(copied.ids).has_all(covered)
   })
 }
