@@ -27,6 +27,8 @@ None.
     branch that its seed keeps.
 11. Changing the focus admits nothing, retires nothing, and neither wakes nor rests a seed.
 12. With no focus, claims go just as they did before builds could have one.
+13. A copy of the collection, read to its last page, reaches every branch that was covered when it
+    was begun.
 
 ## Other rules
 ### Candidates

@@ -54,11 +54,12 @@ fn view_of(state: State, build: Str, id: Str) -> SeedView {
   }
 }
 
-// The compact collection, which leaves out retired seeds.
+// The compact collection, which leaves out retired seeds. It's in the order of admission, so a seed
+// that's admitted while the pages are being read is on a later one, however long ago it was queued.
 fn list_seeds(_: Maintainer, request: Request, build: Str, wanted: Wanted) -> Listing<SeedView> {
   database.read(request, state => {
     _ = state.build(build)
-    rows = state.rotation.all().under(build)
+    rows = state.rotation.all_by(it => it.rank).under(build)
     pages.listing(rows.page(wanted.from, wanted.limit, ((_, id), _) => view_of(state, build, id)))
   })
 }

@@ -788,7 +788,7 @@ fn Model.expect_same(self) {
   })
 
   in_collection = collection.map(i => ShownSeed { ..@shown_seed(i), branches: none })
-  expect @listed<ShownSeed>("/seeds") == in_collection.sorted_by(seed => seed.id[..])
+  expect @listed<ShownSeed>("/seeds") == in_collection
   for i, seed in @seeds {
     expect json.decode<ShownSeed>(@get("/seeds/{seed.id}").body) == @shown_seed(i)
   }

@@ -148,6 +148,7 @@ pub data StandingIndexes {
   due: store.Index<(Text, Int)>,
   line: store.Index<(Text, Int, Int, Int)>,  // by build, is_focused, is_resting and place
   unclaimed: store.Index<(Text, Int)>,       // by build and due, for seeds that have had no turn
+  rank: store.Index<(Text, Int)>,            // by build
   operations: store.Index<Text>,             // by build, with each seed's length as its amount
   trimmable: store.Index<(Text, Int, Int)>,  // by build, longest first, and then oldest first
   trimmer: store.Index<Text>,
@@ -162,6 +163,7 @@ pub StandingIndexes is store.Indexes<Key, Standing> {
     @due.add_unique((key.0, standing.due))
     @line.add((key.0, Int(standing.is_focused), Int(standing.is_resting), standing.place))
     if standing.turns == 0 { @unclaimed.add((key.0, standing.due)) }
+    @rank.add((key.0, standing.rank))
     @operations.add_amount(key.0, standing.length)
     for worker in standing.trimmed_by { @trimmer.add(worker) }
 

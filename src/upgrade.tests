@@ -31,10 +31,19 @@ test "those seeds are handed out for trimming in the order of their admission, b
   })
 }
 
+test "and they're listed in that order" {
+  with_old_data(() => {
+    _ = add_seed("v1", 4, [7])
+    listed = maintainer().get("/builds/v1/seeds")
+    expect List.filled_by(4, i => listed.text_at("items.{i}.operations.0"))
+      == ["x", "p", "a", "sync"]
+  })
+}
+
 test "a build that was stored before there were focuses has none, and can be given one" {
   with_old_data(() => {
     expect maintainer().get("/builds/v1").json_at("focus") == "[]" and shown("focused_seeds") == 0
-    (ann, seed) = (new_worker("ann"), maintainer().get("/builds/v1/seeds").text_at("items.0.id"))
+    (ann, seed) = (new_worker("ann"), maintainer().get("/builds/v1/seeds").text_at("items.2.id"))
     for _ in 0..4 { _ = new_claim(ann, "v1") }
     branch = maintainer().get("/builds/v1/seeds/{seed}").int_at("branches.3")  // No other has it.
     expect set_focus("v1", [branch]).int_at("focused_seeds") == 1
