@@ -48,6 +48,7 @@ None.
 - A maintainer's sequence that a project's only two workers disagree on waits for a third worker, or
   for a maintainer to discard it.
 - Checks go to the longest-waiting candidate that the worker hasn't run, and don't count as claims.
+- Asking for a check or a trim takes about as long however many the worker has already done.
 - A check is one worker's for ten minutes. Its result counts after that too, until another is given it.
 - A worker may have 500 finds waiting in each build. A new one then replaces the one that has waited
   longest for a third run, counting from its second. If there's none, it gets `too_many_waiting`.

@@ -15,6 +15,7 @@ import ./access
 import ./corpus
 import ./failures { Failure }
 import ./schedule
+import ./search
 import ./sequences { BranchId, Reached, are_ascending, are_same }
 import ./state { Candidate, Location, Message, Run, Seed, State, Tallies, Tally, database }
 
@@ -49,8 +50,7 @@ fn start(caller: SignedIn<Text>, request: Request, build: Str) -> Response {
     worker = access.worker_for(state, tx)
     _ = state.open_build(build)
     if schedule.is_full(state, build) { return http.empty(204) }
-    drop_hopeless(edit state, build, worker, tx.now)
-    id = next_candidate(state, build, worker, tx.now) else return http.empty(204)
+    id = next_worth_running(edit state, build, worker, tx.now) else return http.empty(204)
     candidate = state.candidates.get((build, id)) else panic("it was just found")
     state.candidates.put((build, id), Candidate {
       ..candidate,
@@ -64,26 +64,53 @@ fn start(caller: SignedIn<Text>, request: Request, build: Str) -> Response {
 
 // Returns the id of the candidate that has waited longest, of those that this worker may run.
 fn next_candidate(state: State, build: Str, worker: Str, now: Moment) -> Text? {
-  for row in state.candidates.all_by(it => it.ready_at).under(build).through((build, now)) {
-    // This may pass over hundreds of large rows, so it reads each without copying it.
-    is_own = state.candidates.read(row.key(), candidate => candidate.was_run_by(worker)) == true
-    if not is_own and not state.unjudged.has(row.key()) { return row.key().1 }
-  }
+  var from = Moment.epoch()
+  loop {
+    var own_at: Moment? = none
+    for row in state.candidates
+        .all_by(it => it.ready_at)
+        .from((build, from))
+        .through((build, now)) {
+      // The rows may be large, so this reads each without copying it.
+      if not row.read(candidate => candidate.was_run_by(worker)) {
+        if not state.unjudged.has(row.key()) { return row.key().1 }
+      } else if row.walk_key().1 > from {
+        own_at = row.walk_key().1
+        break
+      }
+    }
 
-  none
+    from = try skip_own_runs(state, build, worker, try own_at, now)
+  }
+}
+
+// A worker may have run any number of an import's sequences. This returns the first moment, from
+// `from` through `now`, at which a candidate that it hasn't run became ready.
+fn skip_own_runs(state: State, build: Str, worker: Str, from: Moment, now: Moment) -> Moment? {
+  found = try search.lowest(from.ms(), now.ms(), ms => {
+    to = Moment.from_ms(ms)
+    ready = state.candidates.all_by(it => it.ready_at).from((build, from)).through((build, to))
+    own = state.candidates.all_by(it => it.run_by).from((build, worker, from))
+    ready.count() > own.through((build, worker, to)).count()
+  })
+
+  Moment.from_ms(found)
 }
 
 // Many workers may find the same branch at about the same time. Once one find is admitted, the
-// others aren't worth another run. Nor is a find that a revocation has left behind.
-fn drop_hopeless(edit state: State, build: Str, worker: Str, now: Moment) {
+// others aren't worth another run. Nor is a find that a revocation has left behind. This drops
+// those that come next for the worker, and returns the id of the candidate after them.
+fn next_worth_running(edit state: State, build: Str, worker: Str, now: Moment) -> Text? {
   for _ in 0..max_dropped {
-    id = next_candidate(state, build, worker, now) else return
+    id = try next_candidate(state, build, worker, now)
     stored = state.candidates.get((build, id)) else panic("it was just found")
     is_unwanted =
       state.is_withdrawn(stored) or is_hopeless(state, build, state.without_revoked_runs(stored))
-    if not is_unwanted { return }
+    if not is_unwanted { return id }
     state.candidates.remove((build, id))
   }
+
+  next_candidate(state, build, worker, now)
 }
 
 // It takes two runs with nothing new to give up on a candidate, unless one of them is its finder's.

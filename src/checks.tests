@@ -1,3 +1,4 @@
+import random
 import tasks
 import server/scenarios { wait }
 import ./scenes {
@@ -190,4 +191,37 @@ test "finds that another has overtaken are dropped, ten at a time, without a sec
     expect start_check(bo, "v1").int_at("operations.size") == 5
     expect maintainer().get("/builds/v1").int_at("waiting_candidates") == 1
   })
+}
+
+// Ann has run most of them, and many became ready at the same moment, or long after the last.
+test "a check is of the longest-waiting candidate that the worker may run" (seed: u64) {
+  var state = State(), rng = random.new(seed), at = Moment.epoch()
+  workers: List<Text> = ["ann", "bo", "cy"]
+  for n in 0..60 {
+    at += [0ms, 0ms, 1ms, 2ms, 1h][rng.below(5)]
+    runners = ["ann", "ann", "ann bo", "bo ann", "cy ann", "bo"][rng.below(6)]
+    runs = runners.words().map(worker => Run(worker, []))
+    (build, id) = (if rng.below(5) == 0 { "v10" } else { "v1" }, "{rng.below(100)}-{n}")
+    state.candidates.insert((build, id), Candidate {
+      operations: ["sync"],
+      first_run: runs[0],
+      second_run: runs.get(1),
+      ready_at: at,
+    })
+
+    if rng.below(4) == 0 { state.add_unjudged(build, id, Run("di", [])) }
+  }
+
+  for now in state.candidates.all().values().map(candidate => candidate.ready_at) {
+    for worker in workers {
+      allowed = state.candidates.all().under("v1").to_list().filter(((key, candidate)) => {
+        candidate.ready_at <= now
+          and not candidate.was_run_by(worker)
+          and not state.unjudged.has(key)
+      })
+
+      expected = allowed.min_by(((key, candidate)) => (candidate.ready_at, key.1[..]))
+      expect next_candidate(state, "v1", worker, now) == expected.map(((key, _)) => copy key.1)
+    }
+  }
 }

@@ -45,12 +45,17 @@ fn steps_to_get(status: Int, send: fn() -> Reply) -> Int {
   steps_so_far() - began
 }
 
-// Takes the steps of some requests in a build where ten things have piled up, and in one with 400.
-fn expect_same_pace(measure: fn(Str, Size, TestClient, TestClient) -> List<Int>) {
+// Piles up 50 things in one build and 500 in another, and then compares the steps of some requests.
+fn expect_same_pace(pile: Pile, measure: fn(Str, TestClient, TestClient) -> List<Int>) {
   with_server(() => {
     (ann, bo) = (new_worker("ann"), new_worker("bo"))
-    for build in ["few", "many"] { add_build(build) }
-    (few, many) = (measure("few", 10, ann, bo), measure("many", 400, ann, bo))
+    for (build, count) in [("few", 50), ("many", 500)] {
+      add_build(build)
+      _ = add_seed(build, 2, [1_000])
+      add_pile(pile, build, count, ann, bo)
+    }
+
+    (few, many) = (measure("few", ann, bo), measure("many", ann, bo))
     for i, steps in many { expect steps < few[i] * 3 / 2 }
   })
 }
@@ -59,9 +64,7 @@ fn expect_same_pace(measure: fn(Str, Size, TestClient, TestClient) -> List<Int>)
 test "asking for a check or a trim takes about as many steps, however many the worker has done" {
   set_time_limit(120s)
   pile = each(Pile.all)
-  expect_same_pace((build, count, ann, bo) => {
-    _ = add_seed(build, 2, [1_000])
-    add_pile(pile, build, count, ann, bo)
+  expect_same_pace(pile, (build, ann, _) => {
     _ = add_starter(build, ["sync"])
     [201, 204].map(status => steps_to_get(status, () => start_check(ann, build)))
       + [201, 204].map(status => steps_to_get(status, () => ask_for_trim(ann, build)))

@@ -85,6 +85,7 @@ pub type Key = (Text, Text)
 
 pub data CandidateIndexes {
   ready_at: store.Index<(Text, Moment)>,        // by build
+  run_by: store.Index<(Text, Text, Moment)>,    // the same, for each worker that has run it
   finder: store.Index<(Text, Text)>,            // the worker that reported it, and the build
   disputed: store.Index<(Text, Text, Moment)>,  // the same, for finds that have had a second run
   trimmed_seed: store.Index<Key>,
@@ -93,6 +94,8 @@ pub data CandidateIndexes {
 pub CandidateIndexes is store.Indexes<Key, Candidate> {
   fn add_keys(edit self, key: Key, candidate: Candidate) {
     @ready_at.add((key.0, candidate.ready_at))
+    if candidate.first_run is some(run) { @run_by.add((key.0, run.worker, candidate.ready_at)) }
+    if candidate.second_run is some(run) { @run_by.add((key.0, run.worker, candidate.ready_at)) }
     if candidate.trimmed_seed() is some(seed) { @trimmed_seed.add((key.0, seed)) }
     if candidate.parent is not none and candidate.first_run is some(run) {
       @finder.add((run.worker, key.0))
@@ -147,10 +150,11 @@ const max_trimmers = 2  // for each seed
 pub data StandingIndexes {
   due: store.Index<(Text, Int)>,
   line: store.Index<(Text, Int, Int, Int)>,  // by build, is_focused, is_resting and place
-  unclaimed: store.Index<(Text, Int)>,       // by build and due, for seeds that have had no turn
-  rank: store.Index<(Text, Int)>,            // by build
-  operations: store.Index<Text>,             // by build, with each seed's length as its amount
+  unclaimed: store.Index<(Text, Int)>,  // by build and due, for seeds that have had no turn
+  rank: store.Index<(Text, Int)>,  // by build
+  operations: store.Index<Text>,  // by build, with each seed's length as its amount
   trimmable: store.Index<(Text, Int, Int)>,  // by build, longest first, and then oldest first
+  tried_by: store.Index<(Text, Text, Int, Int)>,  // the same, for each worker in trimmed_by
   trimmer: store.Index<Text>,
 }
 
@@ -170,6 +174,9 @@ pub StandingIndexes is store.Indexes<Key, Standing> {
     // In time most seeds have had all their trims, and asking for one mustn't have to pass them.
     if standing.length >= 2 and standing.trimmed_by.size < max_trimmers {
       @trimmable.add((key.0, -standing.length, standing.rank))
+      for worker in standing.trimmed_by {
+        @tried_by.add((key.0, worker, -standing.length, standing.rank))
+      }
     }
   }
 }

@@ -6,6 +6,7 @@ import server/verbs { Verbs }
 import ./access
 import ./claims { Effort, Failures, Find, Finds }
 import ./schedule
+import ./search
 import ./sequences { BranchId, Reached, Sequence, are_ascending, are_same }
 import ./state { Budget, OpenTrim, Run, State, database }
 
@@ -54,18 +55,41 @@ fn next_seed(state: State, build: Str, worker: Str, now: Moment) -> Text? {
     open.expires_at <= now
   }
 
-  for row in state.rotation.all_by(it => it.trimmable).under(build) {
-    if state.rotation.read(row.key(), standing => standing.trimmed_by.has(worker)) == true {
-      continue
+  var from = (Int.min_value(), 0)
+  loop {
+    var own_at: (Int, Int)? = none
+    for row in state.rotation
+        .all_by(it => it.trimmable)
+        .under(build)
+        .from((build, from.0, from.1)) {
+      if row.read(standing => standing.trimmed_by.has(worker)) {
+        own_at = (row.walk_key().1, row.walk_key().2)
+        break
+      }
+
+      id = row.key().1
+      is_out = state.trims.read((build, id), open => now < open.expires_at) == true
+      is_waiting = state.candidates.count_by(it => it.trimmed_seed, (build, id)) > 0
+      if not is_out and not is_waiting { return id }
     }
 
-    id = row.key().1
-    is_out = state.trims.read((build, id), open => now < open.expires_at) == true
-    is_waiting = state.candidates.count_by(it => it.trimmed_seed, (build, id)) > 0
-    if not is_out and not is_waiting { return id }
+    from = try skip_own_trims(state, build, worker, try own_at)
   }
+}
 
-  none
+// A worker may have trimmed any number of seeds that no other has yet. This returns the first place
+// in the index, from `from` on, of a seed that it hasn't. A place is minus a length, and a rank.
+fn skip_own_trims(state: State, build: Str, worker: Str, from: (Int, Int)) -> (Int, Int)? {
+  ranks = state.seeds.count_under(build)
+  found = try search.lowest(from.0 * ranks + from.1, 0, number => {
+    to = (number.floor_div(ranks), number.floor_mod(ranks))
+    trimmable = state.rotation.all_by(it => it.trimmable).from((build, from.0, from.1))
+    own = state.rotation.all_by(it => it.tried_by).from((build, worker, from.0, from.1))
+    trimmable.through((build, to.0, to.1)).count()
+      > own.through((build, worker, to.0, to.1)).count()
+  })
+
+  (found.floor_div(ranks), found.floor_mod(ranks))
 }
 
 // Its operations aren't a Sequence yet, so that all that aren't the seed's get the same refusal.

@@ -1,4 +1,5 @@
 import json
+import random
 import tasks
 import server/scenarios { TestClient, kill, start, wait }
 import ./scenes {
@@ -6,6 +7,7 @@ import ./scenes {
   new_worker, report_finds, report_trim, run_check, shown, spelled, start_check, status_of,
   with_server, worker_id,
 }
+import ./tables { admit_seed, new_state }
 
 with scenarios
 
@@ -379,4 +381,26 @@ test "a trim that's waiting for a third run can be replaced, which frees its see
     expect shown("waiting_candidates") == 500
     _ = expect_given(cy, s)
   })
+}
+
+// Ann has trimmed most of them, and some are out.
+test "a trim is of the longest and then oldest seed that the worker may trim" (seed: u64) {
+  var state = new_state(), rng = random.new(seed), free = List<(Size, Text, List<Text>)>()
+  now = Moment.epoch()
+  for n in 0..40 {
+    (id, length) = ("{rng.below(100)}-{n}", [1, 2, 3, 3, 256][rng.below(5)])
+    trimmers = spelled(["ann", "ann", "ann", "ann bo", "bo", ""][rng.below(6)])
+    admit_seed(edit state, id, length, [u32(n)])
+    _ = state.rotation.update(("v1", id), standing => standing.trimmed_by = copy trimmers)
+    if rng.below(3) == 0 {
+      state.trims.insert(("v1", id), OpenTrim { id, worker: "di", budget: 1, expires_at: now + 1h })
+    } else if length >= 2 and trimmers.size < 2 {
+      free.push((length, id, trimmers))
+    }
+
+    for worker in spelled("ann bo cy") {
+      expected = free.filter(it => not it.2.has(worker)).min_by(it => -it.0).map(it => copy it.1)
+      expect next_seed(state, "v1", worker, now) == expected
+    }
+  }
 }
