@@ -68,8 +68,43 @@ fn check_from_far_ahead(maintainer: web.Client) {
   check(covered == 50, "Ann's run admits the last find")
 }
 
+fn own_branches(operations: [Text]) -> List<Int> {
+  [0, 1, 2 + (operations[0].to_int() else panic("not a number"))]
+}
+
+// Every sequence becomes a seed, and nobody claims until they all have.
+fn admit_in_a_row(maintainer: web.Client, count: Size) {
+  (ann, bo, build) = (new_worker(maintainer), new_worker(maintainer), "row{count}")
+  body = json.object().put("name", build).put("turn_within", 100_000).finish()
+  _ = maintainer.post("/builds", :json(body))
+  import_sequences(maintainer, build, count, n => ["{n}", "a", "b"])
+  run_checks(ann, build, own_branches)
+
+  var times = List<Duration>()
+  for _ in 0..count by 4_000 {
+    began = Clock.monotonic()
+    for _ in 0..4_000 {
+      check(run_check(bo, build, own_branches) == "admitted", "it's admitted")
+    }
+
+    times.push(Clock.monotonic() - began)
+  }
+
+  (first, last) = (times[0], times[times.size - 1])
+  Console.print("of {count} admissions, the first 4,000 took {first}, and the last {last}")
+  check(last < first * 2, "the last take about as long as the first")
+  for from in 0..count by 1_000 {
+    worker = new_worker(maintainer)  // Each may have 1,000 claims.
+    for n in from..from + 1_000 {
+      given = worker.post("/builds/{build}/claims", :json(`{"budget":1}`)).json()
+      check(given.at("operations").item(0).text() == "{n}", "each seed gets a turn, in order")
+    }
+  }
+}
+
 fn main() {
   token = settings.secret("TOKEN") else panic("TOKEN isn't set")
   maintainer = client(token.expose())
+  for count in [24_000, 100_000] { admit_in_a_row(maintainer, count) }
   check_from_far_ahead(maintainer)
 }
