@@ -4,14 +4,14 @@ import json
 import runtime
 import server/scenarios { Reply, TestClient }
 import ./scenes {
-  add_build, add_seed, add_starter, ask_for_trim, maintainer, new_worker, run_check, start_check,
-  with_server,
+  finish_check, new_claim, add_build, add_seed, add_starter, ask_for_trim, maintainer, new_worker,
+  run_check, start_check, with_server,
 }
 
 with scenarios
 
-// What piles up, and in each case it's Ann's.
-type Pile = first_runs | second_runs | reported_trims
+// What piles up. The runs and the trims are Ann's.
+type Pile = first_runs | second_runs | unclaimed_seeds | reported_trims
 
 fn add_pile(pile: Pile, build: Str, count: Size, ann: TestClient, bo: TestClient) {
   batch: List<List<Text>> = List.filled_by(count, n => ["{n}", "a", "b"])
@@ -27,7 +27,7 @@ fn add_pile(pile: Pile, build: Str, count: Size, ann: TestClient, bo: TestClient
     _ = run_check(ann, build, if pile is :second_runs { [] } else { [n] })
   }
 
-  if pile is :second_runs { return }
+  if pile is not :reported_trims { return }
 
   for _ in 0..count {
     id = ask_for_trim(ann, build).text_at("id")
@@ -63,10 +63,22 @@ fn expect_same_pace(pile: Pile, measure: fn(Str, TestClient, TestClient) -> List
 // She asks for each while there's one behind the pile, and while there's none.
 test "asking for a check or a trim takes about as many steps, however many the worker has done" {
   set_time_limit(120s)
-  pile = each(Pile.all)
+  pile = each(Pile.first_runs, :second_runs, :reported_trims)
   expect_same_pace(pile, (build, ann, _) => {
     _ = add_starter(build, ["sync"])
     [201, 204].map(status => steps_to_get(status, () => start_check(ann, build)))
       + [201, 204].map(status => steps_to_get(status, () => ask_for_trim(ann, build)))
+  })
+}
+
+test "an admission and a claim take about as many steps, however many seeds have had no turn" {
+  set_time_limit(120s)
+  expect_same_pace(:unclaimed_seeds, (build, ann, bo) => {
+    [1_001, 1_002, 1_003].flat_map(branch => {
+      id = add_starter(build, ["sync"])
+      _ = (run_check(ann, build, [branch]), start_check(bo, build))
+      [steps_to_get(200, () => finish_check(bo, build, id, [branch]))]
+        + [steps_to_get(201, () => new_claim(ann, build))]
+    })
   })
 }
