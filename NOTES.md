@@ -88,6 +88,7 @@ None.
 - A new seed gets the first claim that isn't reserved for another, whether or not it's focused. If a
   retirement has just freed that claim, and no focused seed is awake, an older seed that's also at
   the front of the line gets it, and the new one keeps the claim that it had reserved.
+- An admission takes about as long however many seeds the build has, whether or not they've had a turn.
 - The worker asks for an effort budget, and the build caps it.
 - A claim is a turn even if it's never reported. It expires after a day.
 - A seed rests once `rest_after` runs have been reported since it was admitted, or since a variation

@@ -11,6 +11,7 @@
 // While a focused seed is awake, the front moves on for the focused seeds alone. The others stay as
 // far from it as they were, so they have nothing to make up afterwards.
 import error
+import ./search
 import ./sequences { BranchId }
 import ./state { Build, Focus, Key, Seed, Standing, State, has_same_schedule, is_true_mark }
 
@@ -31,22 +32,24 @@ pub fn enter(edit state: State, build: Str, id: Str, seed: Seed) {
   refuse_if_full(state, build)
   current = state.build(build)
   is_focused = sequences.overlap(seed.branches, state.focus(build))
-  for due in current.claims + 1..=current.claims + current.turn_within {
-    if state.rotation.count_by(it => it.due, (build, due)) == 0 {
-      state.rotation.insert((build, id), Standing {
-        waiting_since: current.claims,
-        due,
-        place: front_for(current, is_focused),
-        is_focused,
-        length: seed.operations.size,
-        rank: state.seeds.count_under(build),
-      })
+  state.rotation.insert((build, id), Standing {
+    waiting_since: current.claims,
+    due: first_free_claim(state, build, current),
+    place: front_for(current, is_focused),
+    is_focused,
+    length: seed.operations.size,
+    rank: state.seeds.count_under(build),
+  })
+}
 
-      return
-    }
-  }
-
-  panic("each seed reserves one claim, so a build that isn't full has a free one")
+// No two seeds reserve the same claim, so that's the first up to which there are fewer reservations
+// than claims.
+fn first_free_claim(state: State, build: Str, current: Build) -> Int {
+  next = current.claims + 1
+  search.lowest(next, current.claims + current.turn_within, due => {
+    reserved = state.rotation.all_by(it => it.due).from((build, next)).through((build, due))
+    reserved.count() <= due - next
+  }) else panic("each seed reserves one claim, so a build that isn't full has a free one")
 }
 
 // Counts a claim, and returns the id of its seed. Returns none if the build has no seeds.

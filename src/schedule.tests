@@ -62,6 +62,14 @@ test "a new seed gets the first claim that isn't reserved for another" {
   expect take_turns(edit state, 2) == ["tired", "new"]
 }
 
+test "seeds that are admitted while nobody claims then get a turn each, in that order" {
+  set_time_limit(120s)
+  var state = new_state(100_000)
+  ids = List.filled_by(2_400, n => "{n}")
+  for n, id in ids { admit_seed(edit state, id, 3, [0, 1, u32(n + 2)]) }
+  expect take_turns(edit state, ids.size) == ids
+}
+
 test "a full build admits nothing" {
   var state = state_with_a_common_seed(4)
   expect is_full(state, "v1") and not is_full(state_with_a_common_seed(5), "v1")
