@@ -126,6 +126,7 @@ pub fn take_finds(
   // One whose third run has been saved is about to leave, and so makes way without being replaced.
   disputed = awaiting_third_run(state, build, worker)
   replaceable = disputed.filter(key => not state.unjudged.has(key))
+  prove every key in replaceable { disputed.has(key) }
   limit = max_waiting_finds + disputed.size
   var receipt = queue_finds(edit state, edit tx, build, worker, parent, finds, limit)
   if trim is some(shorter) {

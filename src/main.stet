@@ -45,9 +45,10 @@ claim before Run.new(_, branches) inside http.run_route { are_ascending(branches
 claim never uses Run.is_overtaken except [checks.is_hopeless]
 claim never uses Run.agreement except [checks.admit_if_agreed]
 
-// A change can be refused for what it adds, and a worker may send a refused result again. So the
-// change that takes a request's run never compares it with another.
-claim before Run.agreement inside saved_state.Database.write { false }
+// A change can be refused for what it adds, and a worker may send a refused result again. So a run
+// is compared only in a change of its own, which reads it from the store.
+claim never uses checks.admit_if_agreed except [checks.judge]
+claim never uses checks.judge except [checks.try_to_judge]
 
 spec fn is_in_path(name: Str, value: Str) -> Bool {
   any http.has_read<Text>(_, read_name, read_value) returned _ {
