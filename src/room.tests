@@ -2,11 +2,12 @@
 // test/run.stet tries that.
 import tasks
 import server/scenarios {
-  TestClient, becomes_true, kill, main_host, move_clock, power_loss, start, stored_rows, wait,
+  Reply, TestClient, becomes_true, kill, main_host, move_clock, power_loss, start, stored_rows,
+  wait,
 }
 import ./scenes {
-  fill_disk, leave_free, make_room, add_build, add_seed, add_starter, finish_check, new_claim,
-  new_worker, run_check, shown, start_check, with_server, maintainer, worker_id,
+  report_finds, fill_disk, leave_free, make_room, add_build, add_seed, add_starter, finish_check,
+  new_claim, new_worker, run_check, shown, start_check, with_server, maintainer, worker_id,
 }
 
 with scenarios
@@ -125,6 +126,31 @@ test "it admits nothing if a worker that agreed is revoked first, or its sequenc
     move_clock(11m)
     expect run_check(new_worker("cy"), "v1", branches_from(0, 2_000)) == "admitted"
     expect maintainer().get("/builds/v1/seeds/{id}").text_at("first_worker") == worker_id(runs_left)
+  })
+}
+
+fn add_finds(worker: TestClient, count: Size, branches: List<Int>) -> Reply {
+  finds = List<(Size, List<Int>)>.filled(count, (2, branches))
+  report_finds(worker, "v1", new_claim(worker, "v1").int_at("id"), finds)
+}
+
+test "a find whose third run is waiting makes way for another, and is still admitted" {
+  with_server(() => {
+    add_build("v1")
+    (ann, bo, cy) = (new_worker("ann"), new_worker("bo"), new_worker("cy"))
+    _ = add_seed("v1", 1, [99_999])
+    _ = add_finds(ann, 1, branches_from(0, 2_000))
+    _ = run_check(cy, "v1", [])
+    id = start_check(bo, "v1").text_at("id")
+    for count in [100, 100, 100, 100, 99] { _ = add_finds(ann, count, [5_000]) }
+    leave_unjudged(bo, id)
+
+    make_room()
+    receipt = add_finds(ann, 2, [5_000])
+    expect [0, 1].map(i => receipt.text_at("finds.{i}.outcome")) == ["queued", "too_many_waiting"]
+    expect shown("seeds") == 1
+    wait(2s)
+    expect shown("seeds") == 2 and shown("waiting_candidates") == 500
   })
 }
 
