@@ -49,6 +49,7 @@ claim never uses Run.agreement except [checks.admit_if_agreed]
 // is compared only in a change of its own, which reads it from the store.
 claim never uses checks.admit_if_agreed except [checks.judge]
 claim never uses checks.judge except [checks.try_to_judge]
+claim never uses State.remove_unjudged except [checks.judge]
 
 spec fn is_in_path(name: Str, value: Str) -> Bool {
   any http.has_read<Text>(_, read_name, read_value) returned _ {
