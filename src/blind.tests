@@ -4,9 +4,9 @@ import json
 import server/scenarios { Reply, TestClient, anonymous, set_disk_fault, wait }
 import server/two_worlds
 import ./scenes {
-  fill_disk, make_room, add_build, add_seed, add_starter, ask_for_trim, cut_off_revocation,
-  finish_check, maintainer, new_claim, new_worker, report_finds, report_trim, run_check,
-  start_check, with_server,
+  add_build, add_seed, add_starter, ask_for_trim, cut_off_revocation, fill_disk, finish_check,
+  maintainer, make_room, new_claim, new_worker, report_finds, report_trim, run_check, start_check,
+  with_server,
 }
 
 with scenarios

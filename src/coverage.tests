@@ -2,8 +2,8 @@ import json { Json }
 import random
 import server/scenarios { wait }
 import ./scenes {
-  add_starter, finish_check, run_check, start_check, add_build, add_seed, maintainer, new_claim,
-  new_worker, report_finds, with_server,
+  add_build, add_seed, add_starter, finish_check, maintainer, new_claim, new_worker, report_finds,
+  run_check, start_check, with_server,
 }
 
 with scenarios

@@ -4,7 +4,7 @@ import json
 import runtime
 import server/scenarios { Reply, TestClient }
 import ./scenes {
-  finish_check, new_claim, add_build, add_seed, add_starter, ask_for_trim, maintainer, new_worker,
+  add_build, add_seed, add_starter, ask_for_trim, finish_check, maintainer, new_claim, new_worker,
   run_check, start_check, with_server,
 }
 

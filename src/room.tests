@@ -2,12 +2,11 @@
 // test/run.stet tries that.
 import tasks
 import server/scenarios {
-  Reply, TestClient, becomes_true, kill, main_host, move_clock, power_loss, start, stored_rows,
-  wait,
+  Reply, TestClient, becomes_true, kill, move_clock, power_loss, start, stored_rows, wait,
 }
 import ./scenes {
-  report_finds, fill_disk, leave_free, make_room, add_build, add_seed, add_starter, finish_check,
-  new_claim, new_worker, run_check, shown, start_check, with_server, maintainer, worker_id,
+  add_build, add_seed, add_starter, fill_disk, finish_check, leave_free, maintainer, make_room,
+  new_claim, new_worker, report_finds, run_check, shown, start_check, with_server, worker_id,
 }
 
 with scenarios
