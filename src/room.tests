@@ -228,6 +228,12 @@ test "however little room there is, only a worker's first guess at a check count
     }
 
     make_room()
+
+    // A store that started on a full disk takes a while to notice that there's room.
+    if shortage.restarts {
+      expect becomes_true(20s, () => new_claim(ann, "v1").status() == 201)
+    }
+
     again = finish_check(bo, "v1", id, guess_of(is_first_guess_right, branches))
     expect again.status() == if statuses[0] == 200 { 404 } else { 200 }
     expected = if is_first_guess_right { (2, 0) } else if is_disputed { (1, 0) } else { (1, 1) }
